@@ -1,10 +1,8 @@
 // The state of the interface, and what each key does. There are no ports here.
 import extra/tui { Event }
-import ./sentence { Sentence }
+import ./desk { Desk, Place }
 
-pub data Place { sentence: Size = 0, word: Size = 0 }
-
-pub data App { sentences: List<Sentence>, cursor: Place = Place {}, wants_to_quit: Bool = false }
+pub data App { desk: Desk, cursor: Place = Place {}, wants_to_quit: Bool = false }
 
 pub fn App.handle(edit self, event: Event) {
   :key(key, :plain) = event else return
@@ -19,13 +17,13 @@ pub fn App.handle(edit self, event: Event) {
 }
 
 fn App.go_to_sentence(edit self, at: Int) {
-  @cursor = Place { sentence: at.clamp(0, @sentences.size - 1) }
+  @cursor = Place { sentence: at.clamp(0, @desk.sentences.size - 1) }
 }
 
 fn App.next_word(edit self) {
-  if @cursor.word + 1 < @sentences[@cursor.sentence].words.size {
+  if @cursor.word + 1 < @desk.sentences[@cursor.sentence].words.size {
     @cursor.word += 1
-  } else if @cursor.sentence + 1 < @sentences.size {
+  } else if @cursor.sentence + 1 < @desk.sentences.size {
     @go_to_sentence(@cursor.sentence + 1)
   }
 }
@@ -35,6 +33,6 @@ fn App.previous_word(edit self) {
     @cursor.word -= 1
   } else if @cursor.sentence > 0 {
     above = @cursor.sentence - 1
-    @cursor = Place { sentence: above, word: @sentences[above].words.size - 1 }
+    @cursor = Place { sentence: above, word: @desk.sentences[above].words.size - 1 }
   }
 }

@@ -7,6 +7,7 @@ import screen_io { ScreenIo }
 import terminal
 import extra/term_ui as ui
 import ./app { App }
+import ./desk { Desk }
 import ./transcription
 import ./view
 
@@ -36,8 +37,8 @@ fn run_on_screen(edit app: App) -> ui.Ending {
 fn main() -> u8 {
   options = cli.read<Options>("glossdesk") catch e { return cli.report(e) }
   contents = io.read_text(options.text.path()) catch e { return io.report(1, "glossdesk: {e}") }
-  var app = App { sentences: transcription.parse(contents) }
-  if app.sentences.is_empty() { return io.report(1, "glossdesk: there are no sentences") }
+  var app = App { desk: Desk.new(transcription.parse(contents)) }
+  if app.desk.sentences.is_empty() { return io.report(1, "glossdesk: there are no sentences") }
 
   ending = run_on_screen(edit app) catch e {
     return io.report(1, "glossdesk: can't use the terminal: {e}")

@@ -1,16 +1,25 @@
-// A transcribed sentence and its words.
+// A transcribed sentence, and the analyses that the linguist has confirmed for its words.
 import unicode
+import ./entry { Entry }
 
 // An apostrophe and a colon aren't here, since they often stand for a glottal stop and a long
 // vowel.
 const punctuation = ".,;!?¿¡…\"“”„«»‹›()[]—–、。，！？「」"
+
+// A confirmed use of an entry. `form` is its part of the word, as that was transcribed.
+pub data Morph { form: Text, entry: Entry }
 
 // `before` and `after` are the punctuation around the word, which is shown and never glossed.
 pub type Word {
   pub readonly before: Text = "",
   pub readonly text: Text,
   pub readonly after: Text = "",
+  pub readonly morphs: List<Morph> = [],  // Empty until confirmed. A guess is never stored.
 }
+  // A word's morphemes spell it.
+  claim @morphs.is_empty() or @morphs.map(morph => morph.form).join("") == @text
+
+pub fn Word.is_confirmed(self) -> Bool { not @morphs.is_empty() }
 
 pub fn Word.with_punctuation(self) -> Text { "{@before}{@text}{@after}" }
 
@@ -26,6 +35,30 @@ pub fn Sentence.parse(line: Str, translation: Str = "") -> Sentence? {
   words = split_words(line)
   if words.is_empty() { return none }
   Sentence { line, words, translation }
+}
+
+// Whether two sentences are the same, apart from their analyses and translations.
+pub spec fn same_transcription(a: Sentence, b: Sentence) -> Bool {
+  a.line == b.line and a.words.size == b.words.size and every at in 0..a.words.size {
+    a.words[at].before == b.words[at].before
+      and a.words[at].text == b.words[at].text
+      and a.words[at].after == b.words[at].after
+  }
+}
+
+// With no morphemes, this makes the word unconfirmed again.
+pub fn Sentence.set_morphs(edit self, word: Size, take morphs: List<Morph>) {
+  require word < @words.size
+  require morphs.is_empty() or morphs.map(morph => morph.form).join("") == @words[word].text
+  claim same_transcription(self, old self)
+
+  @words[word].morphs = morphs
+}
+
+pub fn Sentence.set_translation(edit self, translation: Str) {
+  claim same_transcription(self, old self)
+
+  @translation = translation
 }
 
 fn is_punctuation(char: Char) -> Bool { punctuation.chars.any(mark => mark == char) }

@@ -16,7 +16,7 @@ pub fn show(edit app: App) {
 
 fn draw(edit frame: Frame, app: App) {
   var column = 1
-  for at, word in app.sentences[app.cursor.sentence].words {
+  for at, word in app.desk.sentences[app.cursor.sentence].words {
     frame.put(column, 1, word.with_punctuation(), Style { reverse: at == app.cursor.word })
     column += tui.display_width(word.with_punctuation()) + 1
   }

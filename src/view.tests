@@ -1,8 +1,9 @@
 // A Session runs the view with no terminal.
+import ./desk { Desk }
 import ./transcription
 
 fn selection_after(keys: Str) -> Text {
-  var app = App { sentences: transcription.parse("ami su.\nnisu bɛ́") }
+  var app = App { desk: Desk.new(transcription.parse("ami su.\nnisu bɛ́")) }
   var session = ui.Session.new((40, 10))
   session.send_keys(keys)
   frame = session.render((edit provider) => with ui.View = edit provider { show(edit app) })

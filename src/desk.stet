@@ -1,0 +1,134 @@
+// The linguist's work, and every way to change it.
+import ./sentence { Morph, Sentence, same_transcription }
+
+pub data Place { sentence: Size = 0, word: Size = 0 }
+
+// Other versions of some sentences, by their positions. Swapping them in makes a change, and
+// swapping back what they replaced undoes it.
+pub data Change { name: Text, place: Place, versions: Map<Size, Sentence> }
+
+pub type Desk {
+  pub readonly sentences: List<Sentence>,
+  undos: List<Change> = [],
+  redos: List<Change> = [],
+}
+  claim every change in @undos { keeps_transcription(change, @sentences) }
+  claim every change in @redos { keeps_transcription(change, @sentences) }
+
+  // Nothing that's done at the desk changes the transcription.
+  claim every method {
+    @sentences.size == old @sentences.size and every at in 0..@sentences.size {
+      same_transcription(@sentences[at], (old @sentences)[at])
+    }
+  }
+
+spec fn keeps_transcription(change: Change, sentences: [Sentence]) -> Bool {
+  every at, version in change.versions {
+    at < sentences.size and same_transcription(version, sentences[at])
+  }
+}
+
+// Whether making the change turns `from` into `to`.
+spec fn leads(change: Change, from: [Sentence], to: [Sentence]) -> Bool {
+  from.size == to.size
+    and every at in 0..from.size { to[at] == (change.versions.get(at) else from[at]) }
+}
+
+// Whether the next undo brings back these sentences.
+spec fn Desk.undoes_to(self, sentences: [Sentence]) -> Bool {
+  @undos.last() is some(change) and leads(change, @sentences, sentences)
+}
+
+spec fn Desk.redoes_to(self, sentences: [Sentence]) -> Bool {
+  @redos.last() is some(change) and leads(change, @sentences, sentences)
+}
+
+pub fn Desk.new(take sentences: List<Sentence>) -> Desk { Desk { sentences } }
+
+// Confirms analyses for words of one sentence, as one change. An empty one clears its word.
+pub fn Desk.analyze(edit self, name: Str, place: Place, analyses: [(Size, List<Morph>)]) {
+  claim @sentences == old @sentences or @undoes_to(old @sentences)
+
+  var version = @sentences[place.sentence]
+  for (word, morphs) in analyses {
+    invariant same_transcription(version, @sentences[place.sentence])
+
+    version.set_morphs(word, morphs)
+  }
+
+  @revise(name, place, version)
+}
+
+pub fn Desk.translate(edit self, place: Place, translation: Str) {
+  claim @sentences == old @sentences or @undoes_to(old @sentences)
+
+  var version = @sentences[place.sentence]
+  version.set_translation(translation)
+  @revise("translation", place, version)
+}
+
+// Returns the name and place of the change that was undone, or none if there wasn't one.
+pub fn Desk.undo(edit self) -> (Text, Place)? {
+  claim if old @undos.last() is some(change) {
+    leads(change, old @sentences, @sentences) and @redoes_to(old @sentences)
+  }
+
+  change = try @undos.pop()
+  @redos.push(swap_in(edit @sentences, change))
+  (change.name, change.place)
+}
+
+pub fn Desk.redo(edit self) -> (Text, Place)? {
+  claim if old @redos.last() is some(change) {
+    leads(change, old @sentences, @sentences) and @undoes_to(old @sentences)
+  }
+
+  change = try @redos.pop()
+  @undos.push(swap_in(edit @sentences, change))
+  (change.name, change.place)
+}
+
+fn Desk.revise(edit self, name: Str, place: Place, take version: Sentence) {
+  require place.sentence < @sentences.size
+  proved require same_transcription(version, @sentences[place.sentence])
+  claim @sentences == old @sentences or @undoes_to(old @sentences)
+
+  if version == @sentences[place.sentence] { return }
+
+  var versions = Map<Size, Sentence>()
+  versions[place.sentence] = version
+  @make(Change { name, place, versions })
+}
+
+fn Desk.make(edit self, change: Change) {
+  proved require keeps_transcription(change, @sentences)
+  claim leads(change, old @sentences, @sentences) and @undoes_to(old @sentences)
+
+  @redos.clear()
+  @undos.push(swap_in(edit @sentences, change))
+}
+
+// Makes the change, and returns the one that takes it back.
+fn swap_in(edit sentences: List<Sentence>, change: Change) -> Change {
+  proved require keeps_transcription(change, sentences)
+  claim leads(change, old sentences, sentences) and leads(result, sentences, old sentences)
+  claim keeps_transcription(result, sentences)
+  claim every at in 0..sentences.size { same_transcription(sentences[at], (old sentences)[at]) }
+
+  var replaced = Map<Size, Sentence>()
+  for at, version in change.versions {
+    invariant sentences.size == old sentences.size
+    invariant every done, was in replaced { done < sentences.size and was == (old sentences)[done] }
+    invariant every i in 0..sentences.size {
+      if change.versions.has(i) and not _rest.has(i) {
+        replaced.has(i) and sentences[i] == change.versions[i]
+      } else {
+        sentences[i] == (old sentences)[i]
+      }
+    }
+
+    replaced[at] = replace(edit sentences[at], version)
+  }
+
+  Change { name: change.name, place: change.place, versions: replaced }
+}

@@ -1,0 +1,46 @@
+// An entry of the lexicon.
+import unicode
+import ./spelling
+
+pub type Kind = prefix | stem | suffix
+
+// An entry is known by all three of these, so -ka 'PST' and -ka 'LOC' are different entries.
+pub data Entry { headword: Text, gloss: Text, kind: Kind }
+
+pub fn Kind.hyphenate(self, form: Str) -> Text {
+  match self {
+    :prefix => "{form}-"
+    :stem => form
+    :suffix => "-{form}"
+  }
+}
+
+pub fn Entry.label(self) -> Text { "{@kind.hyphenate(@headword)} ‘{@gloss}’" }
+
+pub table Problem | message: Str {
+  no_headword     | "A headword can't be blank."
+  no_gloss        | "A gloss can't be blank."
+  like_a_guess    | "A gloss can't begin with ?, which marks a guess."
+}
+
+// Makes an entry from what the user typed. As in the Leipzig rules, the words of a gloss are joined
+// by dots, since a space would separate words and a hyphen morphemes.
+pub fn Entry.from_typed(headword: Str, gloss: Str, kind: Kind) -> Entry {
+  words = unicode.words(headword)
+  if words.is_empty() { fail Problem.no_headword }
+
+  parts = unicode.split_where(gloss, char => {
+    char == '-' or char.is_space() or char.is_unsafe_to_print()
+  })
+
+  dotted = parts.filter(text => not text.is_empty()).join(".")
+  if dotted.is_empty() { fail Problem.no_gloss }
+  if dotted.starts_with("?") { fail Problem.like_a_guess }
+
+  Entry { headword: spelling.key(words.join(" ")), gloss: unicode.nfc(dotted), kind }
+}
+
+expect Entry.from_typed("Ka", " -go  out\n", :suffix).label() == "-ka ‘go.out’"
+expect Entry.from_typed("ka", " - ", :stem) fails Problem.no_gloss
+expect Entry.from_typed(" ", "go", :stem) fails Problem.no_headword
+expect Entry.from_typed("ka", " ?go", :stem) fails Problem.like_a_guess

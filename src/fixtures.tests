@@ -1,0 +1,47 @@
+// Short ways to write glossed text in tests.
+import ./desk { Desk, Place }
+import ./entry { Entry, Kind }
+import ./sentence { Morph, Sentence }
+import ./spelling
+import ./transcription
+
+// Reads "su:drink", "ni<1SG" for a prefix or "ka>PST" for a suffix. "ga/ka>PST" is a variant
+// of -ka.
+pub fn morph(written: Str) -> Morph {
+  at = written.bytes.find_where(byte => byte is '<' | ':' | '>') else panic("it has no gloss")
+  kind: Kind = match written[at] {
+    '<' => :prefix
+    '>' => :suffix
+    else => :stem
+  }
+
+  (form, headword) = written[..at].cut('/')
+  gloss = written[at + 1..]
+  Morph { form, entry: Entry { headword: spelling.key(headword else form), gloss, kind } }
+}
+
+pub fn morphs(written: Str) -> List<Morph> { written.split('-').map(one => morph(one)) }
+
+// Reads lines of words such as "ni<1SG-su:drink". A word with no gloss is left unconfirmed.
+pub fn glossed(lines: Str) -> List<Sentence> {
+  var sentences = List<Sentence>()
+  for line in lines.lines() {
+    words = line.words().list()
+    plain = words.map(word => {
+      if word.has(':') { morphs(word).map(one => one.form).join("") } else { copy word }
+    })
+
+    var sentence = transcription.parse(plain.join(" "))[0]
+    for at, word in words {
+      if word.has(':') { sentence.set_morphs(at, morphs(word)) }
+    }
+
+    sentences.push(sentence)
+  }
+
+  sentences
+}
+
+pub fn desk_with(lines: Str) -> Desk { Desk.new(glossed(lines)) }
+
+pub fn place(sentence: Size, word: Size = 0) -> Place { Place { sentence, word } }

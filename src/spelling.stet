@@ -1,0 +1,24 @@
+// Comparing and cutting words, however their accents were typed.
+import unicode
+
+// Two spellings are the same form if they have the same key. Case doesn't count, and nor does
+// whether an accent was typed with its letter or after it. The accents themselves do.
+pub fn key(spelling: Str) -> Text {
+  if spelling.is_ascii() { spelling.lower_ascii() } else { unicode.nfc(unicode.lower(spelling)) }
+}
+
+expect key("BE\u{301}") == key("b\u{e9}") and key("bɛ́") != key("bɛ̀")
+
+// Returns the byte offsets where a word may be cut, including both of its ends. None of them
+// separates a letter from its accents.
+pub fn cut_points(word: Str) -> List<Size> {
+  var points: List<Size> = [0], end = 0
+  for letter in unicode.graphemes(word) {
+    end += letter.size
+    points.push(end)
+  }
+
+  points
+}
+
+expect cut_points("tɔ̃́ka") == [0, 1, 7, 8, 9]
