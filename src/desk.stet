@@ -1,5 +1,5 @@
 // The linguist's work, and every way to change it.
-import ./sentence { Morph, Sentence, same_transcription }
+import ./sentence { Morph, Sentence, Word, same_transcription }
 
 pub data Place { sentence: Size = 0, word: Size = 0 }
 
@@ -44,6 +44,33 @@ spec fn Desk.redoes_to(self, sentences: [Sentence]) -> Bool {
 }
 
 pub fn Desk.new(take sentences: List<Sentence>) -> Desk { Desk { sentences } }
+
+pub fn Desk.word(self, place: Place) -> read Word { @sentences[place.sentence].words[place.word] }
+
+pub fn Desk.word_after(self, place: Place) -> Place? {
+  if place.word + 1 < @sentences[place.sentence].words.size {
+    return Place { ..place, word: place.word + 1 }
+  }
+
+  if place.sentence + 1 < @sentences.size { Place { sentence: place.sentence + 1 } } else { none }
+}
+
+pub fn Desk.word_before(self, place: Place) -> Place? {
+  if place.word > 0 { return Place { ..place, word: place.word - 1 } }
+
+  sentence = try Size.of(place.sentence - 1)
+  Place { sentence, word: @sentences[sentence].words.size - 1 }
+}
+
+// From the last word, the search goes on at the first.
+pub fn Desk.unconfirmed_after(self, start: Place) -> Place? {
+  var place = start
+  loop {
+    place = @word_after(place) else Place {}
+    if not @word(place).is_confirmed() { return place }
+    if place == start { return none }
+  }
+}
 
 // Confirms analyses for words of one sentence, as one change. An empty one clears its word.
 pub fn Desk.analyze(edit self, name: Str, place: Place, analyses: [(Size, List<Morph>)]) {

@@ -2,6 +2,10 @@
 import extra/term_ui as ui
 import extra/tui { Frame, Style }
 import ./app { App }
+import ./page { Room, Row }
+
+const margin = 1
+const panel_height = 6
 
 pub fn show(edit app: App) {
   ui.intercept_keys(event => {
@@ -14,10 +18,25 @@ pub fn show(edit app: App) {
   ui.canvas((edit frame) => draw(edit frame, app))
 }
 
+// From the top: the title, the body, a rule, the panel and the help.
 fn draw(edit frame: Frame, app: App) {
-  var column = 1
-  for at, word in app.desk.sentences[app.cursor.sentence].words {
-    frame.put(column, 1, word.with_punctuation(), Style { reverse: at == app.cursor.word })
-    column += tui.display_width(word.with_punctuation()) + 1
+  width = max(frame.columns - 2 * margin, 1)
+  height = max(frame.rows - panel_height - 3, 0)
+  shown = app.page(Room { width, height })
+
+  bar = Style { color: :white, background: :blue, bold: true }
+  frame.put(0, 0, " ".repeat(frame.columns), bar)
+  frame.put(margin, 0, tui.truncate(shown.title, width), bar)
+  put_rows(edit frame, 1, shown.body)
+  frame.put(0, 1 + height, "─".repeat(frame.columns), page.muted)
+  put_rows(edit frame, 2 + height, shown.panel.first_items(panel_height))
+  frame.put(margin, frame.rows - 1, tui.truncate(shown.keys, width), page.muted)
+}
+
+fn put_rows(edit frame: Frame, top: Int, rows: [Row]) {
+  for at, row in rows {
+    for span in row {
+      frame.put(margin + span.column, top + at, span.text, span.style)
+    }
   }
 }

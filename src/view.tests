@@ -1,17 +1,41 @@
-// A Session runs the view with no terminal.
-import ./desk { Desk }
-import ./transcription
-
-fn selection_after(keys: Str) -> Text {
-  var app = App { desk: Desk.new(transcription.parse("ami su.\nnisu bɛ́")) }
-  var session = ui.Session.new((40, 10))
-  session.send_keys(keys)
-  frame = session.render((edit provider) => with ui.View = edit provider { show(edit app) })
-  ui.highlighted_text(frame).trim()
-}
+import ./driver
 
 test "keys move between words and sentences, and stop at the ends" {
-  expect selection_after("h") == "ami" and selection_after("l") == "su."
-  expect selection_after("ll") == "nisu" and selection_after("llllll") == "bɛ́"
-  expect selection_after("jh") == "su." and selection_after("jjk") == "ami"
+  (keys, selected) = each(
+    ("h", "ami"),
+    ("l", "su."),
+    ("ll", "nisu"),
+    ("llllll", "bɛ́"),
+    ("jh", "su."),
+    ("jjk", "ami"),
+    ("G", "nisu"),
+    ("nn", "bɛ́"),
+    ("nnn", "su."),
+  )
+  var user = driver.start("ami:mother su.\nni<1SG-su:drink bɛ́")
+  expect user.selection(keys) == selected
+}
+
+test "words are stacked over morphemes and glosses, and wrap together" {
+  var user = driver.start("tɔ̃́:river-ga>LOC ni<1SG-bɛ́:eat sila")
+  user.size = (25, 20)
+  user.app.desk.translate(user.app.reader.place, "I eat fish at the river.")
+  expected = """
+     tɔ̃́ga        nibɛ́
+     tɔ̃́   -ga    ni -bɛ́
+     river-LOC   1SG-eat
+
+     sila
+     sila
+     ???
+     ‘I eat fish at the
+     river.’
+    """
+  expect user.screen().contains(expected)
+}
+
+test "the cursor's word stays in view in a sentence that's taller than the screen" {
+  var user = driver.start(List.filled_by(60, at => "word{at}").join(" "))
+  user.size = (20, 14)
+  for at in 1..60 { expect user.selection("l") == "word{at}" }
 }

@@ -1,0 +1,64 @@
+// Turns a sentence into rows: each word over its morphemes and their glosses.
+import extra/tui { Style }
+import ./layout { Line, Pair, Stack }
+import ./page { Row, Span }
+import ./sentence { Sentence, Word }
+
+pub const gloss_style = Style { color: :cyan }
+pub const guess_style = Style { color: :yellow, italic: true }
+
+const unknown_gloss = "???"
+
+pub type Part = word | form(Size) | gloss(Size)
+
+pub fn stack(word: Word) -> Stack {
+  pairs: List<Pair> = if word.is_confirmed() {
+    word.morphs.map(morph => Pair { form: morph.form, gloss: morph.entry.gloss })
+  } else {
+    [Pair { form: word.text, gloss: unknown_gloss }]
+  }
+
+  Stack { word: word.with_punctuation(), pairs }
+}
+
+pub fn usual_style(word: Word, part: Part) -> Style {
+  match part {
+    :word => page.bold
+    _ if not word.is_confirmed() => guess_style
+    :form(_) => Style {}
+    :gloss(_) => gloss_style
+  }
+}
+
+// Each line takes four rows, of which the last is blank or starts the translation.
+pub const rows_per_line = 4
+
+// `style` is given a word's position in the sentence, and a part of that word.
+pub fn rows(
+  sentence: Sentence,
+  lines: [Line],
+  width: Size,
+  style: fn(Size, Part) -> Style,
+) -> List<Row> {
+  var out = List<Row>()
+  for line in lines {
+    if not out.is_empty() { out.push([]) }
+    out.push(line.headings.map(heading => {
+      Span { column: heading.column, text: heading.text, style: style(heading.word, :word) }
+    }))
+
+    out.push(line.cells.map(cell => {
+      Span { column: cell.column, text: cell.form, style: style(cell.word, :form(cell.morph)) }
+    }))
+
+    out.push(line.cells.map(cell => {
+      Span { column: cell.column, text: cell.gloss, style: style(cell.word, :gloss(cell.morph)) }
+    }))
+  }
+
+  if not sentence.translation.is_empty() {
+    out.append(page.paragraph("‘{sentence.translation}’", Style { color: :green }, width))
+  }
+
+  out
+}

@@ -1,0 +1,65 @@
+// What a screen is made of: rows of styled text, a panel below them and a line of help.
+import extra/tui { Run, Style, display_width }
+
+pub const muted = Style { dim: true }
+pub const bold = Style { bold: true }
+
+pub data Span { column: Size, text: Text, style: Style }
+pub type Row = List<Span>
+
+// The room for a page's body. The panel is as wide.
+pub data Room { width: Size, height: Size }
+
+pub data Page { title: Text, body: List<Row>, panel: List<Row> = [], keys: Text }
+
+// The rows for one item of a list. If they don't all fit, those from `focus` on matter most.
+pub data Block { rows: List<Row>, focus: Size = 0 }
+
+pub fn span(text: Str, style: Style = Style {}) -> Span { Span { column: 0, text, style } }
+
+// Puts the spans one after another.
+pub fn row(take spans: List<Span>) -> Row {
+  var column = 0
+  for edit each_span in spans {
+    each_span.column = column
+    column += display_width(each_span.text)
+  }
+
+  spans
+}
+
+pub fn paragraph(text: Str, style: Style, width: Size) -> List<Row> {
+  tui.wrap([Run { text }], width).map(runs => {
+    row([span(runs.map(run => run.text).join("").trim_end(), style)])
+  })
+}
+
+// Scrolls a list so that the current item is in view, a third of the way down if it can be. Only
+// the items in view are laid out.
+pub fn window(count: Size, current: Size, height: Size, item: fn(Size) -> Block) -> List<Row> {
+  if count == 0 { return [] }
+
+  block = item(current)
+  if block.rows.size > height {
+    first = (block.focus - height / 3).clamp(0, block.rows.size - height)
+    return copy block.rows[first..first + height]
+  }
+
+  var below = block.rows, next = current + 1
+  while below.size < height and next < count {
+    below.append(item(next).rows)
+    next += 1
+  }
+
+  room_above = max(min(height / 3, height - block.rows.size), height - below.size)
+  var above = List<Row>(), previous = current
+  while above.size < room_above and previous > 0 {
+    previous -= 1
+    above = item(previous).rows + above
+  }
+
+  var rows = copy above.last_items(room_above)
+  rows.append(below)
+  rows.truncate(height)
+  rows
+}
