@@ -1,4 +1,5 @@
 // The linguist's work, and every way to change it.
+import ./lexicon { Lexicon }
 import ./sentence { Morph, Sentence, Word, same_transcription }
 
 pub data Place { sentence: Size = 0, word: Size = 0 }
@@ -9,6 +10,7 @@ pub data Change { name: Text, place: Place, versions: Map<Size, Sentence> }
 
 pub type Desk {
   pub readonly sentences: List<Sentence>,
+  pub readonly lexicon: Lexicon,
   undos: List<Change> = [],
   redos: List<Change> = [],
 }
@@ -43,7 +45,9 @@ spec fn Desk.redoes_to(self, sentences: [Sentence]) -> Bool {
   @redos.last() is some(change) and leads(change, @sentences, sentences)
 }
 
-pub fn Desk.new(take sentences: List<Sentence>) -> Desk { Desk { sentences } }
+pub fn Desk.new(take sentences: List<Sentence>) -> Desk {
+  Desk { lexicon: Lexicon.of(sentences), sentences }
+}
 
 pub fn Desk.word(self, place: Place) -> read Word { @sentences[place.sentence].words[place.word] }
 
@@ -101,7 +105,7 @@ pub fn Desk.undo(edit self) -> (Text, Place)? {
   }
 
   change = try @undos.pop()
-  @redos.push(swap_in(edit @sentences, change))
+  @redos.push(swap_in(edit @sentences, edit @lexicon, change))
   (change.name, change.place)
 }
 
@@ -111,7 +115,7 @@ pub fn Desk.redo(edit self) -> (Text, Place)? {
   }
 
   change = try @redos.pop()
-  @undos.push(swap_in(edit @sentences, change))
+  @undos.push(swap_in(edit @sentences, edit @lexicon, change))
   (change.name, change.place)
 }
 
@@ -132,11 +136,11 @@ fn Desk.make(edit self, change: Change) {
   claim leads(change, old @sentences, @sentences) and @undoes_to(old @sentences)
 
   @redos.clear()
-  @undos.push(swap_in(edit @sentences, change))
+  @undos.push(swap_in(edit @sentences, edit @lexicon, change))
 }
 
 // Makes the change, and returns the one that takes it back.
-fn swap_in(edit sentences: List<Sentence>, change: Change) -> Change {
+fn swap_in(edit sentences: List<Sentence>, edit lexicon: Lexicon, change: Change) -> Change {
   proved require keeps_transcription(change, sentences)
   claim leads(change, old sentences, sentences) and leads(result, sentences, old sentences)
   claim keeps_transcription(result, sentences)
@@ -154,6 +158,7 @@ fn swap_in(edit sentences: List<Sentence>, change: Change) -> Change {
       }
     }
 
+    lexicon.update(sentences[at], version)
     replaced[at] = replace(edit sentences[at], version)
   }
 

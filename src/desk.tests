@@ -23,3 +23,11 @@ test "a new change drops what could be redone, and one that changes nothing isn'
   desk.translate(place(0), "Mother!")
   expect desk.redo() is none
 }
+
+test "the lexicon follows each change and each undo" {
+  var desk = desk_with("ami:mother ami")
+  desk.analyze("gloss", place(0), [(0, morphs("a<3SG-mi:see"))])
+  expect desk.lexicon == Lexicon.of(glossed("a<3SG-mi:see"))
+  _ = desk.undo()
+  expect desk.lexicon == Lexicon.of(glossed("ami:mother"))
+}

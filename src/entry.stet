@@ -7,6 +7,9 @@ pub type Kind = prefix | stem | suffix
 // An entry is known by all three of these, so -ka 'PST' and -ka 'LOC' are different entries.
 pub data Entry { headword: Text, gloss: Text, kind: Kind }
 
+// A key for sorting entries, so that a tie doesn't depend on which was entered first.
+pub fn Entry.order(self) -> (Str, Str, Int) { (@headword, @gloss, Int(@kind)) }
+
 pub fn Kind.hyphenate(self, form: Str) -> Text {
   match self {
     :prefix => "{form}-"
