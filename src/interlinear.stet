@@ -1,21 +1,29 @@
 // Turns a sentence into rows: each word over its morphemes and their glosses.
 import extra/tui { Style }
+import ./guess
 import ./layout { Line, Pair, Stack }
+import ./lexicon { Lexicon }
 import ./page { Row, Span }
 import ./sentence { Sentence, Word }
 
 pub const gloss_style = Style { color: :cyan }
 pub const guess_style = Style { color: :yellow, italic: true }
 
-const unknown_gloss = "???"
-
 pub type Part = word | form(Size) | gloss(Size)
 
-pub fn stack(word: Word) -> Stack {
-  pairs: List<Pair> = if word.is_confirmed() {
+// Stacks a word over its confirmed morphemes, or else over a guess. `choice` is the guess's rank,
+// from 0.
+pub fn stack(word: Word, lexicon: Lexicon, choice: Size = 0) -> Stack {
+  // A guess is marked in the text itself, so it shows without colors and in an export.
+  claim word.is_confirmed() or every pair in result.pairs { pair.gloss.starts_with("?") }
+  claim not result.pairs.is_empty()
+
+  pairs = if word.is_confirmed() {
     word.morphs.map(morph => Pair { form: morph.form, gloss: morph.entry.gloss })
   } else {
-    [Pair { form: word.text, gloss: unknown_gloss }]
+    guess.guesses(lexicon, word.text)[choice].pieces.map(piece => {
+      Pair { form: piece.form, gloss: "?{piece.entry?.gloss else "??"}" }
+    })
   }
 
   Stack { word: word.with_punctuation(), pairs }

@@ -1,6 +1,8 @@
 // What a screen is made of: rows of styled text, a panel below them and a line of help.
 import extra/tui { Run, Style, display_width }
 
+pub const panel_height = 6
+
 pub const muted = Style { dim: true }
 pub const bold = Style { bold: true }
 
@@ -26,6 +28,30 @@ pub fn row(take spans: List<Span>) -> Row {
   }
 
   spans
+}
+
+pub fn pointer(is_current: Bool) -> Span {
+  span(if is_current { "▸" } else { " " }, bold)
+}
+
+// Lines up the spans of each row in columns.
+pub fn columns(take rows: List<List<Span>>) -> List<Row> {
+  var widths = List<Size>()
+  for cells in rows {
+    widths.grow_to(cells.size, 0)
+    for at, cell in cells { widths[at] = max(widths[at], display_width(cell.text)) }
+  }
+
+  for edit cells in rows {
+    for at in 1..cells.size { cells[at].column = cells[at - 1].column + widths[at - 1] + 2 }
+  }
+
+  rows
+}
+
+// A `window` on items of one row each.
+pub fn list(rows: [Row], current: Size, height: Size) -> List<Row> {
+  window(rows.size, current, height, at => Block { rows: [rows[at]] })
 }
 
 pub fn paragraph(text: Str, style: Style, width: Size) -> List<Row> {

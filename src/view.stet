@@ -2,10 +2,9 @@
 import extra/term_ui as ui
 import extra/tui { Frame, Style }
 import ./app { App }
-import ./page { Room, Row }
+import ./page { Room, Row, panel_height }
 
 const margin = 1
-const panel_height = 6
 
 pub fn show(edit app: App) {
   ui.intercept_keys(event => {
@@ -18,7 +17,7 @@ pub fn show(edit app: App) {
   ui.canvas((edit frame) => draw(edit frame, app))
 }
 
-// From the top: the title, the body, a rule, the panel and the help.
+// From the top: the title, the body, a rule with any notice on it, the panel and the help.
 fn draw(edit frame: Frame, app: App) {
   width = max(frame.columns - 2 * margin, 1)
   height = max(frame.rows - panel_height - 3, 0)
@@ -29,6 +28,10 @@ fn draw(edit frame: Frame, app: App) {
   frame.put(margin, 0, tui.truncate(shown.title, width), bar)
   put_rows(edit frame, 1, shown.body)
   frame.put(0, 1 + height, "─".repeat(frame.columns), page.muted)
+  if not app.notice.is_empty() {
+    frame.put(margin, 1 + height, " {app.notice} ", Style { color: :magenta, bold: true })
+  }
+
   put_rows(edit frame, 2 + height, shown.panel.first_items(panel_height))
   frame.put(margin, frame.rows - 1, tui.truncate(shown.keys, width), page.muted)
 }

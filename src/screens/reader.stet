@@ -1,14 +1,17 @@
 // The main screen: the glossed text, with a cursor on one morpheme of one word.
 import extra/tui { Key, Style }
 import /src/desk { Desk, Place }
+import /src/guess { Guess, Piece }
 import /src/interlinear { Part }
 import /src/layout
-import /src/page { Block, Page, Room, Row, span }
-import /src/sentence { Word }
+import /src/page { Block, Page, Room, Row, Span, span }
+import /src/sentence { Morph, Word }
 
 const sentences_per_page = 5
 
-pub data Reader { place: Place = Place {}, morph: Size = 0 }
+// `choice` is the rank of the guess that's shown for the cursor's word. Other words show their
+// best.
+pub data Reader { place: Place = Place {}, morph: Size = 0, choice: Size = 0 }
 
 // Returns false if this isn't a key that moves the cursor.
 pub fn Reader.move(edit self, key: Key, desk: Desk) -> Bool {
@@ -22,8 +25,9 @@ pub fn Reader.move(edit self, key: Key, desk: Desk) -> Bool {
     :home | :char('g') => @go_to_sentence(0, desk)
     :end | :char('G') => @go_to_sentence(desk.sentences.size - 1, desk)
     :char('n') => @go_to(desk.unconfirmed_after(@place) else @place)
-    :char(',') => @morph = (@morph - 1).floor_mod(@morph_count(desk))
-    :char('.') => @morph = (@morph + 1) % @morph_count(desk)
+    :char(',') => @morph = (@morph - 1).floor_mod(@pieces(desk).size)
+    :char('.') => @morph = (@morph + 1) % @pieces(desk).size
+    :tab => @turn_guesses(1, desk)
     else => return false
   }
 
@@ -36,23 +40,57 @@ fn Reader.go_to_sentence(edit self, at: Int, desk: Desk) {
   @go_to(Place { sentence: at.clamp(0, desk.sentences.size - 1) })
 }
 
-fn Reader.morph_count(self, desk: Desk) -> Size { interlinear.stack(desk.word(@place)).pairs.size }
+pub fn Reader.turn_guesses(edit self, step: Int, desk: Desk) {
+  if desk.word(@place).is_confirmed() { return }
+  self = Reader { place: @place, choice: (@choice + step).floor_mod(@guesses(desk).size) }
+}
+
+pub fn Reader.guesses(self, desk: Desk) -> List<Guess> {
+  guess.guesses(desk.lexicon, desk.word(@place).text)
+}
+
+// Returns the morphemes that are shown for the cursor's word.
+pub fn Reader.pieces(self, desk: Desk) -> List<Piece> {
+  word = desk.word(@place)
+  if not word.is_confirmed() { return @guesses(desk)[@choice].pieces }
+  word.morphs.map(morph => Piece { form: morph.form, entry: morph.entry })
+}
+
+// Returns the guesses on show in the cursor's sentence that have no unknown piece, by word.
+pub fn Reader.complete_guesses(self, desk: Desk) -> List<(Size, List<Morph>)> {
+  var complete = List<(Size, List<Morph>)>()
+  for at, word in desk.sentences[@place.sentence].words {
+    if word.is_confirmed() { continue }
+    shown = guess.guesses(desk.lexicon, word.text)[@choice_at(Place { ..@place, word: at })]
+    if guess.as_morphs(shown.pieces) is some(morphs) { complete.push((at, morphs)) }
+  }
+
+  complete
+}
+
+fn Reader.choice_at(self, place: Place) -> Size {
+  if place == @place { @choice } else { 0 }
+}
 
 pub fn Reader.page(self, desk: Desk, room: Room) -> Page {
-  confirmed = desk.sentences.sum(sentence => sentence.words.count(word => word.is_confirmed()))
   total = desk.sentences.sum(sentence => sentence.words.size)
   Page {
-    title: "{confirmed} of {total} words confirmed",
+    title: "{desk.lexicon.word_count} of {total} words confirmed",
     body: page.window(desk.sentences.size, @place.sentence, room.height, at => {
       @block(desk, at, room.width)
     }),
-    keys: "←→ word  ↑↓ sentence  , . morpheme  q quit",
+    panel: @panel(desk),
+    keys: "Enter accept  Tab next guess  x clear  u undo  q quit",
   }
 }
 
 fn Reader.block(self, desk: Desk, at: Size, width: Size) -> Block {
   sentence = desk.sentences[at]
-  lines = layout.lay_out(sentence.words.map(word => interlinear.stack(word)), width)
+  stacks = List.filled_by(sentence.words.size, word => {
+    interlinear.stack(sentence.words[word], desk.lexicon, @choice_at(Place { sentence: at, word }))
+  })
+
+  lines = layout.lay_out(stacks, width)
 
   var rows: List<Row> = [page.row([span("({at + 1})", page.muted)])]
   rows.append(interlinear.rows(sentence, lines, width, (word, part) => {
@@ -76,4 +114,46 @@ fn Reader.style(self, word: Word, place: Place, part: Part) -> Style {
     :word => Style { ..usual, reverse: true }
     :form(morph) | :gloss(morph) => Style { ..usual, underline: morph == @morph }
   }
+}
+
+fn Reader.panel(self, desk: Desk) -> List<Row> {
+  word = desk.word(@place)
+  if not word.is_confirmed() {
+    heading = page.row([span(word.text, page.bold), span(" isn't confirmed. Guesses:")])
+    found = @guesses(desk)
+    return [heading] + page.columns(List.filled_by(found.size, at => @guess_cells(found[at], at)))
+  }
+
+  heading = page.row([span(word.text, page.bold), span(" is confirmed. In the lexicon:")])
+  entries = page.columns(List.filled_by(word.morphs.size, at => {
+    entry = word.morphs[at].entry
+    [
+      page.pointer(at == @morph),
+      span(entry.label()),
+      span(desk.lexicon.describe_variants(entry), page.muted),
+    ]
+  }))
+
+  [heading] + page.list(entries, @morph, page.panel_height - 1)
+}
+
+fn Reader.guess_cells(self, shown: Guess, rank: Size) -> List<Span> {
+  reason = if shown.times_chosen > 0 {
+    "chosen {shown.times_chosen.with_noun("time", "times")}"
+  } else if shown.pieces.all(piece => piece.entry is not none) {
+    "from known pieces"
+  } else {
+    "needs a gloss"
+  }
+
+  [
+    page.pointer(rank == @choice),
+    span("{rank + 1}", page.bold),
+    span(shown.pieces.map(piece => piece.form).join("-"), interlinear.guess_style),
+    span(
+      shown.pieces.map(piece => piece.entry?.gloss else "???").join("-"),
+      interlinear.guess_style,
+    ),
+    span(reason, page.muted),
+  ]
 }
