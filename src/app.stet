@@ -3,22 +3,40 @@ import extra/tui { Event, Key }
 import ./desk { Desk, Place }
 import ./guess
 import ./page { Page, Room }
+import ./screens/glosser { Glosser }
 import ./screens/reader { Reader }
+import ./screens/screen { Outcome, Screen }
+import ./screens/splitter
 import ./sentence { Morph }
 
 pub data App {
   desk: Desk,
   reader: Reader = Reader {},
-  notice: Text = "",  // Shown until the next key.
+  screens: List<Screen> = [],  // Opened over the reader. The last is in front.
+  notice: Text = "",           // Shown until the next key.
   wants_to_quit: Bool = false,
 }
 
 pub fn App.handle(edit self, event: Event) {
   @notice.clear()
+  if not @screens.is_empty() {
+    if event is :key(:escape, _) { return @screens.truncate(@screens.size - 1) }
+    return @carry_out(@screens[@screens.size - 1].handle(event, @desk))
+  }
+
   match event {
     :key(:tab, :shift) => @reader.turn_guesses(-1, @desk)
     :key(key, :plain) => if not @reader.move(key, @desk) { @command(key) }
     else => {}
+  }
+}
+
+fn App.carry_out(edit self, take outcome: Outcome) {
+  match take outcome {
+    :stay => {}
+    :refuse(reason) => @notice = reason
+    :open(next) => @screens.push(next)
+    :confirm(morphs) => @confirm(morphs)
   }
 }
 
@@ -27,6 +45,7 @@ fn App.command(edit self, key: Key) {
     :enter | :char(' ') => @accept(@reader.choice)
     :char(digit) if digit.to_digit(10) is some(rank) and rank > 0 => @accept(rank - 1)
     :char('A') => @accept_sentence()
+    :char('b') => @screens.push(splitter.open(@reader.pieces(@desk)))
     :char('x') => @analyze("clearing", [(@reader.place.word, [])])
     :char('u') => @show_step("Undid", "undo", @desk.undo())
     :char('U') => @show_step("Redid", "redo", @desk.redo())
@@ -39,7 +58,10 @@ fn App.accept(edit self, rank: Size) {
   if @desk.word(@reader.place).is_confirmed() { return @next_word() }
 
   chosen = @reader.guesses(@desk).get(rank) else return
-  @confirm(guess.as_morphs(chosen.pieces) else return)
+  match guess.as_morphs(chosen.pieces) {
+    some(morphs) => @confirm(morphs)
+    none => @screens.push(:glosser(Glosser.for_unknown(chosen.pieces)))
+  }
 }
 
 fn App.accept_sentence(edit self) {
@@ -60,7 +82,12 @@ fn App.next_word(edit self) {
 // The guesses may be different afterward, so the reader starts again from the best.
 fn App.analyze(edit self, name: Str, analyses: [(Size, List<Morph>)]) {
   @desk.analyze(name, @reader.place, analyses)
-  @reader.go_to(@reader.place)
+  @return_to(@reader.place)
+}
+
+fn App.return_to(edit self, place: Place) {
+  @screens.clear()
+  @reader.go_to(place)
 }
 
 fn App.show_step(edit self, done: Str, verb: Str, step: (Text, Place)?) {
@@ -69,4 +96,7 @@ fn App.show_step(edit self, done: Str, verb: Str, step: (Text, Place)?) {
   @notice = "{done} the {name}."
 }
 
-pub fn App.page(self, room: Room) -> Page { @reader.page(@desk, room) }
+pub fn App.page(self, room: Room) -> Page {
+  front = @screens.last() else return @reader.page(@desk, room)
+  front.page(@reader, @desk, room)
+}

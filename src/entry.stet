@@ -10,6 +10,8 @@ pub data Entry { headword: Text, gloss: Text, kind: Kind }
 // A key for sorting entries, so that a tie doesn't depend on which was entered first.
 pub fn Entry.order(self) -> (Str, Str, Int) { (@headword, @gloss, Int(@kind)) }
 
+pub fn Kind.next(self) -> Kind { Kind.all[(Int(self) + 1) % Kind.all.size] }
+
 pub fn Kind.hyphenate(self, form: Str) -> Text {
   match self {
     :prefix => "{form}-"

@@ -1,12 +1,12 @@
 // What a screen is made of: rows of styled text, a panel below them and a line of help.
-import extra/tui { Run, Style, display_width }
+import extra/tui { Editor, Run, Style, display_width }
 
 pub const panel_height = 6
 
 pub const muted = Style { dim: true }
 pub const bold = Style { bold: true }
 
-pub data Span { column: Size, text: Text, style: Style }
+pub data Span { column: Size, text: Text, style: Style, has_cursor: Bool = false }
 pub type Row = List<Span>
 
 // The room for a page's body. The panel is as wide.
@@ -52,6 +52,19 @@ pub fn columns(take rows: List<List<Span>>) -> List<Row> {
 // A `window` on items of one row each.
 pub fn list(rows: [Row], current: Size, height: Size) -> List<Row> {
   window(rows.size, current, height, at => Block { rows: [rows[at]] })
+}
+
+// A line that's being typed, after its label. A long one shows the part that has the cursor.
+pub fn field(label: Str, editor: Editor, width: Size) -> Row {
+  shown_label = tui.truncate(label, width / 2)
+  start = display_width(shown_label)
+  (rows, (column, _)) = editor.visible_rows(width - start, 1)
+  typed = rows.flat_map(runs => runs.map(run => run.text)).join("")
+  [
+    span(shown_label, bold),
+    Span { ..span(tui.without_line_break(typed)), column: start },
+    Span { ..span(""), column: start + column, has_cursor: true },
+  ]
 }
 
 pub fn paragraph(text: Str, style: Style, width: Size) -> List<Row> {

@@ -40,6 +40,7 @@ fn put_rows(edit frame: Frame, top: Int, rows: [Row]) {
   for at, row in rows {
     for span in row {
       frame.put(margin + span.column, top + at, span.text, span.style)
+      if span.has_cursor { frame.cursor = (margin + span.column, top + at) }
     }
   }
 }
