@@ -4,6 +4,7 @@ import ./desk { Desk, Place }
 import ./guess
 import ./page { Page, Room }
 import ./screens/glosser { Glosser }
+import ./screens/prompt { Prompt }
 import ./screens/reader { Reader }
 import ./screens/screen { Outcome, Screen }
 import ./screens/splitter
@@ -37,6 +38,10 @@ fn App.carry_out(edit self, take outcome: Outcome) {
     :refuse(reason) => @notice = reason
     :open(next) => @screens.push(next)
     :confirm(morphs) => @confirm(morphs)
+    :translate(translation) => {
+      @desk.translate(@reader.place, translation)
+      @screens.clear()
+    }
   }
 }
 
@@ -47,6 +52,7 @@ fn App.command(edit self, key: Key) {
     :char('A') => @accept_sentence()
     :char('b') => @screens.push(splitter.open(@reader.pieces(@desk)))
     :char('x') => @analyze("clearing", [(@reader.place.word, [])])
+    :char('t') => @ask_translation()
     :char('u') => @show_step("Undid", "undo", @desk.undo())
     :char('U') => @show_step("Redid", "redo", @desk.redo())
     :char('q') => @wants_to_quit = true
@@ -73,6 +79,11 @@ fn App.accept_sentence(edit self) {
 fn App.confirm(edit self, take morphs: List<Morph>) {
   @analyze("glossing", [(@reader.place.word, morphs)])
   @next_word()
+}
+
+fn App.ask_translation(edit self) {
+  current = @desk.sentences[@reader.place.sentence].translation
+  @screens.push(:prompt(Prompt.new(:translation, current)))
 }
 
 fn App.next_word(edit self) {

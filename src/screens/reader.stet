@@ -80,7 +80,7 @@ pub fn Reader.page(self, desk: Desk, room: Room) -> Page {
       @block(desk, at, room.width)
     }),
     panel: @panel(desk),
-    keys: "Enter accept  Tab next guess  b split  x clear  u undo  q quit",
+    keys: "Enter accept  Tab next guess  b split  t translate  u undo  q quit",
   }
 }
 

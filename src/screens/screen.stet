@@ -5,17 +5,19 @@ import /src/desk { Desk }
 import /src/page { Page, Room }
 import /src/sentence { Morph }
 import ./glosser { Glosser }
+import ./prompt { Prompt }
 import ./reader { Reader }
 import ./splitter { Splitter }
 
-pub type Screen = splitter(Splitter) | glosser(Glosser)
+pub type Screen = splitter(Splitter) | glosser(Glosser) | prompt(Prompt)
 
-pub type Outcome = stay | refuse(Text) | open(Screen) | confirm(List<Morph>)
+pub type Outcome = stay | refuse(Text) | open(Screen) | confirm(List<Morph>) | translate(Text)
 
 pub fn Screen.handle(edit self, event: Event, desk: Desk) -> Outcome {
   match edit self {
     :splitter(state) => state.handle(event)
     :glosser(state) => state.handle(event, desk.lexicon)
+    :prompt(state) => state.handle(event)
   }
 }
 
@@ -24,5 +26,6 @@ pub fn Screen.page(self, reader: Reader, desk: Desk, room: Room) -> Page {
   match self {
     :splitter(state) => state.page(reader.page(desk, room), room)
     :glosser(state) => state.page(reader.page(desk, room), desk.lexicon, room)
+    :prompt(state) => state.page(reader.page(desk, room), room)
   }
 }

@@ -1,0 +1,36 @@
+// Asks for one line of text.
+import unicode
+import extra/tui { Editor, Event }
+import /src/page { Page, Room }
+import ./screen { Outcome }
+
+pub table Question | label: Str {
+  translation      | "Free translation: "
+}
+
+pub type Prompt { question: Question, typed: Editor }
+
+pub fn Prompt.new(question: Question, text: Str = "") -> Prompt {
+  Prompt { question, typed: Editor.with_text(text, []) }
+}
+
+pub fn Prompt.handle(edit self, event: Event) -> Outcome {
+  if event is not :key(:enter, :plain) {
+    _ = @typed.handle_event(event)
+    return :stay
+  }
+
+  // A paste may have brought line breaks.
+  answer = unicode.words(@typed.text()).join(" ")
+  match @question {
+    :translation => :translate(answer)
+  }
+}
+
+pub fn Prompt.page(self, take text: Page, room: Room) -> Page {
+  Page {
+    ..text,
+    panel: [page.field(@question.label, @typed, room.width)],
+    keys: "Enter done  Esc cancel",
+  }
+}
