@@ -82,7 +82,7 @@ fn App.confirm(edit self, take morphs: List<Morph>) {
 }
 
 fn App.ask_translation(edit self) {
-  current = @desk.sentences[@reader.place.sentence].translation
+  current = @desk.sentences[@reader.place.sentence].translation()
   @screens.push(:prompt(Prompt.new(:translation, current)))
 }
 

@@ -3,7 +3,6 @@ import ./desk { Desk, Place }
 import ./entry { Entry, Kind }
 import ./sentence { Morph, Sentence }
 import ./spelling
-import ./transcription
 
 // Reads "su:drink", "ni<1SG" for a prefix or "ka>PST" for a suffix. "ga/ka>PST" is a variant
 // of -ka.
@@ -31,12 +30,12 @@ pub fn glossed(lines: Str) -> List<Sentence> {
       if word.has(':') { morphs(word).map(one => one.form).join("") } else { copy word }
     })
 
-    var sentence = transcription.parse(plain.join(" "))[0]
+    var sentence = Sentence.parse(plain.join(" ")) else continue
     for at, word in words {
       if word.has(':') { sentence.set_morphs(at, morphs(word)) }
     }
 
-    sentences.push(sentence)
+    sentences.push(sentence.moved_to("text", sentences.size + 1, ""))
   }
 
   sentences

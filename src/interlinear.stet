@@ -64,8 +64,8 @@ pub fn rows(
     }))
   }
 
-  if not sentence.translation.is_empty() {
-    out.append(page.paragraph("‘{sentence.translation}’", Style { color: :green }, width))
+  if not sentence.translation().is_empty() {
+    out.append(page.paragraph("‘{sentence.translation()}’", Style { color: :green }, width))
   }
 
   out

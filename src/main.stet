@@ -37,7 +37,7 @@ fn run_on_screen(edit app: App) -> ui.Ending {
 fn main() -> u8 {
   options = cli.read<Options>("glossdesk") catch e { return cli.report(e) }
   contents = io.read_text(options.text.path()) catch e { return io.report(1, "glossdesk: {e}") }
-  var app = App { desk: Desk.new(transcription.parse(contents)) }
+  var app = App { desk: Desk.new(transcription.parse(options.text.text(), contents)) }
   if app.desk.sentences.is_empty() { return io.report(1, "glossdesk: there are no sentences") }
 
   ending = run_on_screen(edit app) catch e {

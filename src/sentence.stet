@@ -24,17 +24,37 @@ pub fn Word.is_confirmed(self) -> Bool { not @morphs.is_empty() }
 pub fn Word.with_punctuation(self) -> Text { "{@before}{@text}{@after}" }
 
 pub type Sentence {
+  pub readonly source: Text = "",  // The name of the file that it came from.
+  // Its place in that file, from 1, or none if it's no longer there.
+  pub readonly number: Size? = none,
   pub readonly line: Text,  // Exactly as it was transcribed.
   pub readonly words: List<Word>,
-  pub readonly translation: Text,
+  pub readonly given_translation: Text = "",   // From the file.
+  pub readonly own_translation: Text? = none,  // Typed at the desk.
 }
   claim @words.size > 0
 
 // Returns none for a blank line.
-pub fn Sentence.parse(line: Str, translation: Str = "") -> Sentence? {
+pub fn Sentence.parse(line: Str) -> Sentence? {
   words = split_words(line)
   if words.is_empty() { return none }
-  Sentence { line, words, translation }
+  Sentence { line, words }
+}
+
+pub fn Sentence.moved_to(self, source: Str, number: Size?, given_translation: Str) -> Sentence {
+  Sentence { ..self, source, number, given_translation }
+}
+
+pub fn Sentence.translation(self) -> Str {
+  if @own_translation is some(own) { own } else { @given_translation }
+}
+
+pub fn Sentence.label(self) -> Text {
+  if @number is some(number) { "{@source} {number}" } else { "{@source} (no longer in the file)" }
+}
+
+pub fn Sentence.has_work(self) -> Bool {
+  @own_translation is not none or @words.any(word => word.is_confirmed())
 }
 
 // Whether two sentences are the same, apart from their analyses and translations.
@@ -58,7 +78,7 @@ pub fn Sentence.set_morphs(edit self, word: Size, take morphs: List<Morph>) {
 pub fn Sentence.set_translation(edit self, translation: Str) {
   claim same_transcription(self, old self)
 
-  @translation = translation
+  @own_translation = if translation == @given_translation { none } else { copy translation }
 }
 
 fn is_punctuation(char: Char) -> Bool { punctuation.chars.any(mark => mark == char) }

@@ -1,5 +1,46 @@
+import ./fixtures { morphs }
+
 test "a line is a sentence, and a tab starts its translation" {
-  sentences = parse("\u{feff}ami  su.\tMother drinks.\r\n\r\n\tnisu\n")
+  sentences = parse("a.txt", "\u{feff}ami  su.\tMother drinks.\r\n\r\n\tnisu\n")
   expect sentences.map(found => found.line) == ["ami  su.", "nisu"]
-  expect sentences.map(found => found.translation) == ["Mother drinks.", ""]
+  expect sentences.map(found => copy found.translation()) == ["Mother drinks.", ""]
+}
+
+fn labels(sentences: [Sentence]) -> List<Text> {
+  sentences.map(one => "{one.label()} {one.line}{if one.has_work() { "*" } else { "" }}")
+}
+
+test "work follows its lines when their file is edited or renamed" {
+  var sentences = parse("a", "ami\nsu\nnisu") + parse("b", "su")
+  sentences[0].set_morphs(0, morphs("ami:mother"))
+  sentences[1].set_translation("Drink!")
+
+  expect merge(edit sentences, parse("a", "tɔ̃\nsu\tSip!")) == 0
+  expect labels(sentences) == ["a 1 tɔ̃", "a 2 su*", "a (no longer in the file) ami*", "b 1 su"]
+  expect sentences[1].translation() == "Drink!"
+
+  expect merge(edit sentences, parse("c", "tɔ̃\nsu")) == 0
+  expect merge(edit sentences, parse("c", "ami\nsu")) == 0
+  expect merge(edit sentences, parse("d", "ami")) == 3
+  expect labels(sentences) == ["c 1 ami*", "c 2 su*", "b 1 su", "d 1 ami"]
+}
+
+type Name = a | b | c
+type Lines = List<Name> where 1 <= it.size <= 5
+
+test "whatever files are opened, no work is lost or doubled" (files: List<(Name, Lines, u8)>) {
+  var sentences = List<Sentence>(), work = Set<(Text, Text)>()
+  for step, (name, lines, choice) in files.first_items(12) {
+    start = merge(edit sentences, parse(name.name, lines.map(line => line.name).join("\n")))
+    for at, line in lines { expect sentences[start + at].line == line.name }
+
+    found = sentences.filter_map(one => (one.line, try one.own_translation))
+    expect found.size == work.size and Set.of(found) == work
+
+    edit chosen = sentences[start + Int(choice) % lines.size]
+    if not chosen.has_work() {
+      chosen.set_translation("{step}")
+      work.add((chosen.line, "{step}"))
+    }
+  }
 }

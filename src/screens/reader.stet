@@ -92,7 +92,7 @@ fn Reader.block(self, desk: Desk, at: Size, width: Size) -> Block {
 
   lines = layout.lay_out(stacks, width)
 
-  var rows: List<Row> = [page.row([span("({at + 1})", page.muted)])]
+  var rows: List<Row> = [page.row([span(sentence.label(), page.muted)])]
   rows.append(interlinear.rows(sentence, lines, width, (word, part) => {
     @style(sentence.words[word], Place { sentence: at, word }, part)
   }))
