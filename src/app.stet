@@ -10,13 +10,34 @@ import ./screens/screen { Outcome, Screen }
 import ./screens/splitter
 import ./sentence { Morph }
 
+// Something that only main can do.
+pub type Request = quit
+
 pub data App {
   desk: Desk,
   reader: Reader = Reader {},
   screens: List<Screen> = [],  // Opened over the reader. The last is in front.
   notice: Text = "",           // Shown until the next key.
-  wants_to_quit: Bool = false,
+  request: Request? = none,
+  saved_revision: Int = 0,
+  save_problem: Text? = none,
 }
+
+// Starts at the first unconfirmed word from `start` on.
+pub fn App.new(take desk: Desk, start: Place) -> App {
+  place = if desk.word(start).is_confirmed() {
+    desk.unconfirmed_after(start) else start
+  } else {
+    start
+  }
+
+  App {
+    desk,
+    reader: Reader { place: if place.sentence < start.sentence { start } else { place } },
+  }
+}
+
+pub fn App.is_saved(self) -> Bool { @saved_revision == @desk.revision }
 
 pub fn App.handle(edit self, event: Event) {
   @notice.clear()
@@ -55,7 +76,7 @@ fn App.command(edit self, key: Key) {
     :char('t') => @ask_translation()
     :char('u') => @show_step("Undid", "undo", @desk.undo())
     :char('U') => @show_step("Redid", "redo", @desk.redo())
-    :char('q') => @wants_to_quit = true
+    :char('q') => @request = :quit
     else => {}
   }
 }

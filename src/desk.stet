@@ -11,6 +11,7 @@ pub data Change { name: Text, place: Place, versions: Map<Size, Sentence> }
 pub type Desk {
   pub readonly sentences: List<Sentence>,
   pub readonly lexicon: Lexicon,
+  pub readonly revision: Int = 0,  // Goes up at each change, undo and redo.
   undos: List<Change> = [],
   redos: List<Change> = [],
 }
@@ -106,6 +107,7 @@ pub fn Desk.undo(edit self) -> (Text, Place)? {
 
   change = try @undos.pop()
   @redos.push(swap_in(edit @sentences, edit @lexicon, change))
+  @revision += 1
   (change.name, change.place)
 }
 
@@ -116,6 +118,7 @@ pub fn Desk.redo(edit self) -> (Text, Place)? {
 
   change = try @redos.pop()
   @undos.push(swap_in(edit @sentences, edit @lexicon, change))
+  @revision += 1
   (change.name, change.place)
 }
 
@@ -137,6 +140,7 @@ fn Desk.make(edit self, change: Change) {
 
   @redos.clear()
   @undos.push(swap_in(edit @sentences, edit @lexicon, change))
+  @revision += 1
 }
 
 // Makes the change, and returns the one that takes it back.

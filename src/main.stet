@@ -1,4 +1,4 @@
-// glossdesk TEXT
+// glossdesk [--desk FOLDER] [TEXT...]
 //
 // An editor for interlinear glossing.
 import cli
@@ -7,25 +7,69 @@ import screen_io { ScreenIo }
 import terminal
 import extra/term_ui as ui
 import ./app { App }
-import ./desk { Desk }
+import ./desk { Desk, Place }
+import ./store { Failure, Store }
 import ./transcription
 import ./view
 
-// Splits transcribed sentences into glossed morphemes.
-data Options { text: cli.File }
+// Splits transcribed sentences into glossed morphemes. Press ? in the editor for its keys.
+data Options {
+  desk: cli.File?,        // where work is kept (default: glossing)
+  texts: List<cli.File>,  // a sentence on each line, and perhaps a tab and its translation
+}
 
-Options is cli.Cli { text as "TEXT" }
+Options is cli.Cli { desk as "-d --desk FOLDER", texts as "TEXT" }
 
 // How long the program has to finish after a signal such as SIGTERM.
 const time_to_stop = 5s
+const save_interval = 1s
+
+// Starts at the first unconfirmed word of the last text that's named.
+fn open_desk(store: Store, texts: [cli.File]) -> App {
+  var sentences = store.load(), start = 0
+  for text in texts {
+    start = transcription.merge(edit sentences, store.read_text(text.path()))
+  }
+
+  if sentences.is_empty() {
+    fail Failure { message: "this desk has no sentences, so name a TEXT" }
+  }
+
+  App.new(Desk.new(sentences), Place { sentence: start })
+}
+
+fn save(store: Store, edit app: App) {
+  if app.is_saved() { return }
+  store.save(app.desk.sentences)
+  app.saved_revision = app.desk.revision
+}
+
+// After a failure the work is still in memory, so the session goes on and the save is tried again.
+fn try_saving(store: Store, edit app: App) {
+  app.save_problem = none
+  save(store, edit app) catch e { app.save_problem = "{e}" }
+}
+
+// Does the work that needs the disk or the terminal.
+fn attend(store: Store, edit app: App) {
+  if not app.is_saved() and ui.every("save", save_interval) { try_saving(store, edit app) }
+
+  match app.request.take() else return {
+    :quit => {
+      try_saving(store, edit app)
+      if app.is_saved() { return ui.quit() }
+      app.notice = "Your work isn't saved. Ctrl-C quits anyway."
+    }
+  }
+}
 
 // The state holds the whole corpus, so this doesn't use `ui.run`, which copies it at every key.
-fn run_on_screen(edit app: App) -> ui.Ending {
+fn run_on_screen(store: Store, edit app: App) -> ui.Ending {
   options = ui.Options { uses_mouse: false, uses_alt: false }
   (ending, received) = terminal.full_screen(time_to_stop, screen => with ScreenIo = screen.io() {
     ui.run_without_undo(options, (edit provider) => with ui.View = edit provider {
       view.show(edit app)
-      if app.wants_to_quit { ui.quit() }
+      attend(store, edit app)
     })
   })
 
@@ -34,14 +78,31 @@ fn run_on_screen(edit app: App) -> ui.Ending {
   ending
 }
 
+fn run(options: Options) -> ui.Ending {
+  store = Store.open(if options.desk is some(folder) { folder.path() } else { "glossing" })
+  var app = open_desk(store, options.texts)
+  ending = run_on_screen(store, edit app) catch e {
+    save_at_exit(store, edit app)
+    fail Failure { message: "can't use the terminal: {e}" }
+  }
+
+  save_at_exit(store, edit app)
+  ending
+}
+
+fn save_at_exit(store: Store, edit app: App) {
+  save(store, edit app) catch e {
+    fail Failure { message: "the latest changes weren't saved: {e}" }
+  }
+}
+
 fn main() -> u8 {
   options = cli.read<Options>("glossdesk") catch e { return cli.report(e) }
-  contents = io.read_text(options.text.path()) catch e { return io.report(1, "glossdesk: {e}") }
-  var app = App { desk: Desk.new(transcription.parse(options.text.text(), contents)) }
-  if app.desk.sentences.is_empty() { return io.report(1, "glossdesk: there are no sentences") }
-
-  ending = run_on_screen(edit app) catch e {
-    return io.report(1, "glossdesk: can't use the terminal: {e}")
+  ending = run(options) catch e {
+    return match e {
+      Failure(failure) => io.report(1, "glossdesk: {failure.message}")
+      io.Error(reason) => io.report(1, "glossdesk: {reason}")
+    }
   }
 
   match ending {

@@ -1,6 +1,8 @@
 // These tests run the real main on a simulated machine.
 import extra/tui
-import server/scenarios { HostProcess, becomes_true, run_command, start_command }
+import server/scenarios {
+  HostProcess, becomes_true, main_host, read_file, run_command, start_command, write_file,
+}
 
 const story = "ami su.\tMother drinks.\nnisu bɛ́.\n"
 
@@ -40,9 +42,108 @@ test "it says why it can't start" with scenarios {
     (arguments, reason) = each(
       ("story.txt", "can't use the terminal"),
       ("missing.txt", "no such file"),
-      ("empty.txt", "no sentences"),
+      ("empty.txt", "has no sentences"),
+      ("", "name a TEXT"),
     )
     outcome = run_command(arguments)
     expect outcome.exit_code == 1 and outcome.stderr.contains(reason)
+  })
+}
+
+fn finish(process: HostProcess) {
+  process.type_text("q")
+  expect process.wait_for_exit(2s) == 0
+}
+
+test "work is there next time, however the session ended" with scenarios {
+  with_story(() => {
+    first = open("story.txt")
+    press(first, "\rmother\r", "1 of 4")
+    match each("q", "Ctrl-C", "hangup", "kill") {
+      "q" => first.type_text("q")
+      "Ctrl-C" => first.type_text("\x03")
+      "hangup" => first.signal(:hup)
+      else => {
+        scenarios.wait(1500ms)
+        first.signal(:kill)
+      }
+    }
+
+    expect first.wait_for_exit(10s) is not none
+    press(open(each("", "./story.txt")), "", "su isn't confirmed")
+    expect read_file("story.txt") == story
+  })
+}
+
+test "texts on one desk share its lexicon" with scenarios {
+  with_story(() => {
+    first = open("--desk field story.txt")
+    press(first, "\rmother\r", "1 of 4")
+    finish(first)
+
+    write_file("song.txt", "su. Ami")
+    press(open("--desk field song.txt"), "", "?mother")
+  })
+}
+
+test "a second session is kept out while the first goes on" with scenarios {
+  with_story(() => {
+    first = open("story.txt")
+    second = run_command("story.txt", has_terminal: true)
+    expect second.exit_code == 1 and (second.stdout + second.stderr).contains("another session")
+    press(first, "\rmother\r", "1 of 4")
+    finish(first)
+    press(open(""), "", "1 of 4")
+  })
+}
+
+test "damaged work is reported and left alone" with scenarios {
+  with_story(() => {
+    first = open("story.txt")
+    press(first, "\rmother\r", "1 of 4")
+    finish(first)
+
+    saved = read_file("glossing/work.json") else ""
+    damaged = each(
+      saved[..20],
+      saved.replace(`"form":"ami"`, `"form":"amu"`),
+      saved.replace("gloss", "new"),
+    )
+    write_file("glossing/work.json", damaged)
+    outcome = run_command("story.txt")
+    expect outcome.exit_code == 1 and outcome.stderr.contains("damaged")
+    expect read_file("glossing/work.json") == damaged
+  })
+}
+
+test "on a full disk q doesn't quit, and the work is saved once there's room" with scenarios {
+  with_story(() => {
+    process = open("story.txt")
+    main_host().edit_disk(disk => disk.free_bytes = 0)
+    press(process, "\rmother\r", "Not saved")
+    press(process, "q", "Your work isn't saved")
+    main_host().edit_disk(disk => disk.free_bytes = 1 << 20)
+    press(process, "", "1 of 4")
+    expect read_file("glossing/work.json") is some(saved) and saved.contains("mother")
+  })
+}
+
+test "whatever fails during a save, earlier work survives" with scenarios {
+  with_story(() => {
+    first = open("story.txt")
+    press(first, "\rmother\r", "1 of 4")
+    finish(first)
+
+    second = open("story.txt")
+    simulate(() => {
+      second.type_text("\rdrink\rq")
+      _ = second.wait_for_exit(5s)
+    })
+
+    is_acknowledged = second.exit_code() == 0
+    second.signal(:kill)
+    _ = second.wait_for_exit(5s)
+    shown = screen(open(""))
+    expect shown.contains("2 of 4") or (shown.contains("1 of 4") and not is_acknowledged)
   })
 }

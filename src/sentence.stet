@@ -1,4 +1,5 @@
 // A transcribed sentence, and the analyses that the linguist has confirmed for its words.
+import json { Json }
 import unicode
 import ./entry { Entry }
 
@@ -33,6 +34,9 @@ pub type Sentence {
   pub readonly own_translation: Text? = none,  // Typed at the desk.
 }
   claim @words.size > 0
+
+pub Word is Json
+pub Sentence is Json
 
 // Returns none for a blank line.
 pub fn Sentence.parse(line: Str) -> Sentence? {

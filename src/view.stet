@@ -1,6 +1,6 @@
 // Draws the screen.
 import extra/term_ui as ui
-import extra/tui { Frame, Style }
+import extra/tui { Color, Frame, Style }
 import ./app { App }
 import ./page { Room, Row, panel_height }
 
@@ -23,9 +23,7 @@ fn draw(edit frame: Frame, app: App) {
   height = max(frame.rows - panel_height - 3, 0)
   shown = app.page(Room { width, height })
 
-  bar = Style { color: :white, background: :blue, bold: true }
-  frame.put(0, 0, " ".repeat(frame.columns), bar)
-  frame.put(margin, 0, tui.truncate(shown.title, width), bar)
+  draw_title(edit frame, shown.title, app)
   put_rows(edit frame, 1, shown.body)
   frame.put(0, 1 + height, "─".repeat(frame.columns), page.muted)
   if not app.notice.is_empty() {
@@ -34,6 +32,17 @@ fn draw(edit frame: Frame, app: App) {
 
   put_rows(edit frame, 2 + height, shown.panel.first_items(panel_height))
   frame.put(margin, frame.rows - 1, tui.truncate(shown.keys, width), page.muted)
+}
+
+fn draw_title(edit frame: Frame, title: Str, app: App) {
+  (text, background): (Text, Color) = match app.save_problem {
+    some(problem) => ("Not saved: {problem}", :red)
+    none => (if app.is_saved() { copy title } else { "{title} *" }, :blue)
+  }
+
+  bar = Style { color: :white, background, bold: true }
+  frame.put(0, 0, " ".repeat(frame.columns), bar)
+  frame.put(margin, 0, tui.truncate(text, max(frame.columns - margin, 0)), bar)
 }
 
 fn put_rows(edit frame: Frame, top: Int, rows: [Row]) {

@@ -1,0 +1,69 @@
+// The desk's folder, where work is kept between sessions.
+import io
+import json { Json }
+import ./sentence { Sentence }
+import ./transcription
+
+pub data Failure { message: LogLine }
+
+// The lexicon isn't saved, since it follows from the sentences.
+data Work { sentences: List<Sentence> }
+
+Work is Json { is_saved = true }
+
+// The lock keeps out a second session, whose saves would overwrite this one's.
+pub type Store { folder: Path, lock: io.Lock }
+
+pub fn Store.open(folder: Path) -> Store {
+  io.make_folders(folder)
+  lock = io.lock("{folder}/", 0s) catch io.Error { reason: :busy, .. } {
+    fail Failure { message: "this desk is open in another session" }
+  }
+
+  Store { folder, lock }
+}
+
+fn Store.work_file(self) -> Path { "{@folder}/work.json" }
+
+pub fn Store.load(self) -> List<Sentence> {
+  saved = io.read(@work_file()) catch io.Error { reason: :missing, .. } { return [] }
+  work = json.decode_saved<Work>(saved) catch e {
+    fail Failure { message: "the desk's work.json is damaged, and was left as it is: {e}" }
+  }
+
+  work.sentences
+}
+
+pub fn Store.save(self, sentences: [Sentence]) {
+  io.save(@work_file(), json.encode(Work { sentences }))
+}
+
+// Returns the sentences of a transcription, of which there's at least one.
+pub fn Store.read_text(self, file: Path) -> List<Sentence> {
+  if io.is_same_file(file, @work_file()) {
+    fail Failure { message: "{file.display()} is one of the desk's own files" }
+  }
+
+  contents = io.read_text(file)
+  name = text_name(io.real_path(@folder), io.real_path(file))
+  sentences = transcription.parse(name, contents)
+  if sentences.is_empty() {
+    fail Failure { message: "{file.display()} has no sentences" }
+  }
+
+  sentences
+}
+
+// A text is named by the way to it from the folder that the desk is in. That doesn't depend on
+// where the program was started, and stays the same if the desk and its texts are moved together.
+fn text_name(desk: Str, file: Str) -> Text {
+  home = desk.cut_last('/').0.split('/').list()
+  steps = file.split('/').list()
+  var shared = 0
+  while shared < min(home.size, steps.size - 1) and home[shared] == steps[shared] { shared += 1 }
+  "../".repeat(home.size - shared) + steps[shared..].join("/")
+}
+
+expect text_name("/field/glossing", "/field/day1/a.txt") == "day1/a.txt"
+expect text_name("/field/work/glossing", "/field/a.txt") == "../a.txt"
+expect text_name("/glossing", "/a.txt") == "a.txt"
