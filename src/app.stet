@@ -3,6 +3,7 @@ import extra/tui { Event, Key }
 import ./desk { Desk, Place }
 import ./guess
 import ./page { Page, Room }
+import ./screens/concordance { Concordance }
 import ./screens/glosser { Glosser }
 import ./screens/prompt { Prompt }
 import ./screens/reader { Reader }
@@ -59,6 +60,10 @@ fn App.carry_out(edit self, take outcome: Outcome) {
     :refuse(reason) => @notice = reason
     :open(next) => @screens.push(next)
     :confirm(morphs) => @confirm(morphs)
+    :jump(hit) => {
+      @return_to(hit.place)
+      @reader.morph = hit.morph else 0
+    }
     :translate(translation) => {
       @desk.translate(@reader.place, translation)
       @screens.clear()
@@ -74,6 +79,8 @@ fn App.command(edit self, key: Key) {
     :char('b') => @screens.push(splitter.open(@reader.pieces(@desk)))
     :char('x') => @analyze("clearing", [(@reader.place.word, [])])
     :char('t') => @ask_translation()
+    :char('c') => @open_concordance()
+    :char('/') => @screens.push(:prompt(Prompt.new(:search)))
     :char('u') => @show_step("Undid", "undo", @desk.undo())
     :char('U') => @show_step("Redid", "redo", @desk.redo())
     :char('q') => @request = :quit
@@ -105,6 +112,15 @@ fn App.confirm(edit self, take morphs: List<Morph>) {
 fn App.ask_translation(edit self) {
   current = @desk.sentences[@reader.place.sentence].translation()
   @screens.push(:prompt(Prompt.new(:translation, current)))
+}
+
+// A piece with no entry has no uses yet, so the nearest thing is a search for its spelling.
+fn App.open_concordance(edit self) {
+  piece = @reader.pieces(@desk)[@reader.morph]
+  @screens.push(:concordance(match piece.entry {
+    some(entry) => Concordance.of_entry(entry, @desk)
+    none => Concordance.of_query(piece.form, @desk)
+  }))
 }
 
 fn App.next_word(edit self) {

@@ -34,6 +34,11 @@ pub fn lay_out(stacks: [Stack], width: Size) -> List<Line> {
   lines
 }
 
+// Returns the position of the line where a morpheme starts.
+pub fn line_of(lines: [Line], word: Size, morph: Size) -> Size? {
+  lines.find_where(line => line.cells.any(cell => cell.word == word and cell.morph == morph))
+}
+
 // Lays out one word by itself, which usually takes one line.
 fn word_parts(word: Size, stack: Stack, width: Size) -> List<Line> {
   var cells = List<Cell>()

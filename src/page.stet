@@ -1,7 +1,9 @@
 // What a screen is made of: rows of styled text, a panel below them and a line of help.
-import extra/tui { Editor, Run, Style, display_width }
+import extra/tui { Editor, Key, Run, Style, display_width }
 
 pub const panel_height = 6
+
+const items_per_page = 10
 
 pub const muted = Style { dim: true }
 pub const bold = Style { bold: true }
@@ -52,6 +54,21 @@ pub fn columns(take rows: List<List<Span>>) -> List<Row> {
 // A `window` on items of one row each.
 pub fn list(rows: [Row], current: Size, height: Size) -> List<Row> {
   window(rows.size, current, height, at => Block { rows: [rows[at]] })
+}
+
+// Returns the item that a key moves to, or none if it isn't a key for moving in a list.
+pub fn move_in_list(key: Key, current: Size, count: Size) -> Size? {
+  target = match key {
+    :up | :char('k') => current - 1
+    :down | :char('j') => current + 1
+    :page_up => current - items_per_page
+    :page_down => current + items_per_page
+    :home | :char('g') => 0
+    :end | :char('G') => count - 1
+    else => return none
+  }
+
+  max(min(target, count - 1), 0)
 }
 
 // A line that's being typed, after its label. A long one shows the part that has the cursor.

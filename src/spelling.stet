@@ -9,6 +9,20 @@ pub fn key(spelling: Str) -> Text {
 
 expect key("BE\u{301}") == key("b\u{e9}") and key("bɛ́") != key("bɛ̀")
 
+// A key for searching, in which accents don't count either.
+pub fn loose_key(text: Str) -> Text {
+  if text.is_ascii() { return text.lower_ascii() }
+
+  var bare = ""
+  for char in unicode.nfd(unicode.fold_simple(text)).chars {
+    if unicode.category(char) != :nonspacing_mark { bare.push_char(char) }
+  }
+
+  bare
+}
+
+expect loose_key("Tɔ̃́L\u{e9}") == "tɔle"
+
 // Returns the byte offsets where a word may be cut, including both of its ends. None of them
 // separates a letter from its accents.
 pub fn cut_points(word: Str) -> List<Size> {

@@ -1,11 +1,14 @@
 // Asks for one line of text.
 import unicode
 import extra/tui { Editor, Event }
+import /src/desk { Desk }
 import /src/page { Page, Room }
+import ./concordance { Concordance }
 import ./screen { Outcome }
 
 pub table Question | label: Str {
   translation      | "Free translation: "
+  search           | "Search words, glosses and translations: "
 }
 
 pub type Prompt { question: Question, typed: Editor }
@@ -14,7 +17,7 @@ pub fn Prompt.new(question: Question, text: Str = "") -> Prompt {
   Prompt { question, typed: Editor.with_text(text, []) }
 }
 
-pub fn Prompt.handle(edit self, event: Event) -> Outcome {
+pub fn Prompt.handle(edit self, event: Event, desk: Desk) -> Outcome {
   if event is not :key(:enter, :plain) {
     _ = @typed.handle_event(event)
     return :stay
@@ -24,6 +27,7 @@ pub fn Prompt.handle(edit self, event: Event) -> Outcome {
   answer = unicode.words(@typed.text()).join(" ")
   match @question {
     :translation => :translate(answer)
+    :search => :open(:concordance(Concordance.of_query(answer, desk)))
   }
 }
 

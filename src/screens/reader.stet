@@ -7,8 +7,6 @@ import /src/layout
 import /src/page { Block, Page, Room, Row, Span, span }
 import /src/sentence { Morph, Word }
 
-const sentences_per_page = 5
-
 // `choice` is the rank of the guess that's shown for the cursor's word. Other words show their
 // best.
 pub data Reader { place: Place = Place {}, morph: Size = 0, choice: Size = 0 }
@@ -18,27 +16,20 @@ pub fn Reader.move(edit self, key: Key, desk: Desk) -> Bool {
   match key {
     :left | :char('h') => @go_to(desk.word_before(@place) else @place)
     :right | :char('l') => @go_to(desk.word_after(@place) else @place)
-    :up | :char('k') => @go_to_sentence(@place.sentence - 1, desk)
-    :down | :char('j') => @go_to_sentence(@place.sentence + 1, desk)
-    :page_up => @go_to_sentence(@place.sentence - sentences_per_page, desk)
-    :page_down => @go_to_sentence(@place.sentence + sentences_per_page, desk)
-    :home | :char('g') => @go_to_sentence(0, desk)
-    :end | :char('G') => @go_to_sentence(desk.sentences.size - 1, desk)
     :char('n') => @go_to(desk.unconfirmed_after(@place) else @place)
     :char(',') => @morph = (@morph - 1).floor_mod(@pieces(desk).size)
     :char('.') => @morph = (@morph + 1) % @pieces(desk).size
     :tab => @turn_guesses(1, desk)
-    else => return false
+    else => {
+      sentence = page.move_in_list(key, @place.sentence, desk.sentences.size) else return false
+      @go_to(Place { sentence })
+    }
   }
 
   true
 }
 
 pub fn Reader.go_to(edit self, place: Place) { self = Reader { place } }
-
-fn Reader.go_to_sentence(edit self, at: Int, desk: Desk) {
-  @go_to(Place { sentence: at.clamp(0, desk.sentences.size - 1) })
-}
 
 pub fn Reader.turn_guesses(edit self, step: Int, desk: Desk) {
   if desk.word(@place).is_confirmed() { return }
@@ -80,7 +71,7 @@ pub fn Reader.page(self, desk: Desk, room: Room) -> Page {
       @block(desk, at, room.width)
     }),
     panel: @panel(desk),
-    keys: "Enter accept  Tab next guess  b split  t translate  u undo  q quit",
+    keys: "Enter accept  Tab next guess  b split  c uses  u undo  q quit",
   }
 }
 
@@ -99,10 +90,7 @@ fn Reader.block(self, desk: Desk, at: Size, width: Size) -> Block {
 
   rows.push([])
 
-  line = lines.find_where(one => {
-    one.cells.any(cell => cell.word == @place.word and cell.morph == @morph)
-  })
-
+  line = layout.line_of(lines, @place.word, @morph)
   Block { rows, focus: if line is some(found) { 2 + found * interlinear.rows_per_line } else { 0 } }
 }
 

@@ -3,21 +3,30 @@
 import extra/tui { Event }
 import /src/desk { Desk }
 import /src/page { Page, Room }
+import /src/search { Hit }
 import /src/sentence { Morph }
+import ./concordance { Concordance }
 import ./glosser { Glosser }
 import ./prompt { Prompt }
 import ./reader { Reader }
 import ./splitter { Splitter }
 
-pub type Screen = splitter(Splitter) | glosser(Glosser) | prompt(Prompt)
+pub type Screen = splitter(Splitter) | glosser(Glosser) | prompt(Prompt) | concordance(Concordance)
 
-pub type Outcome = stay | refuse(Text) | open(Screen) | confirm(List<Morph>) | translate(Text)
+pub type Outcome =
+  | stay
+  | refuse(Text)
+  | open(Screen)
+  | confirm(List<Morph>)
+  | translate(Text)
+  | jump(Hit)
 
 pub fn Screen.handle(edit self, event: Event, desk: Desk) -> Outcome {
   match edit self {
     :splitter(state) => state.handle(event)
     :glosser(state) => state.handle(event, desk.lexicon)
-    :prompt(state) => state.handle(event)
+    :prompt(state) => state.handle(event, desk)
+    :concordance(state) => state.handle(event)
   }
 }
 
@@ -27,5 +36,6 @@ pub fn Screen.page(self, reader: Reader, desk: Desk, room: Room) -> Page {
     :splitter(state) => state.page(reader.page(desk, room), room)
     :glosser(state) => state.page(reader.page(desk, room), desk.lexicon, room)
     :prompt(state) => state.page(reader.page(desk, room), room)
+    :concordance(state) => state.page(desk, room)
   }
 }

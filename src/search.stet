@@ -1,0 +1,51 @@
+// Finds the uses of an entry, or of some text.
+import ./desk { Place }
+import ./entry { Entry }
+import ./sentence { Sentence, Word }
+import ./spelling
+
+// `morph` is none if the whole word was found.
+pub data Hit { place: Place, morph: Size? = none }
+
+// Returns the confirmed uses of an entry in any of its forms, in the order of the texts.
+pub fn uses_of(entry: Entry, sentences: [Sentence]) -> List<Hit> {
+  var hits = List<Hit>()
+  for at, sentence in sentences {
+    for word, found in sentence.words {
+      for morph, use in found.morphs {
+        if use.entry == entry {
+          hits.push(Hit { place: Place { sentence: at, word }, morph })
+        }
+      }
+    }
+  }
+
+  hits
+}
+
+// Returns the words whose spelling or confirmed gloss contains the query, ignoring case and
+// accents. A sentence that only has it across words or in its translation is found at its first
+// word.
+pub fn matches(query: Str, sentences: [Sentence]) -> List<Hit> {
+  wanted = spelling.loose_key(query)
+  var hits = List<Hit>()
+  for at, sentence in sentences {
+    earlier = hits.size
+    for word, found in sentence.words {
+      if word_has(found, wanted) { hits.push(Hit { place: Place { sentence: at, word } }) }
+    }
+
+    if hits.size == earlier
+        and (has(sentence.line, wanted) or has(sentence.translation(), wanted)) {
+      hits.push(Hit { place: Place { sentence: at } })
+    }
+  }
+
+  hits
+}
+
+pub fn has(text: Str, wanted: Str) -> Bool { spelling.loose_key(text).contains(wanted) }
+
+fn word_has(word: Word, wanted: Str) -> Bool {
+  has(word.text, wanted) or word.morphs.any(morph => has(morph.entry.gloss, wanted))
+}
