@@ -3,6 +3,7 @@ import extra/tui { Event, Key }
 import ./desk { Desk, Place }
 import ./guess
 import ./page { Page, Room }
+import ./screens/browser { Browser }
 import ./screens/concordance { Concordance }
 import ./screens/glosser { Glosser }
 import ./screens/prompt { Prompt }
@@ -81,6 +82,7 @@ fn App.command(edit self, key: Key) {
     :char('t') => @ask_translation()
     :char('c') => @open_concordance()
     :char('/') => @screens.push(:prompt(Prompt.new(:search)))
+    :char('L') => @screens.push(:browser(Browser.new(@desk.lexicon)))
     :char('u') => @show_step("Undid", "undo", @desk.undo())
     :char('U') => @show_step("Redid", "redo", @desk.redo())
     :char('q') => @request = :quit

@@ -5,13 +5,19 @@ import /src/desk { Desk }
 import /src/page { Page, Room }
 import /src/search { Hit }
 import /src/sentence { Morph }
+import ./browser { Browser }
 import ./concordance { Concordance }
 import ./glosser { Glosser }
 import ./prompt { Prompt }
 import ./reader { Reader }
 import ./splitter { Splitter }
 
-pub type Screen = splitter(Splitter) | glosser(Glosser) | prompt(Prompt) | concordance(Concordance)
+pub type Screen =
+  | splitter(Splitter)
+  | glosser(Glosser)
+  | prompt(Prompt)
+  | concordance(Concordance)
+  | browser(Browser)
 
 pub type Outcome =
   | stay
@@ -27,6 +33,7 @@ pub fn Screen.handle(edit self, event: Event, desk: Desk) -> Outcome {
     :glosser(state) => state.handle(event, desk.lexicon)
     :prompt(state) => state.handle(event, desk)
     :concordance(state) => state.handle(event)
+    :browser(state) => state.handle(event, desk)
   }
 }
 
@@ -37,5 +44,6 @@ pub fn Screen.page(self, reader: Reader, desk: Desk, room: Room) -> Page {
     :glosser(state) => state.page(reader.page(desk, room), desk.lexicon, room)
     :prompt(state) => state.page(reader.page(desk, room), room)
     :concordance(state) => state.page(desk, room)
+    :browser(state) => state.page(desk.lexicon, room)
   }
 }
