@@ -1,6 +1,7 @@
 // The linguist's work, and every way to change it.
+import ./entry { Entry }
 import ./lexicon { Lexicon }
-import ./sentence { Morph, Sentence, Word, same_transcription }
+import ./sentence { Morph, Sentence, Word, is_corrected, same_transcription }
 
 pub data Place { sentence: Size = 0, word: Size = 0 }
 
@@ -97,6 +98,42 @@ pub fn Desk.translate(edit self, place: Place, translation: Str) {
   var version = @sentences[place.sentence]
   version.set_translation(translation)
   @revise("translation", place, version)
+}
+
+// Puts `to` in place of `from` in the picked sentences. The others keep `from`, which stays in the
+// lexicon for as long as any of them uses it.
+pub fn Desk.correct(edit self, place: Place, from: Entry, to: Entry, picked: [Size]) {
+  require picked.all(at => at < @sentences.size)
+  claim every at, before in old @sentences {
+    if picked.has(at) {
+      is_corrected(before, @sentences[at], from, to)
+    } else {
+      @sentences[at] == before
+    }
+  }
+
+  // Whatever was picked, no other entry is touched, even one that's spelled the same.
+  claim every at, before in old @sentences {
+    every w, word in before.words {
+      every m, morph in word.morphs {
+        if morph.entry != from { @sentences[at].words[w].morphs.get(m) == morph }
+      }
+    }
+  }
+
+  claim @undoes_to(old @sentences)
+
+  var versions = Map<Size, Sentence>()
+  for done, at in picked {
+    invariant every i in picked[..done] { versions.has(i) }
+    invariant every i, version in versions {
+      picked.has(i) and i < @sentences.size and is_corrected(@sentences[i], version, from, to)
+    }
+
+    versions[at] = @sentences[at].corrected(from, to)
+  }
+
+  @make(Change { name: "correction of {from.label()}", place, versions })
 }
 
 // Returns the name and place of the change that was undone, or none if there wasn't one.

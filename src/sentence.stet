@@ -61,13 +61,18 @@ pub fn Sentence.has_work(self) -> Bool {
   @own_translation is not none or @words.any(word => word.is_confirmed())
 }
 
-// Whether two sentences are the same, apart from their analyses and translations.
+// Whether two sentences are the same, apart from the work that was done on them at the desk.
 pub spec fn same_transcription(a: Sentence, b: Sentence) -> Bool {
-  a.line == b.line and a.words.size == b.words.size and every at in 0..a.words.size {
-    a.words[at].before == b.words[at].before
-      and a.words[at].text == b.words[at].text
-      and a.words[at].after == b.words[at].after
-  }
+  a.line == b.line
+    and a.source == b.source
+    and a.number == b.number
+    and a.given_translation == b.given_translation
+    and a.words.size == b.words.size
+    and every at in 0..a.words.size {
+      a.words[at].before == b.words[at].before
+        and a.words[at].text == b.words[at].text
+        and a.words[at].after == b.words[at].after
+    }
 }
 
 // With no morphemes, this makes the word unconfirmed again.
@@ -83,6 +88,40 @@ pub fn Sentence.set_translation(edit self, translation: Str) {
   claim same_transcription(self, old self)
 
   @own_translation = if translation == @given_translation { none } else { copy translation }
+}
+
+pub fn Sentence.uses(self, entry: Entry) -> Bool {
+  claim result == any word in @words {
+    any morph in word.morphs { morph.entry == entry }
+  }
+
+  @words.any(word => word.morphs.any(morph => morph.entry == entry))
+}
+
+// Whether `after` is `before` with `to` in place of each use of `from`, and no other difference.
+pub spec fn is_corrected(before: Sentence, after: Sentence, from: Entry, to: Entry) -> Bool {
+  same_transcription(after, before)
+    and after.own_translation == before.own_translation
+    and every at, word in before.words {
+      morphs = after.words[at].morphs
+      morphs.size == word.morphs.size and every i, was in word.morphs {
+        morphs[i].form == was.form
+          and morphs[i].entry == if was.entry == from { to } else { was.entry }
+      }
+    }
+}
+
+pub fn Sentence.corrected(self, from: Entry, to: Entry) -> Sentence {
+  claim is_corrected(self, result, from, to)
+
+  Sentence { ..self, words: @words.map(word => word.corrected(from, to)) }
+}
+
+fn Word.corrected(self, from: Entry, to: Entry) -> Word {
+  morphs =
+    @morphs.map(morph => if morph.entry == from { Morph { ..morph, entry: to } } else { morph })
+  prove morphs.map(morph => morph.form) == @morphs.map(morph => morph.form)
+  Word { ..self, morphs }
 }
 
 fn is_punctuation(char: Char) -> Bool { punctuation.chars.any(mark => mark == char) }
