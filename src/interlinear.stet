@@ -16,7 +16,15 @@ pub type Part = word | form(Size) | gloss(Size)
 pub fn stack(word: Word, lexicon: Lexicon, choice: Size = 0) -> Stack {
   // A guess is marked in the text itself, so it shows without colors and in an export.
   claim word.is_confirmed() or every pair in result.pairs { pair.gloss.starts_with("?") }
-  claim not result.pairs.is_empty()
+
+  // Each morpheme is shown, and a confirmed one is paired with its own gloss.
+  claim if word.is_confirmed() {
+    result.pairs.size == word.morphs.size and every at, morph in word.morphs {
+      result.pairs[at].form == morph.form and result.pairs[at].gloss == morph.entry.gloss
+    }
+  } else {
+    result.pairs.size == guess.guesses(lexicon, word.text)[choice].pieces.size
+  }
 
   pairs = if word.is_confirmed() {
     word.morphs.map(morph => Pair { form: morph.form, gloss: morph.entry.gloss })
