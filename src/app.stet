@@ -5,6 +5,7 @@ import ./guess
 import ./page { Page, Room }
 import ./screens/browser { Browser }
 import ./screens/concordance { Concordance }
+import ./screens/corrector { Corrector }
 import ./screens/glosser { Glosser }
 import ./screens/prompt { Prompt }
 import ./screens/reader { Reader }
@@ -65,6 +66,11 @@ fn App.carry_out(edit self, take outcome: Outcome) {
       @return_to(hit.place)
       @reader.morph = hit.morph else 0
     }
+    :correct(from, to, picked) => {
+      @desk.correct(@reader.place, from, to, picked)
+      @return_to(@reader.place)
+      @notice = "Corrected {picked.size.with_noun("sentence", "sentences")}. Press u to undo."
+    }
     :translate(translation) => {
       @desk.translate(@reader.place, translation)
       @screens.clear()
@@ -81,6 +87,7 @@ fn App.command(edit self, key: Key) {
     :char('x') => @analyze("clearing", [(@reader.place.word, [])])
     :char('t') => @ask_translation()
     :char('c') => @open_concordance()
+    :char('r') => @open_corrector()
     :char('/') => @screens.push(:prompt(Prompt.new(:search)))
     :char('L') => @screens.push(:browser(Browser.new(@desk.lexicon)))
     :char('u') => @show_step("Undid", "undo", @desk.undo())
@@ -125,6 +132,13 @@ fn App.open_concordance(edit self) {
   }))
 }
 
+fn App.open_corrector(edit self) {
+  morph = @desk.word(@reader.place).morphs.get(@reader.morph)
+    else return @notice.add("This is only a guess. Press b to gloss it differently.")
+
+  @screens.push(:corrector(Corrector.new(morph.entry)))
+}
+
 fn App.next_word(edit self) {
   @reader.go_to(@desk.word_after(@reader.place) else @reader.place)
 }
@@ -146,7 +160,4 @@ fn App.show_step(edit self, done: Str, verb: Str, step: (Text, Place)?) {
   @notice = "{done} the {name}."
 }
 
-pub fn App.page(self, room: Room) -> Page {
-  front = @screens.last() else return @reader.page(@desk, room)
-  front.page(@reader, @desk, room)
-}
+pub fn App.page(self, room: Room) -> Page { screen.page_of(@screens, @reader, @desk, room) }

@@ -7,16 +7,21 @@ import /src/interlinear
 import /src/layout
 import /src/page { Block, Page, Room, Row, Span, span }
 import /src/search { Hit }
+import ./corrector { Corrector }
 import ./screen { Outcome }
 
 const found_style = Style { color: :magenta, bold: true, underline: true }
 
-pub type Concordance { title: Text, hits: List<Hit>, selected: Size = 0 }
+pub type Concordance { title: Text, entry: Entry? = none, hits: List<Hit>, selected: Size = 0 }
 
 pub fn Concordance.of_entry(entry: Entry, desk: Desk) -> Concordance {
   hits = search.uses_of(entry, desk.sentences)
   uses = hits.size.with_noun("confirmed use", "confirmed uses")
-  Concordance { title: "{entry.label()}: {uses}, as {desk.lexicon.describe_variants(entry)}", hits }
+  Concordance {
+    title: "{entry.label()}: {uses}, as {desk.lexicon.describe_variants(entry)}",
+    entry,
+    hits,
+  }
 }
 
 pub fn Concordance.of_query(query: Str, desk: Desk) -> Concordance {
@@ -27,6 +32,7 @@ pub fn Concordance.of_query(query: Str, desk: Desk) -> Concordance {
 pub fn Concordance.handle(edit self, event: Event) -> Outcome {
   :key(key, :plain) = event else return :stay
   if key == :enter and @hits.get(@selected) is some(hit) { return :jump(hit) }
+  if key == :char('r') and @entry is some(entry) { return :open(:corrector(Corrector.new(entry))) }
 
   @selected = page.move_in_list(key, @selected, @hits.size) else @selected
   :stay
@@ -39,7 +45,7 @@ pub fn Concordance.page(self, desk: Desk, room: Room) -> Page {
       Block { rows: [in_context(@hits[at], at == @selected, desk, room.width)] }
     }),
     panel: if @hits.get(@selected) is some(hit) { glossed_line(hit, desk, room.width) } else { [] },
-    keys: "↑↓ move  Enter go there  Esc back",
+    keys: "↑↓ move  Enter go there  {if @entry is none { "" } else { "r correct the entry  " }}Esc back",
   }
 }
 

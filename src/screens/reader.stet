@@ -71,7 +71,11 @@ pub fn Reader.page(self, desk: Desk, room: Room) -> Page {
       @block(desk, at, room.width)
     }),
     panel: @panel(desk),
-    keys: "Enter accept  Tab next guess  b split  c uses  u undo  q quit",
+    keys: if desk.word(@place).is_confirmed() {
+      ", . morpheme  c uses  r correct  b split  x clear  u undo  q quit"
+    } else {
+      "Enter accept  Tab next guess  b split  t translate  u undo  q quit"
+    },
   }
 }
 

@@ -2,14 +2,17 @@
 // the desk itself.
 import extra/tui { Event }
 import /src/desk { Desk }
+import /src/entry { Entry }
 import /src/page { Page, Room }
 import /src/search { Hit }
 import /src/sentence { Morph }
 import ./browser { Browser }
 import ./concordance { Concordance }
+import ./corrector { Corrector }
 import ./glosser { Glosser }
 import ./prompt { Prompt }
 import ./reader { Reader }
+import ./review { Review }
 import ./splitter { Splitter }
 
 pub type Screen =
@@ -18,6 +21,8 @@ pub type Screen =
   | prompt(Prompt)
   | concordance(Concordance)
   | browser(Browser)
+  | corrector(Corrector)
+  | review(Review)
 
 pub type Outcome =
   | stay
@@ -26,6 +31,7 @@ pub type Outcome =
   | confirm(List<Morph>)
   | translate(Text)
   | jump(Hit)
+  | correct(from: Entry, to: Entry, picked: List<Size>)
 
 pub fn Screen.handle(edit self, event: Event, desk: Desk) -> Outcome {
   match edit self {
@@ -34,16 +40,23 @@ pub fn Screen.handle(edit self, event: Event, desk: Desk) -> Outcome {
     :prompt(state) => state.handle(event, desk)
     :concordance(state) => state.handle(event)
     :browser(state) => state.handle(event, desk)
+    :corrector(state) => state.handle(event, desk)
+    :review(state) => state.handle(event, desk)
   }
 }
 
-// A screen that only needs the panel leaves the text in view above it.
-pub fn Screen.page(self, reader: Reader, desk: Desk, room: Room) -> Page {
-  match self {
-    :splitter(state) => state.page(reader.page(desk, room), room)
-    :glosser(state) => state.page(reader.page(desk, room), desk.lexicon, room)
-    :prompt(state) => state.page(reader.page(desk, room), room)
+// Returns the page for a stack of screens. One that only needs the panel leaves what's behind it in
+// view.
+pub fn page_of(screens: [Screen], reader: Reader, desk: Desk, room: Room) -> Page {
+  front = screens.last() else return reader.page(desk, room)
+  behind = screens[..screens.size - 1]
+  match front {
+    :splitter(state) => state.page(page_of(behind, reader, desk, room), room)
+    :glosser(state) => state.page(page_of(behind, reader, desk, room), desk.lexicon, room)
+    :prompt(state) => state.page(page_of(behind, reader, desk, room), room)
+    :corrector(state) => state.page(page_of(behind, reader, desk, room), room)
     :concordance(state) => state.page(desk, room)
     :browser(state) => state.page(desk.lexicon, room)
+    :review(state) => state.page(desk, room)
   }
 }

@@ -1,0 +1,124 @@
+// Previews a correction in every sentence that it affects, for the user to pick among them.
+import extra/tui { Event, Style }
+import /src/desk { Desk }
+import /src/entry { Entry }
+import /src/interlinear
+import /src/layout
+import /src/page { Block, Page, Room, Row, span }
+import /src/search { Hit }
+import /src/sentence { Sentence }
+import ./screen { Outcome }
+
+const changing_style = Style { color: :magenta, bold: true, underline: true }
+const staying_style = Style { underline: true }
+
+data Item { sentence: Size, is_picked: Bool = true }
+
+// `use` is the one to keep in view, if the selected sentence is taller than the screen.
+pub type Review { from: Entry, to: Entry, items: List<Item>, selected: Size = 0, use: Size = 0 }
+
+pub fn Review.new(from: Entry, to: Entry, desk: Desk) -> Review {
+  // The preview has every sentence that uses the entry, and no other.
+  claim every at, sentence in desk.sentences {
+    sentence.uses(from) == any item in result.items { item.sentence == at }
+  }
+
+  var items = List<Item>()
+  for at, sentence in desk.sentences {
+    if sentence.uses(from) { items.push(Item { sentence: at }) }
+  }
+
+  Review { from, to, items }
+}
+
+pub fn Review.handle(edit self, event: Event, desk: Desk) -> Outcome {
+  :key(key, :plain) = event else return :stay
+  match key {
+    :char(' ') => @items[@selected].is_picked = not @items[@selected].is_picked
+    :char('a') => for edit item in @items { item.is_picked = true }
+    :char('n') => for edit item in @items { item.is_picked = false }
+    :enter if @picked().is_empty() => return :refuse("No sentence is picked.")
+    :enter => return :correct(@from, @to, @picked())
+    :left | :char('h') => @use = max(@use - 1, 0)
+    :right | :char('l') => if @use + 1 < @uses(desk).size { @use += 1 }
+    else => if page.move_in_list(key, @selected, @items.size) is some(at) {
+      (@selected, @use) = (at, 0)
+    }
+  }
+
+  :stay
+}
+
+fn Review.picked(self) -> List<Size> {
+  @items.filter(item => item.is_picked).map(item => item.sentence)
+}
+
+pub fn Review.page(self, desk: Desk, room: Room) -> Page {
+  picked = @picked().size
+  var summary = "{picked} of {@items.size.with_noun("sentence", "sentences")} will change."
+  if picked < @items.size {
+    summary.add(" The rest keep {@from.label()}, as an entry of its own.")
+  }
+
+  if desk.lexicon.uses(@to) > 0 {
+    summary.add(" {@to.label()} is already in the lexicon, so these uses will join it.")
+  }
+
+  position = "{heading(@items[@selected], desk)}, use {@use + 1} of {@uses(desk).size}"
+  Page {
+    title: "Correct {@from.label()} to {@to.label()}",
+    body: page.window(@items.size, @selected, room.height, at => @block(at, desk, room.width)),
+    panel: page.paragraph(position, page.bold, room.width)
+      + page.paragraph(summary, Style {}, room.width),
+    keys: "↑↓ sentence  ←→ use  Space pick  a all  n none  Enter apply  Esc back",
+  }
+}
+
+fn Review.block(self, at: Size, desk: Desk, width: Size) -> Block {
+  item = @items[at]
+  sentence = desk.sentences[item.sentence]
+
+  var stacks = sentence.words.map(word => interlinear.stack(word, desk.lexicon))
+  for word, edit stack in stacks {
+    for morph, edit pair in stack.pairs {
+      if item.is_picked and @affects(sentence, word, morph) { pair.gloss = @describe_change() }
+    }
+  }
+
+  lines = layout.lay_out(stacks, width)
+  var rows: List<Row> = [
+    [span(heading(item, desk), Style { bold: true, reverse: at == @selected })],
+  ]
+  rows.append(interlinear.rows(sentence, lines, width, (word, part) => {
+    if part is :form(morph) | :gloss(morph) and @affects(sentence, word, morph) {
+      return if item.is_picked { changing_style } else { staying_style }
+    }
+
+    interlinear.usual_style(sentence.words[word], part)
+  }))
+
+  rows.push([])
+  if at != @selected { return Block { rows } }
+
+  use = @uses(desk)[@use]
+  line = layout.line_of(lines, use.place.word, use.morph else 0) else panic("each word is laid out")
+  Block { rows, focus: 2 + line * interlinear.rows_per_line }
+}
+
+fn heading(item: Item, desk: Desk) -> Text {
+  "[{if item.is_picked { "x" } else { " " }}] {desk.sentences[item.sentence].label()}"
+}
+
+// Returns the entry's uses in the selected sentence.
+fn Review.uses(self, desk: Desk) -> List<Hit> {
+  at = @items[@selected].sentence
+  search.uses_of(@from, desk.sentences[at..=at])
+}
+
+fn Review.affects(self, sentence: Sentence, word: Size, morph: Size) -> Bool {
+  sentence.words[word].morphs.get(morph)?.entry == @from
+}
+
+fn Review.describe_change(self) -> Text {
+  if @from.gloss == @to.gloss { "{@from.gloss}→{@to.label()}" } else { "{@from.gloss}→{@to.gloss}" }
+}
