@@ -14,7 +14,7 @@ import ./screens/splitter
 import ./sentence { Morph }
 
 // Something that only main can do.
-pub type Request = quit
+pub type Request = export | quit
 
 pub data App {
   desk: Desk,
@@ -92,6 +92,7 @@ fn App.command(edit self, key: Key) {
     :char('L') => @screens.push(:browser(Browser.new(@desk.lexicon)))
     :char('u') => @show_step("Undid", "undo", @desk.undo())
     :char('U') => @show_step("Redid", "redo", @desk.redo())
+    :char('w') => @request = :export
     :char('q') => @request = :quit
     else => {}
   }

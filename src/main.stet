@@ -1,4 +1,4 @@
-// glossdesk [--desk FOLDER] [TEXT...]
+// glossdesk [--desk FOLDER] [--width COLUMNS] [TEXT...]
 //
 // An editor for interlinear glossing.
 import cli
@@ -8,17 +8,21 @@ import terminal
 import extra/term_ui as ui
 import ./app { App }
 import ./desk { Desk, Place }
+import ./export { Width }
 import ./store { Failure, Store }
 import ./transcription
 import ./view
 
 // Splits transcribed sentences into glossed morphemes. Press ? in the editor for its keys.
 data Options {
-  desk: cli.File?,        // where work is kept (default: glossing)
+  desk: cli.File?,  // where work is kept (default: glossing)
+  width: Width = export.default_width,  // where an export's lines wrap
   texts: List<cli.File>,  // a sentence on each line, and perhaps a tab and its translation
 }
 
-Options is cli.Cli { desk as "-d --desk FOLDER", texts as "TEXT" }
+Options is cli.Cli {
+  desk as "-d --desk FOLDER", width as "-w --width COLUMNS", texts as "TEXT"
+}
 
 // How long the program has to finish after a signal such as SIGTERM.
 const time_to_stop = 5s
@@ -51,10 +55,15 @@ fn try_saving(store: Store, edit app: App) {
 }
 
 // Does the work that needs the disk or the terminal.
-fn attend(store: Store, edit app: App) {
+fn attend(store: Store, width: Width, edit app: App) {
   if not app.is_saved() and ui.every("save", save_interval) { try_saving(store, edit app) }
 
   match app.request.take() else return {
+    :export => {
+      app.notice = "Exported to {store.save_export(export.aligned_text(app.desk, width))}" catch e {
+        "Not exported: {e}"
+      }
+    }
     :quit => {
       try_saving(store, edit app)
       if app.is_saved() { return ui.quit() }
@@ -64,12 +73,12 @@ fn attend(store: Store, edit app: App) {
 }
 
 // The state holds the whole corpus, so this doesn't use `ui.run`, which copies it at every key.
-fn run_on_screen(store: Store, edit app: App) -> ui.Ending {
+fn run_on_screen(store: Store, width: Width, edit app: App) -> ui.Ending {
   options = ui.Options { uses_mouse: false, uses_alt: false }
   (ending, received) = terminal.full_screen(time_to_stop, screen => with ScreenIo = screen.io() {
     ui.run_without_undo(options, (edit provider) => with ui.View = edit provider {
       view.show(edit app)
-      attend(store, edit app)
+      attend(store, width, edit app)
     })
   })
 
@@ -81,7 +90,7 @@ fn run_on_screen(store: Store, edit app: App) -> ui.Ending {
 fn run(options: Options) -> ui.Ending {
   store = Store.open(if options.desk is some(folder) { folder.path() } else { "glossing" })
   var app = open_desk(store, options.texts)
-  ending = run_on_screen(store, edit app) catch e {
+  ending = run_on_screen(store, options.width, edit app) catch e {
     save_at_exit(store, edit app)
     fail Failure { message: "can't use the terminal: {e}" }
   }

@@ -147,3 +147,24 @@ test "whatever fails during a save, earlier work survives" with scenarios {
     expect shown.contains("2 of 4") or (shown.contains("1 of 4") and not is_acknowledged)
   })
 }
+
+test "w exports the desk, and an export can't be opened as a transcription" with scenarios {
+  with_story(() => {
+    process = open("--width 10 story.txt")
+    press(process, "\rmother\rw", "Exported to")
+    expect read_file("glossing/interlinear.txt") is some(text)
+      and text.contains("(story.txt 1)\nami\nami\nmother\n\nsu.\nsu\n???\n‘Mother\ndrinks.’\n")
+    finish(process)
+
+    outcome = run_command("glossing/interlinear.txt")
+    expect outcome.exit_code == 1 and outcome.stderr.contains("the desk's own files")
+  })
+}
+
+test "an export that fails says so" with scenarios {
+  with_story(() => {
+    process = open("story.txt")
+    main_host().edit_disk(disk => disk.free_bytes = 0)
+    press(process, "w", "Not exported")
+  })
+}

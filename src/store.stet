@@ -25,6 +25,8 @@ pub fn Store.open(folder: Path) -> Store {
 
 fn Store.work_file(self) -> Path { "{@folder}/work.json" }
 
+fn Store.export_file(self) -> Path { "{@folder}/interlinear.txt" }
+
 pub fn Store.load(self) -> List<Sentence> {
   saved = io.read(@work_file()) catch io.Error { reason: :missing, .. } { return [] }
   work = json.decode_saved<Work>(saved) catch e {
@@ -38,9 +40,16 @@ pub fn Store.save(self, sentences: [Sentence]) {
   io.save(@work_file(), json.encode(Work { sentences }))
 }
 
+// Returns the name of the file that it wrote.
+pub fn Store.save_export(self, text: Str) -> Text {
+  io.save(@export_file(), text)
+  "{@export_file().display()}"
+}
+
 // Returns the sentences of a transcription, of which there's at least one.
 pub fn Store.read_text(self, file: Path) -> List<Sentence> {
-  if io.is_same_file(file, @work_file()) {
+  // A save or an export would write over it.
+  if io.is_same_file(file, @work_file()) or io.is_same_file(file, @export_file()) {
     fail Failure { message: "{file.display()} is one of the desk's own files" }
   }
 

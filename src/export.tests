@@ -1,0 +1,34 @@
+import ./fixtures { desk_with, place }
+import ./sentence { Sentence }
+
+test "an export is aligned through accents and wrapping, and marks its guesses" {
+  var desk = desk_with("Tɔ̃́:river-ga/ka>LOC 山:hill-ka>LOC «tɔ̃́ka» bɛ̀.")
+  desk.translate(place(0), "At the river.")
+  expected = """
+    A gloss that begins with ?
+    is an unconfirmed guess,
+    and ??? is unknown.
+
+    (text 1)
+    Tɔ̃́ga        山ka
+    Tɔ̃́   -ga    山  -ka
+    river-LOC   hill-LOC
+
+    «tɔ̃́ka»        bɛ̀.
+    tɔ̃́    -ka     bɛ̀
+    ?river-?LOC   ???
+    ‘At the river.’
+
+    Lexicon
+    -ka  LOC    -ga ×1, -ka ×1
+    tɔ̃́   river  tɔ̃́ ×1
+    山   hill   山 ×1
+    """
+  expect aligned_text(desk, 28) == expected + "\n\n"
+}
+
+test "any text can be exported at any width" (line: Text, width: u8) {
+  var desk = desk_with("a:x-b>Y")
+  if Sentence.parse(line) is some(sentence) { desk = Desk.new(desk.sentences + [sentence]) }
+  expect aligned_text(desk, Int(width) + 2).contains("Lexicon")
+}
