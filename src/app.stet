@@ -7,6 +7,7 @@ import ./screens/browser { Browser }
 import ./screens/concordance { Concordance }
 import ./screens/corrector { Corrector }
 import ./screens/glosser { Glosser }
+import ./screens/help { Help }
 import ./screens/prompt { Prompt }
 import ./screens/reader { Reader }
 import ./screens/screen { Outcome, Screen }
@@ -93,6 +94,7 @@ fn App.command(edit self, key: Key) {
     :char('u') => @show_step("Undid", "undo", @desk.undo())
     :char('U') => @show_step("Redid", "redo", @desk.redo())
     :char('w') => @request = :export
+    :char('?') => @screens.push(:help(Help.new()))
     :char('q') => @request = :quit
     else => {}
   }

@@ -1,4 +1,5 @@
 import ./driver
+import ./lexicon { Lexicon }
 import ./fixtures { glossed }
 
 const known = "nisu:bird nisu:bird ni<1SG-su:drink ami:mother-ka>LOC"
@@ -35,4 +36,73 @@ test "a word that's cleared stops being evidence" {
   var user = driver.start("ami:mother ami")
   expect user.screen().contains("mother   ?mother")
   expect user.screen("x").contains("???   ???")
+}
+
+test "? lists the keys" {
+  var user = driver.start("ami")
+  expect user.screen("?").contains("place boundaries") and user.screen("G").contains("export")
+}
+
+// Keys by themselves, and runs of them that reach the deeper screens.
+const moves: List<Text> = [
+  "h",
+  "l",
+  "j",
+  "k",
+  "n",
+  ",",
+  ".",
+  "\t",
+  "\r",
+  " ",
+  "2",
+  "5",
+  "A",
+  "b",
+  "x",
+  "t",
+  "c",
+  "r",
+  "L",
+  "/",
+  "u",
+  "U",
+  "?",
+  "G",
+  "a",
+  "\x1b",
+  "\x1b[B",
+  "\x1b[6~",
+  "\x7f",
+  "\u{301}",
+  "山",
+  "\x1b[200~a\tb\n\x1b[201~",
+  "b \rX\rword\r\r\r",
+  "\rLOC\r",
+  "rQ\r",
+  "rQ\r\r",
+  ".r\x15LOC\r \r",
+  "cr\x15PST\r\r",
+  "L\r",
+]
+
+test "whatever is typed on a screen of any size, the rules hold" (
+  choices: List<u8>,
+  columns: u8,
+  rows: u8,
+) {
+  set_time_limit(120s)
+  var user = driver.start("Nisuka, tɔ̃́ga 山 amika.\n{known} su:drink-ka>PST\nsu:drink-ka>PST ɛ́")
+  user.size = (1 + columns % 90, 1 + rows % 30)
+  original = user.app.desk.sentences
+
+  for choice in choices.first_items(30) {
+    user.press(moves[Int(choice) % moves.size])
+    desk = user.app.desk
+    expect desk.lexicon == Lexicon.of(desk.sentences)
+    expect desk.sentences.map(one => one.line) == original.map(one => one.line)
+  }
+
+  while user.app.desk.undo() is not none {}
+  expect user.app.desk.sentences == original
 }

@@ -72,9 +72,9 @@ pub fn Reader.page(self, desk: Desk, room: Room) -> Page {
     }),
     panel: @panel(desk),
     keys: if desk.word(@place).is_confirmed() {
-      ", . morpheme  c uses  r correct  b split  x clear  u undo  q quit"
+      ", . morpheme  c uses  r correct  b split  x clear  u undo  ? keys  q quit"
     } else {
-      "Enter accept  Tab next guess  b split  t translate  u undo  q quit"
+      "Enter accept  Tab next guess  b split  t translate  u undo  ? keys  q quit"
     },
   }
 }

@@ -10,6 +10,7 @@ import ./browser { Browser }
 import ./concordance { Concordance }
 import ./corrector { Corrector }
 import ./glosser { Glosser }
+import ./help { Help }
 import ./prompt { Prompt }
 import ./reader { Reader }
 import ./review { Review }
@@ -23,6 +24,7 @@ pub type Screen =
   | browser(Browser)
   | corrector(Corrector)
   | review(Review)
+  | help(Help)
 
 pub type Outcome =
   | stay
@@ -42,6 +44,7 @@ pub fn Screen.handle(edit self, event: Event, desk: Desk) -> Outcome {
     :browser(state) => state.handle(event, desk)
     :corrector(state) => state.handle(event, desk)
     :review(state) => state.handle(event, desk)
+    :help(state) => state.handle(event)
   }
 }
 
@@ -58,5 +61,6 @@ pub fn page_of(screens: [Screen], reader: Reader, desk: Desk, room: Room) -> Pag
     :concordance(state) => state.page(desk, room)
     :browser(state) => state.page(desk.lexicon, room)
     :review(state) => state.page(desk, room)
+    :help(state) => state.page(room)
   }
 }
