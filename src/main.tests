@@ -6,6 +6,10 @@ import server/scenarios {
 
 const story = "ami su.\tMother drinks.\nnisu bɛ́.\n"
 
+const sample_work: [u8] = embed "../sample/glossing/work.json"
+const sample_river: [u8] = embed "../sample/river.txt"
+const sample_evening: [u8] = embed "../sample/evening.txt"
+
 fn with_story(scene: fn()) {
   scenarios.run(main, autostart: false, files: [("story.txt", story), ("empty.txt", "\n")], scene)
 }
@@ -166,5 +170,30 @@ test "an export that fails says so" with scenarios {
     process = open("story.txt")
     main_host().edit_disk(disk => disk.free_bytes = 0)
     press(process, "w", "Not exported")
+  })
+}
+
+test "the README's tour of the sample" with scenarios {
+  files: List<(Str, [u8])> = [
+    ("glossing/work.json", sample_work),
+    ("river.txt", sample_river),
+    ("evening.txt", sample_evening),
+  ]
+  scenarios.run(main, autostart: false, files: files, () => {
+    process = start_command("evening.txt river.txt", has_terminal: true)
+    press(process, "", "Nisulu isn't confirmed")
+    press(process, "A", "Confirmed 4 words.")
+    press(process, "jl", "?3SG-?see-?PST")
+    press(process, "\t\t", "?mother-?LOC")
+    press(process, "\r", "25 of 58")
+    press(process, "gjl.c", "-sə̀ ‘COM’: 2 confirmed uses")
+    press(process, "r\x15INS\r ", "1 of 2 sentences will change.")
+    press(process, "\r", "Corrected 1 sentence.")
+    press(process, "w", "Exported")
+    expect read_file("glossing/interlinear.txt") is some(text)
+      and text.contains("mother-COM")
+      and text.contains("spear-INS")
+    press(process, "u", "Undid the correction")
+    finish(process)
   })
 }
