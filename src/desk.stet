@@ -86,6 +86,7 @@ pub fn Desk.analyze(edit self, name: Str, place: Place, analyses: [(Size, List<M
   for (word, morphs) in analyses {
     invariant same_transcription(version, @sentences[place.sentence])
 
+    // allow(slow-guard): it checks that the morphemes spell one word.
     version.set_morphs(word, morphs)
   }
 

@@ -55,7 +55,8 @@ fn Review.picked(self) -> List<Size> {
 
 pub fn Review.page(self, desk: Desk, room: Room) -> Page {
   picked = @picked().size
-  var summary = "{picked} of {@items.size.with_noun("sentence", "sentences")} will change."
+  var summary =
+    "{picked.with_commas()} of {@items.size.with_noun("sentence", "sentences")} will change."
   if picked < @items.size {
     summary.add(" The rest keep {@from.label()}, as an entry of its own.")
   }

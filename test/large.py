@@ -1,0 +1,111 @@
+#!/usr/bin/env python3
+"""Works on a corpus of 100,000 words in the built program, $PROGRAM, on a pseudo-terminal."""
+import fcntl
+import json
+import os
+import pty
+import random
+import re
+import select
+import struct
+import subprocess
+import termios
+import time
+import unicodedata
+
+SENTENCES, GLOSSED, WORDS = 10_000, 9_000, 10
+random.seed(1)
+syllables = [c + v for c in "ptkmnŋsl" for v in ["a", "i", "u", "ɛ́", "ɔ̃", "ə̀"]]
+
+
+def morph(form, gloss, kind):
+    return {"form": form, "entry": {"headword": form, "gloss": gloss, "kind": kind}}
+
+
+stems = [morph("".join(random.choices(syllables, k=3)), f"stem{i}", "stem") for i in range(4000)]
+prefixes = [morph(form, f"P{i}", "prefix") for i, form in enumerate(syllables[:12])]
+suffixes = [morph("ka", "PST", "suffix"), morph("ka", "LOC", "suffix"), morph("lu", "PL", "suffix")]
+
+
+def sentence(number):
+    analyses = [[random.choice(kind) for kind in (prefixes, stems, suffixes)] for _ in range(WORDS)]
+    words = [
+        {"text": "".join(m["form"] for m in morphs), "morphs": morphs if number <= GLOSSED else []}
+        for morphs in analyses
+    ]
+    line = " ".join(word["text"] for word in words)
+    return {"source": "corpus.txt", "number": number, "line": line, "words": words}
+
+
+def glosses(sentences):
+    return [m["entry"]["gloss"] for s in sentences for w in s["words"] for m in w["morphs"]]
+
+
+def read(name):
+    with open(name, encoding="utf-8") as file:
+        return file.read()
+
+
+corpus = [sentence(number) for number in range(1, SENTENCES + 1)]
+transcription = "".join(s["line"] + "\n" for s in corpus)
+with open("corpus.txt", "w", encoding="utf-8") as file:
+    file.write(transcription)
+os.mkdir("glossing")
+with open("glossing/work.json", "w", encoding="utf-8") as file:
+    json.dump({"sentences": corpus}, file)
+
+keyboard, terminal = pty.openpty()
+fcntl.ioctl(terminal, termios.TIOCSWINSZ, struct.pack("4H", 40, 120, 0, 0))
+program = subprocess.Popen([os.environ["PROGRAM"], "corpus.txt"], stdin=terminal, stdout=terminal)
+os.close(terminal)
+
+
+def press(name, keys, expected):
+    """Types the keys and waits for the text. Ctrl-L has the whole screen sent again."""
+    start, output = time.monotonic(), b""
+    os.write(keyboard, keys.encode() + (b"\x0c" if keys else b""))
+    # A plain space is sent as a move of the cursor.
+    while expected.encode() not in re.sub(rb"\x1b\[\d+;\d+H", b" ", output):
+        assert select.select([keyboard], [], [], 60)[0], f"{name} didn't show {expected}"
+        output += os.read(keyboard, 1 << 16)
+    print(f"{name}: {time.monotonic() - start:.3f} s")
+
+
+try:
+    press("start", "", "90000 of 100000")
+    press("accept a word", "\r", "90001 of 100000")
+    press("undo it", "u", "Undid the glossing")
+    press("move 20 times", "j" * 20, "corpus.txt 9021")
+    press("search", "/stem3999\r", "Search for")
+    press("lexicon", "\rLpst", "1 entry")
+    press("concordance", "\r", "confirmed uses")
+    press("preview", "r\x15PFV\r", "will change")
+    press("correct", "\r", "Corrected")
+    press("undo it", "u", "Undid the correction")
+    press("redo it", "U", "Redid the correction")
+    press("export", "w", "Exported")
+    os.write(keyboard, b"q")
+    try:
+        while os.read(keyboard, 1 << 16):
+            pass
+    except OSError:
+        pass  # On Linux, this is how a read says that the program has closed the terminal.
+    assert program.wait(60) == 0
+finally:
+    program.kill()
+
+saved = json.loads(read("glossing/work.json"))["sentences"]
+assert glosses(saved) == ["PFV" if gloss == "PST" else gloss for gloss in glosses(corpus)]
+assert read("corpus.txt") == transcription
+
+
+def hyphen_columns(row):
+    spacing = [char for char in row if not unicodedata.combining(char)]
+    return [column for column, char in enumerate(spacing) if char == "-"]
+
+
+# In the export, every morpheme's hyphen is above its gloss's.
+rows = [row for row in read("glossing/interlinear.txt").split("Lexicon")[0].split("\n") if "-" in row]
+assert len(rows) > 2 * SENTENCES
+for forms, glossed in zip(rows[::2], rows[1::2]):
+    assert hyphen_columns(forms) == hyphen_columns(glossed), (forms, glossed)
