@@ -88,7 +88,15 @@ fn run_on_screen(store: Store, width: Width, edit app: App) -> ui.Ending {
 }
 
 fn run(options: Options) -> ui.Ending {
-  store = Store.open(if options.desk is some(folder) { folder.path() } else { "glossing" })
+  folder: Path = if options.desk is some(named) { named.path() } else { "glossing" }
+
+  // These come first, so that a slip on the command line doesn't leave an empty desk behind.
+  for text in options.texts { _ = io.real_path(text.path()) }
+  if options.texts.is_empty() and not io.exists(folder) {
+    fail Failure { message: "there's no desk here yet, so name a TEXT" }
+  }
+
+  store = Store.open(folder)
   var app = open_desk(store, options.texts)
   ending = run_on_screen(store, options.width, edit app) catch e {
     save_at_exit(store, edit app)

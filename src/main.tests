@@ -197,3 +197,10 @@ test "the README's tour of the sample" with scenarios {
     finish(process)
   })
 }
+
+test "a missing text doesn't leave an empty desk behind" with scenarios {
+  with_story(() => {
+    expect run_command(each("", "missing.txt")).exit_code == 1
+    expect run_command("").stderr.contains("there's no desk here yet")
+  })
+}
