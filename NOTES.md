@@ -6,6 +6,8 @@
 - "The linguist picks which ones change" doesn't say what becomes of the others. They keep the old
   entry, so a correction to some of an entry's sentences splits it in two.
 - The spec doesn't say whether undo outlasts a session. It doesn't.
+- An entry is known by its headword, gloss and kind together, so two homonyms need different
+  glosses. Correcting one entry to match another merges them, and the preview says so.
 
 ## Rules that must always hold
 1. My transcription is never changed, in its file or on the desk, and a word's morphemes spell it.
@@ -16,3 +18,31 @@
    counts for nothing in the lexicon or in other guesses.
 5. Each gloss starts in the same column as its morpheme, whatever the accents and the width.
 6. Work that I've done is there next time, and a file that can't be read is never written over.
+
+## Other rules
+- The lexicon holds just the entries that have a confirmed use. Clearing the last use removes one.
+- Forms are compared without regard to case, or to how an accent was typed. Search also ignores
+  accents, and doesn't look at guesses.
+- Punctuation at a word's edges isn't glossed. An apostrophe, a colon and a hyphen are part of the
+  word.
+- A boundary can't separate a letter from its accents, and a morpheme can't be empty.
+- Spaces and hyphens in a gloss become dots. A gloss can't be blank or begin with `?`.
+- In a word of several pieces, a new gloss that's in capitals or starts with a digit makes an affix,
+  and any other makes a stem. Tab overrules that.
+- Typing the gloss of an existing entry of the same kind offers first to make the piece its variant.
+- A correction starts with all of its sentences picked, and changes every use in a picked sentence.
+  It can't be started from a guess.
+- A concordance lists confirmed uses only. For an unknown piece, it's a search for the spelling.
+- The editor starts at the first unconfirmed word from the last text named.
+- A change is saved within about a second, and on the way out. A session that changes nothing saves
+  nothing, so opening the wrong file leaves no trace of it.
+- If a save fails, the title says so and it's tried again. `q` then refuses to quit, and Ctrl-C tries
+  once more and quits.
+- Only one session can have a desk open.
+- A text is known by its path from the folder that the desk is in. A file with exactly the same lines
+  as a text on the desk is taken for that text, renamed.
+- When a text is named again after its file was edited, unchanged lines keep their work. A line that
+  has gone is kept, marked "no longer in the file", until its work is cleared and the file is named
+  again. A translation typed at the desk overrides the file's.
+- An export has every text and the lexicon, with guesses marked. It replaces the last export. The
+  desk's own two files can't be opened as transcriptions.
