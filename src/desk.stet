@@ -84,8 +84,6 @@ pub fn Desk.analyze(edit self, name: Str, place: Place, analyses: [(Size, List<M
 
   var version = @sentences[place.sentence]
   for (word, morphs) in analyses {
-    invariant same_transcription(version, @sentences[place.sentence])
-
     // allow(slow-guard): it checks that the morphemes spell one word.
     version.set_morphs(word, morphs)
   }
@@ -190,7 +188,6 @@ fn swap_in(edit sentences: List<Sentence>, edit lexicon: Lexicon, change: Change
 
   var replaced = Map<Size, Sentence>()
   for at, version in change.versions {
-    invariant sentences.size == old sentences.size
     invariant every done, was in replaced { done < sentences.size and was == (old sentences)[done] }
     invariant every i in 0..sentences.size {
       if change.versions.has(i) and not _rest.has(i) {
