@@ -1,7 +1,9 @@
 // The linguist's work, and every way to change it.
 import ./entry { Entry }
 import ./lexicon { Lexicon }
-import ./sentence { Morph, Sentence, Word, is_corrected, same_transcription }
+import ./sentence {
+  Morph, Sentence, Word, is_analyzed, is_corrected, is_translated, same_transcription,
+}
 
 pub data Place { sentence: Size = 0, word: Size = 0 }
 
@@ -47,7 +49,14 @@ spec fn Desk.redoes_to(self, sentences: [Sentence]) -> Bool {
   @redos.last() is some(change) and leads(change, @sentences, sentences)
 }
 
+// Whether every sentence but this one is as it was.
+pub spec fn differs_only_at(sentence: Size, before: [Sentence], after: [Sentence]) -> Bool {
+  after.size == before.size and every at, was in before { at == sentence or after[at] == was }
+}
+
 pub fn Desk.new(take sentences: List<Sentence>) -> Desk {
+  claim result.sentences == sentences
+
   Desk { lexicon: Lexicon.of(sentences), sentences }
 }
 
@@ -80,10 +89,15 @@ pub fn Desk.unconfirmed_after(self, start: Place) -> Place? {
 
 // Confirms analyses for words of one sentence, as one change. An empty one clears its word.
 pub fn Desk.analyze(edit self, name: Str, place: Place, analyses: [(Size, List<Morph>)]) {
+  require place.sentence < @sentences.size
+  claim is_analyzed(old @sentences[place.sentence], @sentences[place.sentence], analyses)
+  claim differs_only_at(place.sentence, old @sentences, @sentences)
   claim @sentences == old @sentences or @undoes_to(old @sentences)
 
   var version = @sentences[place.sentence]
-  for (word, morphs) in analyses {
+  for done, (word, morphs) in analyses {
+    invariant is_analyzed(@sentences[place.sentence], version, analyses[..done])
+
     // allow(slow-guard): it checks that the morphemes spell one word.
     version.set_morphs(word, morphs)
   }
@@ -92,6 +106,9 @@ pub fn Desk.analyze(edit self, name: Str, place: Place, analyses: [(Size, List<M
 }
 
 pub fn Desk.translate(edit self, place: Place, translation: Str) {
+  require place.sentence < @sentences.size
+  claim is_translated(old @sentences[place.sentence], @sentences[place.sentence], translation)
+  claim differs_only_at(place.sentence, old @sentences, @sentences)
   claim @sentences == old @sentences or @undoes_to(old @sentences)
 
   var version = @sentences[place.sentence]
@@ -161,6 +178,8 @@ pub fn Desk.redo(edit self) -> (Text, Place)? {
 fn Desk.revise(edit self, name: Str, place: Place, take version: Sentence) {
   require place.sentence < @sentences.size
   proved require same_transcription(version, @sentences[place.sentence])
+  claim @sentences[place.sentence] == version
+  claim differs_only_at(place.sentence, old @sentences, @sentences)
   claim @sentences == old @sentences or @undoes_to(old @sentences)
 
   if version == @sentences[place.sentence] { return }

@@ -79,15 +79,44 @@ pub spec fn same_transcription(a: Sentence, b: Sentence) -> Bool {
 pub fn Sentence.set_morphs(edit self, word: Size, take morphs: List<Morph>) {
   require word < @words.size
   require morphs.is_empty() or morphs.map(morph => morph.form).join("") == @words[word].text
-  claim same_transcription(self, old self)
+  claim same_transcription(self, old self) and @own_translation == old @own_translation
+  claim every at, was in old @words {
+    @words[at].morphs == if at == word { old morphs } else { was.morphs }
+  }
 
   @words[word].morphs = morphs
 }
 
 pub fn Sentence.set_translation(edit self, translation: Str) {
-  claim same_transcription(self, old self)
+  claim is_translated(old self, self, translation)
 
   @own_translation = if translation == @given_translation { none } else { copy translation }
+}
+
+// Whether `after` is `before` showing this translation, with no other difference.
+pub spec fn is_translated(before: Sentence, after: Sentence, translation: Str) -> Bool {
+  same_transcription(after, before)
+    and after.words == before.words
+    and (after.own_translation else after.given_translation) == translation
+}
+
+// Whether `after` is `before` with these morphemes for these words, and no other difference. If a
+// word is listed twice, the later one counts.
+pub spec fn is_analyzed(
+  before: Sentence,
+  after: Sentence,
+  analyses: [(Size, List<Morph>)],
+) -> Bool {
+  same_transcription(after, before)
+    and after.own_translation == before.own_translation
+    and every at, word in before.words {
+      after.words[at].morphs == (morphs_for(at, analyses) else word.morphs)
+    }
+}
+
+spec fn morphs_for(word: Int, analyses: [(Size, List<Morph>)]) -> List<Morph>? {
+  (at, morphs) = try analyses.last()
+  if at == word { morphs } else { morphs_for(word, analyses[..analyses.size - 1]) }
 }
 
 pub fn Sentence.uses(self, entry: Entry) -> Bool {
