@@ -28,6 +28,12 @@ pub type Desk {
     }
   }
 
+  // Each change is one step to undo, including any kind of change that's added later.
+  claim every method except [undo, redo] { identical(self, old self) or @is_step_after(old self) }
+
+  // The revision is how the app knows that a save is due.
+  claim every method { identical(self, old self) or @revision > old @revision }
+
 spec fn keeps_transcription(change: Change, sentences: [Sentence]) -> Bool {
   every at, version in change.versions {
     at < sentences.size and same_transcription(version, sentences[at])
@@ -47,6 +53,16 @@ spec fn Desk.undoes_to(self, sentences: [Sentence]) -> Bool {
 
 spec fn Desk.redoes_to(self, sentences: [Sentence]) -> Bool {
   @redos.last() is some(change) and leads(change, @sentences, sentences)
+}
+
+// Whether one undo brings back the earlier desk's sentences, and leaves all that it could undo.
+pub spec fn Desk.is_step_after(self, earlier: Desk) -> Bool {
+  @undoes_to(earlier.sentences) and is_popped(@undos, earlier.undos) and @redos.size == 0
+}
+
+// Whether `rest` is all of the changes but the last.
+spec fn is_popped(changes: [Change], rest: [Change]) -> Bool {
+  changes.size > 0 and identical(changes[..changes.size - 1], rest)
 }
 
 // Whether every sentence but this one is as it was.
@@ -92,7 +108,6 @@ pub fn Desk.analyze(edit self, name: Str, place: Place, analyses: [(Size, List<M
   require place.sentence < @sentences.size
   claim is_analyzed(old @sentences[place.sentence], @sentences[place.sentence], analyses)
   claim differs_only_at(place.sentence, old @sentences, @sentences)
-  claim @sentences == old @sentences or @undoes_to(old @sentences)
 
   var version = @sentences[place.sentence]
   for done, (word, morphs) in analyses {
@@ -109,7 +124,6 @@ pub fn Desk.translate(edit self, place: Place, translation: Str) {
   require place.sentence < @sentences.size
   claim is_translated(old @sentences[place.sentence], @sentences[place.sentence], translation)
   claim differs_only_at(place.sentence, old @sentences, @sentences)
-  claim @sentences == old @sentences or @undoes_to(old @sentences)
 
   var version = @sentences[place.sentence]
   version.set_translation(translation)
@@ -137,7 +151,7 @@ pub fn Desk.correct(edit self, place: Place, from: Entry, to: Entry, picked: [Si
     }
   }
 
-  claim @undoes_to(old @sentences)
+  claim @is_step_after(old self)
 
   var versions = Map<Size, Sentence>()
   for done, at in picked {
@@ -155,8 +169,15 @@ pub fn Desk.correct(edit self, place: Place, from: Entry, to: Entry, picked: [Si
 // Returns the name and place of the change that was undone, or none if there wasn't one.
 pub fn Desk.undo(edit self) -> (Text, Place)? {
   claim if old @undos.last() is some(change) {
-    leads(change, old @sentences, @sentences) and @redoes_to(old @sentences)
+    leads(change, old @sentences, @sentences)
+      and @redoes_to(old @sentences)
+      and is_popped(old @undos, @undos)
+      and is_popped(@redos, old @redos)
+  } else {
+    identical(self, old self)
   }
+
+  claim (result is none) == old @undos.is_empty()
 
   change = try @undos.pop()
   @redos.push(swap_in(edit @sentences, edit @lexicon, change))
@@ -166,8 +187,15 @@ pub fn Desk.undo(edit self) -> (Text, Place)? {
 
 pub fn Desk.redo(edit self) -> (Text, Place)? {
   claim if old @redos.last() is some(change) {
-    leads(change, old @sentences, @sentences) and @undoes_to(old @sentences)
+    leads(change, old @sentences, @sentences)
+      and @undoes_to(old @sentences)
+      and is_popped(old @redos, @redos)
+      and is_popped(@undos, old @undos)
+  } else {
+    identical(self, old self)
   }
+
+  claim (result is none) == old @redos.is_empty()
 
   change = try @redos.pop()
   @undos.push(swap_in(edit @sentences, edit @lexicon, change))
@@ -180,7 +208,7 @@ fn Desk.revise(edit self, name: Str, place: Place, take version: Sentence) {
   proved require same_transcription(version, @sentences[place.sentence])
   claim @sentences[place.sentence] == version
   claim differs_only_at(place.sentence, old @sentences, @sentences)
-  claim @sentences == old @sentences or @undoes_to(old @sentences)
+  claim if @sentences == old @sentences { identical(self, old self) }
 
   if version == @sentences[place.sentence] { return }
 
