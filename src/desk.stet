@@ -21,6 +21,9 @@ pub type Desk {
   claim every change in @undos { keeps_transcription(change, @sentences) }
   claim every change in @redos { keeps_transcription(change, @sentences) }
 
+  // The lexicon is a tally of the confirmed words, and of nothing else.
+  claim @lexicon.is_tally_of(@sentences)
+
   // Nothing that's done at the desk changes the transcription.
   claim every method {
     @sentences.size == old @sentences.size and every at in 0..@sentences.size {
@@ -228,13 +231,15 @@ fn Desk.make(edit self, change: Change) {
 
 // Makes the change, and returns the one that takes it back.
 fn swap_in(edit sentences: List<Sentence>, edit lexicon: Lexicon, change: Change) -> Change {
-  proved require keeps_transcription(change, sentences)
+  proved require keeps_transcription(change, sentences), lexicon.is_tally_of(sentences)
+  claim lexicon.is_tally_of(sentences)
   claim leads(change, old sentences, sentences) and leads(result, sentences, old sentences)
   claim keeps_transcription(result, sentences)
   claim every at in 0..sentences.size { same_transcription(sentences[at], (old sentences)[at]) }
 
   var replaced = Map<Size, Sentence>()
   for at, version in change.versions {
+    invariant lexicon.is_tally_of(sentences)
     invariant every done, was in replaced { done < sentences.size and was == (old sentences)[done] }
     invariant every i in 0..sentences.size {
       if change.versions.has(i) and not _rest.has(i) {
