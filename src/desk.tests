@@ -1,4 +1,5 @@
-import ./fixtures { desk_with, glossed, morph, morphs, place }
+import ./fixtures { Corpus, Token, desk_with, glossed, morph, morphs, place, written }
+import ./guess
 
 test "changes are undone and redone one at a time" {
   var desk = desk_with("ami nisu")
@@ -53,4 +54,77 @@ test "a correction into an existing entry merges them, and undo parts them again
   expect not desk.lexicon.all_entries().has(morph("ka>PST").entry)
   _ = desk.undo()
   expect desk.sentences == glossed(mixed)
+}
+
+type Step = accept(u8, u8) | clear(u8) | translate(u8) | correct(u8) | undo | redo
+type Steps = List<Step> where it.size <= 12
+
+// Takes any step but an undo or a redo.
+fn Desk.work(edit self, step: Step) {
+  places = List
+    .filled_by(@sentences.size, at => {
+      List.filled_by(@sentences[at].words.size, word => place(at, word))
+    })
+    .flat_map(row => row)
+
+  :accept(choice, _) | :clear(choice) | :translate(choice) | :correct(choice) = step else return
+  at = places[Int(choice) % places.size]
+  match step {
+    :accept(_, rank) => {
+      found = guess.guesses(@lexicon, @word(at).text)
+      chosen = guess.as_morphs(found[Int(rank) % found.size].pieces) else return
+      @analyze("gloss", at, [(at.word, chosen)])
+    }
+    :clear(_) => @analyze("clear", at, [(at.word, [])])
+    :translate(_) => @translate(at, "{choice % 3}")
+    else => if @word(at).morphs.last() is some(last) {
+      from = copy last.entry
+      @correct(at, from, Entry { ..from, gloss: "{from.gloss}2" }, [at.sentence])
+    }
+  }
+}
+
+// A lexicon that has never seen an unconfirmed word or a change, and met the words in another
+// order.
+fn from_confirmed_words(sentences: [Sentence]) -> Lexicon {
+  confirmed = sentences.flat_map(one => one.words.filter(word => word.is_confirmed()))
+  Lexicon.of(confirmed.reversed().map(word => {
+    var alone = Sentence.parse(word.text) else panic("a word isn't blank")
+    alone.set_morphs(0, word.morphs)
+    alone
+  }))
+}
+
+test "undo and redo walk through snapshots, and guesses depend only on what's confirmed now" (
+  corpus: Corpus,
+  steps: Steps,
+) {
+  var desk = desk_with(written(corpus)), snapshots: List<List<Sentence>> = [desk.sentences], now = 0
+  for step in steps {
+    match step {
+      :undo => {
+        expect (desk.undo() is not none) == (now > 0)
+        now = max(now - 1, 0)
+      }
+      :redo => {
+        expect (desk.redo() is not none) == (now + 1 < snapshots.size)
+        now = min(now + 1, snapshots.size - 1)
+      }
+      else => {
+        desk.work(step)
+        if desk.sentences != snapshots[now] {
+          now += 1
+          snapshots.truncate(now)
+          snapshots.push(desk.sentences)
+        }
+      }
+    }
+
+    expect desk.sentences == snapshots[now]
+  }
+
+  plain = from_confirmed_words(desk.sentences)
+  for word in ["nisu", "suka", "Tɔ̃́ga", "nikɔ̃́ka", "tu山pɛ̀ga", "ka"] {
+    expect guess.guesses(desk.lexicon, word) == guess.guesses(plain, word)
+  }
 }
