@@ -48,19 +48,19 @@ pub fn place(sentence: Size, word: Size = 0) -> Place { Place { sentence, word }
 // Words for drawn texts. They have variants, look-alikes, accents, wide letters and long parts, and
 // the unconfirmed ones can be guessed from the others.
 pub table Token | written: Str {
-  drank     | "su:drink-ka>PST"
-  sang      | "a<3SG-kɔ̃́:sing-ga/ka>PST"
-  at_river  | "Tɔ̃́:river-ga/ka>LOC"
-  at_hill   | "山:hill-ka>LOC"
-  past      | "ka:PST"
-  bird      | "nisu:bird"
-  i_drink   | "ni<1SG-su:drink"
-  ate       | "be\u{301}:mange\u{301}-ka>PST"
-  long      | "ŋɔ́riŋɔ́riŋɔ́ri:youngest.grandchild-ka>PST"
-  ambiguous | "nisu"
-  built     | "«nikɔ̃́ka»,"
-  half      | "tu山pɛ̀ga"
-  unknown   | "ɛ́"
+  drank         | "su:drink-ka>PST"
+  sang          | "a<3SG-kɔ̃́:sing-ga/ka>PST"
+  at_river      | "Tɔ̃́:river-ga/ka>LOC"
+  at_hill       | "山:hill-ka>LOC"
+  past          | "ka:PST"
+  bird          | "nisu:bird"
+  i_drink       | "ni<1SG-su:drink"
+  ate           | "be\u{301}:mange\u{301}-ka>PST"
+  long          | "ŋɔ́riŋɔ́riŋɔ́ri:youngest.grandchild-ka>PST"
+  ambiguous     | "nisu"
+  built         | "«nikɔ̃́ka»,"
+  half          | "tu山pɛ̀ga"
+  unknown       | "ɛ́"
 }
 
 pub type Tokens = List<Token> where 1 <= it.size <= 6

@@ -25,6 +25,24 @@ test "work follows its lines when their file is edited or renamed" {
   expect labels(sentences) == ["c 1 ami*", "c 2 su*", "b 1 su", "d 1 ami"]
 }
 
+// Returns the gloss of each sentence's first word, once the file is edited.
+fn glosses_after(edited: Str) -> List<Text> {
+  var sentences = parse("a", "ami\nnisu\tA bird.\nsu\nhɔ\nnisu\tI drink.\nsila")
+  sentences[1].set_morphs(0, morphs("nisu:bird"))
+  sentences[4].set_morphs(0, morphs("ni<1SG-su:drink"))
+  _ = merge(edit sentences, parse("a", edited))
+  sentences.map(one => one.words[0].morphs.map(morph => morph.entry.gloss).join("-"))
+}
+
+test "a line that's repeated keeps its own work, and doesn't get another copy's" {
+  (bird, drink) = ("bird", "1SG-drink")
+  expect glosses_after("nisu\tI drink.") == [drink, bird]
+  expect glosses_after("nisu\tI drink.\nnisu\tA bird.") == [drink, bird]
+  expect glosses_after("nisu\tA bird.\nami\nnisu\tA bird.\nsu\nnisu\tI drink.")
+    == ["", "", bird, "", drink]
+  expect glosses_after("nisu\nnisu") == [bird, drink]
+}
+
 type Name = a | b | c
 type Lines = List<Name> where 1 <= it.size <= 5
 
