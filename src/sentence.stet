@@ -40,12 +40,16 @@ pub Sentence is Json
 
 // Returns none for a blank line.
 pub fn Sentence.parse(line: Str) -> Sentence? {
+  claim if result is some(sentence) { sentence.line == line and not is_worked_on(sentence) }
+
   words = split_words(line)
   if words.is_empty() { return none }
   Sentence { line, words }
 }
 
 pub fn Sentence.moved_to(self, source: Str, number: Size?, given_translation: Str) -> Sentence {
+  claim same_work(result, self)
+
   Sentence { ..self, source, number, given_translation }
 }
 
@@ -58,6 +62,8 @@ pub fn Sentence.label(self) -> Text {
 }
 
 pub fn Sentence.has_work(self) -> Bool {
+  claim result == is_worked_on(self)
+
   @own_translation is not none or @words.any(word => word.is_confirmed())
 }
 
@@ -73,6 +79,15 @@ pub spec fn same_transcription(a: Sentence, b: Sentence) -> Bool {
         and a.words[at].text == b.words[at].text
         and a.words[at].after == b.words[at].after
     }
+}
+
+// Whether two sentences have the same line and the same work on it, wherever they are.
+pub spec fn same_work(a: Sentence, b: Sentence) -> Bool {
+  a.line == b.line and a.words == b.words and a.own_translation == b.own_translation
+}
+
+pub spec fn is_worked_on(sentence: Sentence) -> Bool {
+  sentence.own_translation is not none or any word in sentence.words { word.morphs.size > 0 }
 }
 
 // With no morphemes, this makes the word unconfirmed again.
@@ -158,6 +173,8 @@ fn is_punctuation(char: Char) -> Bool { punctuation.chars.any(mark => mark == ch
 // Punctuation that stands alone goes with the word before it, or else with the first word. In a
 // line that has nothing else, it counts as a word.
 fn split_words(line: Str) -> List<Word> {
+  claim every word in result { word.morphs.size == 0 }
+
   var words = List<Word>(), opening = ""
   for token in unicode.words(line) {
     (before, rest) = unicode.split_prefix_where(token, is_punctuation)

@@ -1,9 +1,13 @@
 // Reads files of transcribed sentences, and brings them onto the desk.
 import unicode
-import ./sentence { Sentence }
+import ./sentence { Sentence, is_worked_on, same_work }
 
 // Each line that isn't blank is a sentence. What follows a tab is its free translation.
 pub fn parse(source: Str, contents: Str) -> List<Sentence> {
+  claim every at, sentence in result {
+    sentence.source == source and sentence.number == at + 1 and not is_worked_on(sentence)
+  }
+
   var sentences = List<Sentence>()
   for row in contents.trim_prefix("\u{feff}").lines() {
     (line, translation) = unicode.trim(row).cut('\t')
@@ -20,6 +24,27 @@ pub fn parse(source: Str, contents: Str) -> List<Sentence> {
 // a line that has gone is kept too, after the file's last sentence.
 pub fn merge(edit sentences: List<Sentence>, fresh: [Sentence]) -> Size {
   require not fresh.is_empty()
+  proved require every sentence in fresh { not is_worked_on(sentence) }
+
+  // The desk has the file's lines, in order.
+  claim result + fresh.size <= sentences.size
+    and every at, sentence in fresh { is_from(sentences[result + at], sentence) }
+
+  // No work is lost, doubled or put on another line.
+  claim every work: Sentence {
+    if is_worked_on(work) { copies(sentences, work) == copies(old sentences, work) }
+  }
+
+  // It takes the place of the text with its name, if there is one, and leaves other texts alone.
+  claim if has_text(old sentences, fresh[0].source) {
+    (old sentences).get(result)?.source == fresh[0].source
+  }
+
+  claim every at, was in old sentences {
+    if was.source != (old sentences).get(result)?.source {
+      sentences.get(if at < result { at } else { at + sentences.size - old sentences.size }) == was
+    }
+  }
 
   (start, end) = earlier_version(sentences, fresh) else (sentences.size, sentences.size)
   later = sentences.split_off(end)
@@ -29,13 +54,59 @@ pub fn merge(edit sentences: List<Sentence>, fresh: [Sentence]) -> Size {
   start
 }
 
+spec fn is_from(sentence: Sentence, in_file: Sentence) -> Bool {
+  sentence.line == in_file.line
+    and sentence.source == in_file.source
+    and sentence.number == in_file.number
+    and sentence.given_translation == in_file.given_translation
+}
+
+spec fn copies(sentences: [Sentence], work: Sentence) -> Int {
+  sentences.count(sentence => same_work(sentence, work))
+}
+
+spec fn copies_among(places: [Sentence?], work: Sentence) -> Int {
+  places.count(place => place is some(sentence) and same_work(sentence, work))
+}
+
+// Whether each sentence is in the place of its own line.
+spec fn fits(places: [Sentence?], contexts: [Context]) -> Bool {
+  places.size == contexts.size and every at, place in places {
+    if place is some(sentence) { sentence.line == contexts[at].line }
+  }
+}
+
 // Returns the file's sentences with the work that was done on them, and then those that have gone.
 fn follow(take earlier: List<Sentence>, fresh: [Sentence]) -> List<Sentence> {
   require not fresh.is_empty()
+  proved require every sentence in fresh { not is_worked_on(sentence) }
+  claim fresh.size <= result.size and every at, sentence in fresh { is_from(result[at], sentence) }
+  claim every work: Sentence {
+    if is_worked_on(work) { copies(result, work) == copies(old earlier, work) }
+  }
+
+  // A line is only marked as gone if it has work, and the file has no place left for it.
+  claim every gone in result[fresh.size..] {
+    gone.number is none
+      and gone.source == fresh[0].source
+      and is_worked_on(gone)
+      and every at, sentence in fresh {
+        if sentence.line == gone.line {
+          any kept in old earlier { same_work(result[at], kept) }
+        }
+      }
+  }
 
   (was, now) = (contexts(earlier), contexts(fresh))
   var unpaired = List<Sentence?>(), paired: List<Sentence?> = List.filled(fresh.size, none)
-  for sentence in take earlier { unpaired.push(sentence) }
+  for done, sentence in take earlier {
+    invariant unpaired.size == done and every at in 0..done { unpaired[at] == (old earlier)[at] }
+    invariant every work: Sentence {
+      copies_among(unpaired, work) == copies((old earlier)[..done], work)
+    }
+
+    unpaired.push(sentence)
+  }
 
   // A line can occur more than once and be glossed differently, so the surest pairs come first.
   pair_up(edit unpaired, edit paired, was, now, :in_place)
@@ -44,13 +115,38 @@ fn follow(take earlier: List<Sentence>, fresh: [Sentence]) -> List<Sentence> {
 
   var followed = List<Sentence>()
   for at, sentence in fresh {
+    invariant followed.size == at and every i in 0..at {
+      is_from(followed[i], fresh[i]) and if paired[i] is some(kept) { same_work(followed[i], kept) }
+    }
+
+    invariant every work: Sentence {
+      if is_worked_on(work) { copies(followed, work) == copies_among(paired[..at], work) }
+    }
+
     followed.push(match paired[at] {
       some(kept) => kept.moved_to(sentence.source, sentence.number, sentence.given_translation)
       none => sentence
     })
   }
 
-  for left in unpaired {
+  spec in_file = followed
+  for done, left in unpaired {
+    invariant in_file.is_prefix_of(followed)
+    invariant every gone in followed[fresh.size..] {
+      gone.number is none
+        and gone.source == fresh[0].source
+        and is_worked_on(gone)
+        and every at, sentence in fresh {
+          if sentence.line == gone.line { paired[at] is not none }
+        }
+    }
+
+    invariant every work: Sentence {
+      if is_worked_on(work) {
+        copies(followed, work) == copies(in_file, work) + copies_among(unpaired[..done], work)
+      }
+    }
+
     if left is some(gone) and gone.has_work() {
       followed.push(gone.moved_to(fresh[0].source, none, gone.given_translation))
     }
@@ -95,29 +191,122 @@ fn pair_up(
   now: [Context],
   likeness: Likeness,
 ) {
+  proved require fits(unpaired, was), fits(paired, now)
+  claim fits(unpaired, was) and fits(paired, now)
+  claim every work: Sentence {
+    copies_among(unpaired, work) + copies_among(paired, work)
+      == copies_among(old unpaired, work) + copies_among(old paired, work)
+  }
+
+  claim every at, place in paired { place == (old paired)[at] or (old unpaired).has(place) }
+  claim every at, place in unpaired { place is none or place == (old unpaired)[at] }
+
+  // No two that are alike are left apart.
+  claim every at, place in paired {
+    every from, left in unpaired {
+      if place is none and left is not none { now[at].key(likeness) != was[from].key(likeness) }
+    }
+  }
+
   var waiting = Map<Context, List<Size>>()
   for at in reverse 0..was.size {
+    invariant holds_only(waiting, unpaired, was, likeness, at)
+    invariant holds_all(waiting, unpaired, was, likeness, at)
+
     if unpaired[at] is not none { waiting.get_or_insert(was[at].key(likeness), []).push(at) }
   }
 
   for at, context in now {
+    invariant fits(unpaired, was) and fits(paired, now)
+    invariant holds_only(waiting, unpaired, was, likeness, 0)
+    invariant holds_all(waiting, unpaired, was, likeness, 0)
+    invariant every i in 0..at {
+      if paired[i] is none and waiting.get(now[i].key(likeness)) is some(alike) { alike.size == 0 }
+    }
+
     if paired[at] is not none { continue }
     edit alike = waiting.get(context.key(likeness)) else continue
     if alike.pop() is some(from) { paired[at] = unpaired[from].take() }
   }
 }
 
+// Whether what waits under each key is unpaired, has that key, and comes from `first` on, once.
+spec fn holds_only(
+  waiting: Map<Context, List<Size>>,
+  unpaired: [Sentence?],
+  was: [Context],
+  likeness: Likeness,
+  first: Int,
+) -> Bool {
+  unpaired.size == was.size and every key, alike in waiting {
+    every i, from in alike {
+      first <= from < was.size
+        and unpaired[from] is not none
+        and was[from].key(likeness) == key
+        and every j in 0..i { alike[j] > from }
+    }
+  }
+}
+
+// Whether each unpaired sentence from `first` on is waiting under its key.
+spec fn holds_all(
+  waiting: Map<Context, List<Size>>,
+  unpaired: [Sentence?],
+  was: [Context],
+  likeness: Likeness,
+  first: Int,
+) -> Bool {
+  unpaired.size == was.size and every from, left in unpaired {
+    if from >= first and left is not none {
+      waiting.get(was[from].key(likeness)) is some(alike) and alike.has(from)
+    }
+  }
+}
+
 // Finds the text that has this file's name, or else the same lines, as after a file is renamed.
 fn earlier_version(sentences: [Sentence], fresh: [Sentence]) -> (Size, Size)? {
+  require not fresh.is_empty()
+  claim if result is some((start, end)) {
+    is_one_text(sentences, start, end)
+      and (sentences[start].source == fresh[0].source
+        or lines_in_file(sentences[start..end]) == lines_in_file(fresh))
+  }
+
+  claim if has_text(sentences, fresh[0].source) {
+    result is some((start, _)) and sentences[start].source == fresh[0].source
+  }
+
   var start = 0, renamed: (Size, Size)? = none
-  for text in sentences.chunks_by(sentence => sentence.source[..]) {
-    range = (start, start + text.size)
-    if text[0].source == fresh[0].source { return range }
-    if lines_in_file(text) == lines_in_file(fresh) { renamed = range }
-    start += text.size
+  while start < sentences.size {
+    invariant 0 <= start <= sentences.size and not has_text(sentences[..start], fresh[0].source)
+    invariant start == 0
+      or start == sentences.size
+      or sentences[start - 1].source != sentences[start].source
+    invariant if renamed is some((from, to)) {
+      is_one_text(sentences, from, to)
+        and lines_in_file(sentences[from..to]) == lines_in_file(fresh)
+    }
+
+    (source, rest) = (sentences[start].source[..], sentences[start..])
+    end = start + (rest.find_where(sentence => sentence.source != source) else rest.size)
+    if source == fresh[0].source { return (start, end) }
+    if lines_in_file(sentences[start..end]) == lines_in_file(fresh) { renamed = (start, end) }
+    start = end
   }
 
   renamed
+}
+
+spec fn has_text(sentences: [Sentence], source: Str) -> Bool {
+  any sentence in sentences { sentence.source == source }
+}
+
+// Whether these sentences come from one file, and those on either side don't.
+spec fn is_one_text(sentences: [Sentence], start: Int, end: Int) -> Bool {
+  0 <= start < end <= sentences.size
+    and (start == 0 or sentences[start - 1].source != sentences[start].source)
+    and (end == sentences.size or sentences[end].source != sentences[start].source)
+    and every at in start..end { sentences[at].source == sentences[start].source }
 }
 
 fn lines_in_file(text: [Sentence]) -> List<Text> {
