@@ -97,22 +97,7 @@ fn follow(take earlier: List<Sentence>, fresh: [Sentence]) -> List<Sentence> {
       }
   }
 
-  (was, now) = (contexts(earlier), contexts(fresh))
-  var unpaired = List<Sentence?>(), paired: List<Sentence?> = List.filled(fresh.size, none)
-  for done, sentence in take earlier {
-    invariant unpaired.size == done and every at in 0..done { unpaired[at] == (old earlier)[at] }
-    invariant every work: Sentence {
-      copies_among(unpaired, work) == copies((old earlier)[..done], work)
-    }
-
-    unpaired.push(sentence)
-  }
-
-  // A line can occur more than once and be glossed differently, so the surest pairs come first.
-  pair_up(edit unpaired, edit paired, was, now, :in_place)
-  pair_up(edit unpaired, edit paired, was, now, :translated)
-  pair_up(edit unpaired, edit paired, was, now, :line)
-
+  (paired, unpaired) = pair_lines(earlier, fresh)
   var followed = List<Sentence>()
   for at, sentence in fresh {
     invariant followed.size == at and every i in 0..at {
@@ -155,16 +140,81 @@ fn follow(take earlier: List<Sentence>, fresh: [Sentence]) -> List<Sentence> {
   followed
 }
 
+// Returns the earlier sentence for each of the file's lines, and those that are left over.
+fn pair_lines(
+  take earlier: List<Sentence>,
+  fresh: [Sentence],
+) -> (List<Sentence?>, List<Sentence?>) {
+  claim result.0.size == fresh.size and every at, place in result.0 {
+    if place is some(kept) {
+      kept.line == fresh[at].line and (old earlier).has(kept)
+    } else {
+      every left in result.1 {
+        if left is some(gone) { gone.line != fresh[at].line }
+      }
+    }
+  }
+
+  claim every work: Sentence {
+    copies_among(result.0, work) + copies_among(result.1, work) == copies(old earlier, work)
+  }
+
+  (was, now) = (contexts(earlier), contexts(fresh))
+  var unpaired = List<Sentence?>(), paired: List<Sentence?> = List.filled(fresh.size, none)
+  for done, sentence in take earlier {
+    invariant unpaired.size == done and every at in 0..done { unpaired[at] == (old earlier)[at] }
+    invariant every work: Sentence {
+      copies_among(unpaired, work) == copies((old earlier)[..done], work)
+    }
+
+    unpaired.push(sentence)
+  }
+
+  // A line can occur more than once and be glossed differently, so the surest pairs come first.
+  for likeness in [Likeness.as_many, :in_place, :translated] {
+    invariant fits(unpaired, was) and fits(paired, now)
+    invariant every place in paired {
+      if place is some(kept) { (old earlier).has(kept) }
+    }
+
+    invariant every at, place in unpaired { place is none or place == (old earlier)[at] }
+    invariant every work: Sentence {
+      copies_among(paired, work) + copies_among(unpaired, work) == copies(old earlier, work)
+    }
+
+    pair_up(edit unpaired, edit paired, was, now, likeness)
+  }
+
+  pair_up(edit unpaired, edit paired, was, now, :line)
+  (paired, unpaired)
+}
+
 // A line, and what tells it from other copies of itself.
-data Context { line: Text, translation: Text = "", above: Text = "", below: Text = "" }
+data Context {
+  line: Text,
+  translation: Text = "",
+  repeats: Int = 0,  // How often the file has this line with this translation.
+  above: Text = "",
+  below: Text = "",
+}
 
 // How much of two lines' contexts has to match.
-type Likeness = in_place | translated | line
+type Likeness = as_many | in_place | translated | line
 
 fn contexts(text: [Sentence]) -> List<Context> {
+  claim result.size == text.size and every at, context in result { context.line == text[at].line }
+
+  var repeats = Map<(Text, Text), Int>()
+  for sentence in text {
+    if sentence.number is not none {
+      repeats.increment((sentence.line, sentence.given_translation))
+    }
+  }
+
   List.filled_by(text.size, at => Context {
     line: text[at].line,
     translation: text[at].given_translation,
+    repeats: repeats.get((text[at].line, text[at].given_translation)) else 0,
     above: line_in_file(text, at - 1),
     below: line_in_file(text, at + 1),
   })
@@ -176,7 +226,8 @@ fn line_in_file(text: [Sentence], at: Int) -> Text {
 
 fn Context.key(self, likeness: Likeness) -> Context {
   match likeness {
-    :in_place => self
+    :as_many => Context { line: @line, translation: @translation, repeats: @repeats }
+    :in_place => Context { ..self, repeats: 0 }
     :translated => Context { line: @line, translation: @translation }
     :line => Context { line: @line }
   }

@@ -43,6 +43,13 @@ test "a line that's repeated keeps its own work, and doesn't get another copy's"
   expect glosses_after("nisu\nnisu") == [bird, drink]
 }
 
+test "copies that stay in a file keep their order, whatever changes around them" {
+  var sentences = parse("a", "su\nami\nsu\nsu\nsu")
+  for at, edit sentence in sentences { sentence.set_translation("{at}") }
+  _ = merge(edit sentences, parse("a", "su\nsu\nsu\nsu"))
+  expect sentences.map(one => copy one.translation()) == ["0", "2", "3", "4", "1"]
+}
+
 type Name = a | b | c
 type Lines = List<Name> where 1 <= it.size <= 5
 
@@ -60,5 +67,74 @@ test "whatever files are opened, no work is lost or doubled" (files: List<(Name,
       chosen.set_translation("{step}")
       work.add((chosen.line, "{step}"))
     }
+  }
+}
+
+// Gives a sentence work that no other has: a gloss, a typed translation or both.
+fn mark(edit sentence: Sentence, serial: Int, choice: u8) {
+  if choice % 3 != 0 {
+    sentence.set_morphs(0, morphs("{sentence.words[0].text}:gloss{serial}"))
+  }
+
+  if choice % 3 != 1 { sentence.set_translation("typed {serial}") }
+}
+
+fn work_on(sentence: Sentence) -> Text {
+  glosses = sentence.words[0].morphs.map(morph => morph.entry.gloss).join("-")
+  "{sentence.line}|{glosses}|{sentence.own_translation else ""}"
+}
+
+fn all_work(sentences: [Sentence]) -> List<Text> {
+  sentences.map(one => work_on(one)).filter(work => not work.ends_with("||")).sorted()
+}
+
+// Each has a line, and perhaps a translation.
+type Rows = List<(Name, Name?)> where 1 <= it.size <= 6
+
+fn file(name: Str, rows: [(Name, Name?)]) -> List<Sentence> {
+  parse(name, rows.map(((line, given)) => "{line.name}\t{given?.name else ""}").join("\n"))
+}
+
+test "however files are edited, glosses stay on their lines, and reopening changes nothing" (
+  files: List<(Name, Rows, u8)>,
+) {
+  var sentences = List<Sentence>()
+  for step, (name, rows, choice) in files.first_items(10) {
+    (before, fresh) = (copy sentences, file(name.name, rows))
+    start = merge(edit sentences, fresh)
+    expect all_work(sentences) == all_work(before)
+    expect sentences.all(one => one.number is not none or one.has_work())
+
+    // If the file has as many copies of a line as before, they have all of its work.
+    earlier = before.filter(one => one.source == name.name)
+    for line in Name.all {
+      was = earlier.filter(one => one.line == line.name).map(one => work_on(one))
+      now = sentences[start..start + rows.size].filter(one => one.line == line.name)
+      if was.size <= now.size { expect was.all(work => now.any(one => work_on(one) == work)) }
+    }
+
+    once = copy sentences
+    expect merge(edit sentences, fresh) == start and sentences == once
+
+    edit chosen = sentences[start + Int(choice) % rows.size]
+    if not chosen.has_work() { mark(edit chosen, step, choice / 8) }
+  }
+}
+
+test "when a line is deleted, the copies of other lines keep their own work" (
+  rows: Rows,
+  choice: u8,
+) {
+  var sentences = file("a", rows + [(:a, none)])
+  for at, edit sentence in sentences { mark(edit sentence, at, choice) }
+
+  deleted = Int(choice) % rows.size
+  var shorter: List<(Name, Name?)> = rows + [(:a, none)], expected = copy sentences
+  shorter.remove(deleted)
+  gone = expected.remove(deleted)
+
+  _ = merge(edit sentences, file("a", shorter))
+  for at, was in expected {
+    if was.line != gone.line { expect work_on(sentences[at]) == work_on(was) }
   }
 }
