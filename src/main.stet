@@ -28,6 +28,10 @@ Options is cli.Cli {
 const time_to_stop = 5s
 const save_interval = 1s
 
+// Only the store writes, and it saves nothing until the earlier work has been read.
+claim never uses files except [files.read, Store.open, Store.save, Store.save_export]
+claim before Store.save(_, _) { Store.load returned _ }
+
 // Starts at the first unconfirmed word of the last text that's named.
 fn open_desk(store: Store, texts: [cli.File]) -> App {
   var sentences = store.load(), start = 0
@@ -43,6 +47,13 @@ fn open_desk(store: Store, texts: [cli.File]) -> App {
 }
 
 fn save(store: Store, edit app: App) {
+  // The work only counts as saved once it has been.
+  claim if app.saved_revision != old app.saved_revision {
+    any Store.save(_, sentences) returned _ { sentences == app.desk.sentences }
+  }
+
+  claim if succeeds { app.is_saved() }
+
   if app.is_saved() { return }
   store.save(app.desk.sentences)
   app.saved_revision = app.desk.revision

@@ -1,8 +1,11 @@
 // These tests run the real main on a simulated machine.
+import json { Json }
 import extra/tui
 import server/scenarios {
   HostProcess, becomes_true, main_host, read_file, run_command, start_command, write_file,
 }
+import ./fixtures { glossed }
+import ./sentence { Sentence }
 
 const story = "ami su.\tMother drinks.\nnisu bɛ́.\n"
 
@@ -76,6 +79,75 @@ test "work is there next time, however the session ended" with scenarios {
     expect first.wait_for_exit(10s) is not none
     press(open(each("", "./story.txt")), "", "su isn't confirmed")
     expect read_file("story.txt") == story
+  })
+}
+
+data Saved is Json { sentences: List<Sentence> }
+
+fn export_and_finish(process: HostProcess) -> Text {
+  press(process, "w", "Exported")
+  finish(process)
+  read_file("glossing/interlinear.txt") else ""
+}
+
+test "every kind of work comes back, and follows an edit to its file" with scenarios {
+  with_story(() => {
+    write_file("story.txt", "amika su.\tTo Mother.\ntɔ̃ga\tAt the river.\nnisu\n")
+    first = open("story.txt")
+    press(first, "bll \rmother\rLOC\r", "1 of 4")
+    press(first, "t\x15\rjbxl \rriver\rLOC\r", "2 of 4")
+    press(first, "bxl \r1SG\rdrink\rtI drink.\r", "‘I drink.’")
+    exported = export_and_finish(first)
+    expect export_and_finish(open("")) == exported
+
+    write_file("story.txt", "nisu\tA bird.\namika su.\tTo Mother.\nɛ́\n")
+    second = open("story.txt")
+    press(second, "Gk\rand\r", "4 of 5")
+    edited = export_and_finish(second)
+    expect export_and_finish(open(each("", "story.txt"))) == edited
+
+    var expected = glossed("ni<1SG-su:drink\nami:mother-ka>LOC su.\nɛ́:and\ntɔ̃:river-ga/ka>LOC")
+    places: List<(Size?, Text)> = [
+      (1, "A bird."),
+      (2, "To Mother."),
+      (3, ""),
+      (none, "At the river."),
+    ]
+    for at, (number, given) in places {
+      expected[at] = expected[at].moved_to("story.txt", number, given)
+    }
+
+    expected[0].set_translation("I drink.")
+    expected[1].set_translation("")
+    expect json.decode<Saved>(read_file("glossing/work.json") else "").sentences == expected
+  })
+}
+
+test "an undo is saved too, and a session that changes nothing saves nothing" with scenarios {
+  with_story(() => {
+    looking = open("story.txt")
+    press(looking, "l\tjx/su\r", "2 matches")
+    press(looking, "\r", "0 of 4")
+    finish(looking)
+    expect read_file("glossing/work.json") is none
+
+    process = open("story.txt")
+    press(process, "\rmother\r", "1 of 4")
+    expect becomes_true(2s, () => read_file("glossing/work.json") is not none)
+    press(process, "u", "0 of 4")
+    finish(process)
+    press(open(""), "", "0 of 4")
+  })
+}
+
+test "Ctrl-C on a full disk says that the latest changes weren't saved" with scenarios {
+  with_story(() => {
+    process = open("story.txt")
+    main_host().edit_disk(disk => disk.free_bytes = 0)
+    press(process, "\rmother\r", "Not saved")
+    process.type_text("\x03")
+    expect process.wait_for_exit(2s) == 1
+    expect process.terminal_output().contains("the latest changes weren't saved")
   })
 }
 

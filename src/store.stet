@@ -28,6 +28,22 @@ fn Store.work_file(self) -> Path { "{@folder}/work.json" }
 fn Store.export_file(self) -> Path { "{@folder}/interlinear.txt" }
 
 pub fn Store.load(self) -> List<Sentence> {
+  claim never uses files except [files.read]
+
+  // What a save wrote is read back exactly.
+  claim every work: Work {
+    if last io.read(_, _) returned saved and json.spells(saved, work) {
+      succeeds and result == work.sentences
+    }
+  }
+
+  // Only a missing file counts as no work, so one that can't be read isn't saved over.
+  claim if succeeds {
+    io.read returned _ or io.read failed io.Error { reason: :missing, .. }
+  }
+
+  claim if succeeds { json.decode_saved<Work> never failed }
+
   saved = io.read(@work_file()) catch io.Error { reason: :missing, .. } { return [] }
   work = json.decode_saved<Work>(saved) catch e {
     fail Failure { message: "the desk's work.json is damaged, and was left as it is: {e}" }
@@ -37,17 +53,29 @@ pub fn Store.load(self) -> List<Sentence> {
 }
 
 pub fn Store.save(self, sentences: [Sentence]) {
+  claim never uses files except [io.save]
+  claim before io.save(path, saved, _) {
+    path == @work_file() and json.spells(saved, Work { sentences })
+  }
+
+  claim if succeeds { io.save returned _ }
+
   io.save(@work_file(), json.encode(Work { sentences }))
 }
 
 // Returns the name of the file that it wrote.
 pub fn Store.save_export(self, text: Str) -> Text {
+  claim never uses files except [io.save]
+  claim before io.save(path, _, _) { path == @export_file() }
+
   io.save(@export_file(), text)
   "{@export_file().display()}"
 }
 
 // Returns the sentences of a transcription, of which there's at least one.
 pub fn Store.read_text(self, file: Path) -> List<Sentence> {
+  claim never uses files except [files.read]
+
   // A save or an export would write over it.
   if io.is_same_file(file, @work_file()) or io.is_same_file(file, @export_file()) {
     fail Failure { message: "{file.display()} is one of the desk's own files" }
