@@ -12,7 +12,7 @@ import ./screens/prompt { Prompt }
 import ./screens/reader { Reader }
 import ./screens/screen { Outcome, Screen }
 import ./screens/splitter
-import ./sentence { Morph }
+import ./sentence { Morph, same_transcription }
 
 // Something that only main can do.
 pub type Request = export | quit
@@ -44,6 +44,20 @@ pub fn App.new(take desk: Desk, start: Place) -> App {
 pub fn App.is_saved(self) -> Bool { @saved_revision == @desk.revision }
 
 pub fn App.handle(edit self, event: Event) {
+  // Enter in a preview corrects the sentences that are ticked, and no others.
+  claim if old @screens.last() is some(:review(review)) and event is :key(:enter, :plain) {
+    review.is_applied(old @desk.sentences, @desk.sentences)
+  }
+
+  // Looking at guesses, moving, searching and previewing change nothing.
+  claim may_change_work(event, old @screens.is_empty()) or identical(@desk, old @desk)
+
+  // No key changes the transcription, or makes a change that won't be saved.
+  claim @desk.sentences.size == old @desk.sentences.size
+    and every at, was in old @desk.sentences { same_transcription(@desk.sentences[at], was) }
+  claim @saved_revision == old @saved_revision
+    and (identical(@desk, old @desk) or @desk.revision > old @desk.revision)
+
   @notice.clear()
   if not @screens.is_empty() {
     if event is :key(:escape, _) { return @screens.truncate(@screens.size - 1) }
@@ -54,6 +68,14 @@ pub fn App.handle(edit self, event: Event) {
     :key(:tab, :shift) => @reader.turn_guesses(-1, @desk)
     :key(key, :plain) => if not @reader.move(key, @desk) { @command(key) }
     else => {}
+  }
+}
+
+spec fn may_change_work(event: Event, is_reading: Bool) -> Bool {
+  match event {
+    :key(:enter, :plain) => true
+    :key(:char(key), :plain) => is_reading and key is ' ' | '1'..='9' | 'A' | 'x' | 'u' | 'U'
+    else => false
   }
 }
 

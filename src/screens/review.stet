@@ -6,7 +6,7 @@ import /src/interlinear
 import /src/layout
 import /src/page { Block, Page, Room, Row, span }
 import /src/search { Hit }
-import /src/sentence { Sentence }
+import /src/sentence { Sentence, is_corrected }
 import ./screen { Outcome }
 
 const changing_style = Style { color: :magenta, bold: true, underline: true }
@@ -16,12 +16,29 @@ data Item { sentence: Size, is_picked: Bool = true }
 
 // `use` is the one to keep in view, if the selected sentence is taller than the screen.
 pub type Review { from: Entry, to: Entry, items: List<Item>, selected: Size = 0, use: Size = 0 }
+  // Each sentence has one box.
+  claim every at, item in @items {
+    every earlier in @items[..at] { earlier.sentence < item.sentence }
+  }
+
+pub spec fn Review.is_ticked(self, sentence: Int) -> Bool {
+  any item in @items { item.sentence == sentence and item.is_picked }
+}
+
+// Whether `after` is `before` with the correction made in just the ticked sentences.
+pub spec fn Review.is_applied(self, before: [Sentence], after: [Sentence]) -> Bool {
+  after.size == before.size and every at, was in before {
+    if @is_ticked(at) { is_corrected(was, after[at], @from, @to) } else { after[at] == was }
+  }
+}
 
 pub fn Review.new(from: Entry, to: Entry, desk: Desk) -> Review {
   // The preview has every sentence that uses the entry, and no other.
   claim every at, sentence in desk.sentences {
     sentence.uses(from) == any item in result.items { item.sentence == at }
   }
+
+  claim result.from == from and result.to == to and every item in result.items { item.is_picked }
 
   var items = List<Item>()
   for at, sentence in desk.sentences {
@@ -32,6 +49,29 @@ pub fn Review.new(from: Entry, to: Entry, desk: Desk) -> Review {
 }
 
 pub fn Review.handle(edit self, event: Event, desk: Desk) -> Outcome {
+  claim @from == old @from and @to == old @to and @items.size == old @items.size
+
+  // Space changes the selected box, a and n change them all, and no other key changes any.
+  claim every at, was in old @items {
+    @items[at].sentence == was.sentence
+      and @items[at].is_picked == match event {
+        :key(:char(' '), :plain) if at == old @selected => not was.is_picked
+        :key(:char('a'), :plain) => true
+        :key(:char('n'), :plain) => false
+        else => was.is_picked
+      }
+  }
+
+  // Enter asks for just the ticked sentences to be corrected, if there are any.
+  claim if event is :key(:enter, :plain) and any item in @items { item.is_picked } {
+    result is :correct(from, to, picked)
+      and from == @from
+      and to == @to
+      and every at: Size { picked.has(at) == (old self).is_ticked(at) }
+  } else {
+    result is :stay | :refuse(_)
+  }
+
   :key(key, :plain) = event else return :stay
   match key {
     :char(' ') => @items[@selected].is_picked = not @items[@selected].is_picked

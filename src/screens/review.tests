@@ -1,5 +1,5 @@
 import /src/driver
-import /src/fixtures { glossed }
+import /src/fixtures { Corpus, glossed, written }
 
 const text = "su:drink-ka>PST ami:mother-ka>LOC\nami:mother-ka>LOC suka\nkɔ̃:sing-ga/ka>PST"
 const erase = "\x15"
@@ -47,4 +47,57 @@ test "in a sentence that's taller than the screen, each use can be seen" {
   shown = user.screen("{"l".repeat(60)}r{erase}sip\r")
   expect shown.contains("drink→sip   mother") and shown.contains("use 1 of 2")
   expect user.screen("ll").contains("drink→sip-PST")
+}
+
+table Press | keys: Str {
+  down      | "j"
+  up        | "k"
+  first     | "g"
+  last      | "G"
+  next_use  | "l"
+  toggle    | " "
+  tick_all  | "a"
+  tick_none | "n"
+}
+
+test "the sentences that are ticked on the screen are the ones that change" (
+  corpus: Corpus,
+  presses: List<Press>,
+) {
+  lines = "su:drink-ka>PST\n{written(corpus)}".lines().map(line => copy line)
+  var user = driver.start(lines.join("\n"))
+  user.size = (200, 50)
+  shown = user.screen(".r{erase}PFV\r{presses.first_items(12).map(press => press.keys).join("")}")
+
+  var expected = copy lines
+  for at, line in lines {
+    (_, ticked) = shown.cut_text("[x] text {at + 1}\n")
+    (_, unticked) = shown.cut_text("[ ] text {at + 1}\n")
+    expect (ticked is not none or unticked is not none) == line.contains(">PST")
+
+    if ticked is some(below) {
+      expect below.lines()[2].count("PST→PFV") == line.count(">PST")
+      expected[at] = line.replace(">PST", ">PFV")
+    } else if unticked is some(below) {
+      expect not below.lines()[2].contains("→")
+    }
+  }
+
+  user.press("\r")
+  expect user.app.desk.sentences == glossed(expected.join("\n"))
+  user.press("u")
+  expect user.app.desk.sentences == glossed(lines.join("\n"))
+}
+
+test "Space unticks the sentence that's highlighted" {
+  var user = driver.start(text)
+  user.size = (80, 40)
+  expect user.selection(".r{erase}PFV\rj ") == "[ ] text 3"
+  expect user.selection("k") == "[x] text 1"
+}
+
+test "a correction can't make a gloss blank or pass for a guess" {
+  var user = driver.start(text)
+  expect user.screen(".r{erase}\r").contains("A gloss can't be blank.")
+  expect user.screen("?PST\r").contains("marks a guess") and user.app.screens.size == 1
 }
