@@ -67,6 +67,6 @@ pub type Tokens = List<Token> where 1 <= it.size <= 6
 pub type Corpus = List<Tokens> where 1 <= it.size <= 5
 
 // Returns the text for `glossed`.
-pub fn written(corpus: [Tokens]) -> Text {
+pub fn written(corpus: [List<Token>]) -> Text {
   corpus.map(tokens => tokens.map(token => token.written).join(" ")).join("\n")
 }

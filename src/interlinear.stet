@@ -56,8 +56,14 @@ pub fn rows(
   width: Size,
   style: fn(Size, Part) -> Style,
 ) -> List<Row> {
+  // On every screen and in an export, a gloss is in the row below its morpheme, and in its column.
+  claim every at, line in lines { shows(result, at * rows_per_line + 1, line) }
+
   var out = List<Row>()
-  for line in lines {
+  for done, line in lines {
+    invariant out.size == max(done * rows_per_line - 1, 0)
+    invariant every at in 0..done { shows(out, at * rows_per_line + 1, lines[at]) }
+
     if not out.is_empty() { out.push([]) }
     out.push(line.headings.map(heading => {
       Span { column: heading.column, text: heading.text, style: style(heading.word, :word) }
@@ -77,4 +83,18 @@ pub fn rows(
   }
 
   out
+}
+
+// Whether this row has the line's morphemes, and the next has their glosses.
+spec fn shows(rows: [Row], row: Int, line: Line) -> Bool {
+  0 <= row < rows.size - 1
+    and rows[row].size == line.cells.size
+    and rows[row + 1].size == line.cells.size
+    and every at, cell in line.cells {
+      (form, gloss) = (rows[row][at], rows[row + 1][at])
+      form.text == cell.form
+        and gloss.text == cell.gloss
+        and form.column == cell.column
+        and gloss.column == cell.column
+    }
 }

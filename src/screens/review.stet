@@ -3,10 +3,11 @@ import extra/tui { Event, Style }
 import /src/desk { Desk }
 import /src/entry { Entry }
 import /src/interlinear
-import /src/layout
+import /src/layout { Stack }
+import /src/lexicon { Lexicon }
 import /src/page { Block, Page, Room, Row, span }
 import /src/search { Hit }
-import /src/sentence { Sentence, is_corrected }
+import /src/sentence { Sentence, Word, is_corrected }
 import ./screen { Outcome }
 
 const changing_style = Style { color: :magenta, bold: true, underline: true }
@@ -119,13 +120,7 @@ fn Review.block(self, at: Size, desk: Desk, width: Size) -> Block {
   item = @items[at]
   sentence = desk.sentences[item.sentence]
 
-  var stacks = sentence.words.map(word => interlinear.stack(word, desk.lexicon))
-  for word, edit stack in stacks {
-    for morph, edit pair in stack.pairs {
-      if item.is_picked and @affects(sentence, word, morph) { pair.gloss = @describe_change() }
-    }
-  }
-
+  stacks = sentence.words.map(word => @stack(word, item.is_picked, desk.lexicon))
   lines = layout.lay_out(stacks, width)
   var rows: List<Row> = [
     [span(heading(item, desk), Style { bold: true, reverse: at == @selected })],
@@ -144,6 +139,28 @@ fn Review.block(self, at: Size, desk: Desk, width: Size) -> Block {
   use = @uses(desk)[@use]
   line = layout.line_of(lines, use.place.word, use.morph else 0) else panic("each word is laid out")
   Block { rows, focus: 2 + line * interlinear.rows_per_line }
+}
+
+fn Review.stack(self, word: Word, is_picked: Bool, lexicon: Lexicon) -> Stack {
+  // A guess stays marked, even if it's a guess at the entry that's being corrected.
+  claim word.is_confirmed() or every pair in result.pairs { pair.gloss.starts_with("?") }
+
+  // The change is shown under just the morphemes that it will reach.
+  claim if word.is_confirmed() {
+    result.pairs.size == word.morphs.size and every at, morph in word.morphs {
+      will_change = is_picked and morph.entry == @from
+      result.pairs[at].form == morph.form
+        and result.pairs[at].gloss
+          == if will_change { @describe_change() } else { morph.entry.gloss }
+    }
+  }
+
+  var stack = interlinear.stack(word, lexicon)
+  for at, morph in word.morphs {
+    if is_picked and morph.entry == @from { stack.pairs[at].gloss = @describe_change() }
+  }
+
+  stack
 }
 
 fn heading(item: Item, desk: Desk) -> Text {
