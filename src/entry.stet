@@ -38,7 +38,9 @@ pub fn Entry.from_typed(headword: Str, gloss: Str, kind: Kind) -> Entry {
     char == '-' or char.is_space() or char.is_unsafe_to_print()
   })
 
-  dotted = parts.filter(text => not text.is_empty()).join(".")
+  // A paste can bring characters that don't show, and they mustn't hide a blank gloss or a ?.
+  visible = parts.map(part => unicode.split_prefix_where(part, unicode.is_default_ignorable).1)
+  dotted = visible.filter(text => not text.is_empty()).join(".")
   if dotted.is_empty() { fail Problem.no_gloss }
   if dotted.starts_with("?") { fail Problem.like_a_guess }
 
@@ -49,3 +51,8 @@ expect Entry.from_typed("Ka", " -go  out\n", :suffix).label() == "-ka ‘go.out�
 expect Entry.from_typed("ka", " - ", :stem) fails Problem.no_gloss
 expect Entry.from_typed(" ", "go", :stem) fails Problem.no_headword
 expect Entry.from_typed("ka", " ?go", :stem) fails Problem.like_a_guess
+expect Entry.from_typed("ka", each("\u{200b}", "\u{2060} \u{ad}"), :stem) fails Problem.no_gloss
+expect Entry.from_typed("ka", "\u{feff}?go", :stem) fails Problem.like_a_guess
+
+// Persian needs this joiner inside a word.
+expect Entry.from_typed("ka", "می\u{200c}رود", :stem).gloss == "می\u{200c}رود"
