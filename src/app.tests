@@ -1,6 +1,6 @@
 import ./driver
 import ./lexicon { Lexicon }
-import ./fixtures { glossed }
+import ./fixtures { Token, Tokens, glossed, place, written }
 
 const known = "nisu:bird nisu:bird ni<1SG-su:drink ami:mother-ka>LOC"
 
@@ -30,6 +30,37 @@ test "A accepts just the complete guesses that are on show, as one step" {
   expect user.screen("ju").contains("Undid the glossing of a sentence.")
   expect user.app.desk.sentences == glossed("nisu nisu tupaka\n{known}")
   expect user.screen("u").contains("There's nothing to undo.")
+}
+
+// The first sentence's row of glosses, without the spaces that line them up.
+fn glosses_shown(edit user: driver.Driver, keys: Str) -> List<Text> {
+  user.screen(keys).lines()[4].replace("-", " -").words().map(gloss => copy gloss)
+}
+
+test "accepting confirms the guess that's on show, and leaves other sentences alone" (
+  tokens: Tokens,
+  turns: u8,
+) {
+  var user = driver.start(written([[Token.ambiguous] + tokens, Token.all]))
+  user.size = (250, 24)
+  before = glosses_shown(edit user, "\t".repeat(turns % 2))
+  own = user.app.reader.pieces(user.app.desk).size
+  others = copy user.app.desk.sentences[1..]
+
+  user.press(each("\r", "A"))
+  after = glosses_shown(edit user, "")
+  expect after[..own] == before[..own].map(gloss => gloss.replace("?", ""))
+  expect user.app.desk.sentences[1..] == others
+}
+
+test "the editor starts at the first unconfirmed word from the last text, and never before it" {
+  (text, expected) = each(
+    ("ami\nsu:drink nisu\nsila", place(1, 1)),
+    ("ami\nsu:drink\nsila", place(2)),
+    ("ami\nsu:drink\nsila:fish", place(1)),
+    ("ami:mother\nsu:drink", place(1)),
+  )
+  expect App.new(fixtures.desk_with(text), place(1)).reader.place == expected
 }
 
 test "a word that's cleared stops being evidence" {
@@ -101,6 +132,11 @@ test "whatever is typed on a screen of any size, the rules hold" (
     desk = user.app.desk
     expect desk.lexicon == Lexicon.of(desk.sentences)
     expect desk.sentences.map(one => one.line) == original.map(one => one.line)
+    for morph in desk.sentences.flat_map(one => one.words).flat_map(word => word.morphs) {
+      expect morph.form.char_list().first() is some(first) and first is not '\u{300}'..='\u{36f}'
+      expect not morph.entry.gloss.is_blank() and not morph.entry.gloss.starts_with("?")
+      expect not morph.entry.gloss.chars.any(char => char == '-' or char.is_space())
+    }
   }
 
   while user.app.desk.undo() is not none {}

@@ -9,6 +9,19 @@ pub data Hit { place: Place, morph: Size? = none }
 
 // Returns the confirmed uses of an entry in any of its forms, in the order of the texts.
 pub fn uses_of(entry: Entry, sentences: [Sentence]) -> List<Hit> {
+  // It has nothing but the entry's confirmed uses, and misses none of them.
+  claim every hit in result {
+    hit.morph is some(morph) and is_use(entry, sentences, hit.place.sentence, hit.place.word, morph)
+  }
+
+  claim every at, sentence in sentences {
+    every word, found in sentence.words {
+      every morph, use in found.morphs {
+        if use.entry == entry { has_hit(result, at, word, morph) }
+      }
+    }
+  }
+
   var hits = List<Hit>()
   for at, sentence in sentences {
     for word, found in sentence.words {
@@ -21,6 +34,21 @@ pub fn uses_of(entry: Entry, sentences: [Sentence]) -> List<Hit> {
   }
 
   hits
+}
+
+spec fn is_use(entry: Entry, sentences: [Sentence], at: Int, word: Int, morph: Int) -> Bool {
+  sentences.get(at) is some(sentence)
+    and sentence.words.get(word) is some(found)
+    and found.morphs.get(morph)?.entry == entry
+}
+
+spec fn has_hit(hits: [Hit], at: Int, word: Int, morph: Int) -> Bool {
+  any hit in hits {
+    hit.place.sentence == at
+      and hit.place.word == word
+      and hit.morph is some(found)
+      and found == morph
+  }
 }
 
 // Returns the words whose spelling or confirmed gloss contains the query, ignoring case and
