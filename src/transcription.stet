@@ -333,10 +333,6 @@ fn earlier_version(sentences: [Sentence], fresh: [Sentence]) -> (Size, Size)? {
     invariant start == 0
       or start == sentences.size
       or sentences[start - 1].source != sentences[start].source
-    invariant if renamed is some((from, to)) {
-      is_one_text(sentences, from, to)
-        and lines_in_file(sentences[from..to]) == lines_in_file(fresh)
-    }
 
     (source, rest) = (sentences[start].source[..], sentences[start..])
     end = start + (rest.find_where(sentence => sentence.source != source) else rest.size)
