@@ -8,6 +8,8 @@
 - The spec doesn't say whether undo outlasts a session. It doesn't.
 - An entry is known by its headword, gloss and kind together, so two homonyms need different
   glosses. Correcting one entry to match another merges them, and the preview says so.
+- The spec doesn't say what happens if a transcription is edited. Work follows its line, and for a
+  line that's repeated, that's a best match, by the rule below.
 
 ## Rules that must always hold
 1. My transcription is never changed, in its file or on the desk, and a word's morphemes spell it.
