@@ -276,3 +276,46 @@ test "a missing text doesn't leave an empty desk behind" with scenarios {
     expect run_command("").stderr.contains("there's no desk here yet")
   })
 }
+
+// Returns the first gloss of each sentence in the export, after its label.
+fn first_glosses(process: HostProcess) -> List<Text> {
+  exported = export_and_finish(process)
+  exported.split_text("\n\n").filter(block => block.starts_with("(")).map(block => {
+    rows = block.lines()
+    "{rows[0]} {rows[3].cut(' ').0}"
+  })
+}
+
+fn gloss_first_word_of_story() {
+  process = open("story.txt")
+  press(process, "\rmother\r", "1 of 4")
+  finish(process)
+}
+
+test "a file with the same sentences and other translations is another text" with scenarios {
+  with_story(() => {
+    gloss_first_word_of_story()
+    write_file("other.txt", story.replace("Mother drinks.", "She saw it drink."))
+    expect first_glosses(open("other.txt"))
+      == ["(story.txt 1) mother", "(story.txt 2) ???", "(other.txt 1) ?mother", "(other.txt 2) ???"]
+  })
+}
+
+test "a copy that's named with its original doesn't take its place" with scenarios {
+  with_story(() => {
+    gloss_first_word_of_story()
+    write_file("copy.txt", story)
+    expect first_glosses(open(each("story.txt copy.txt", "copy.txt story.txt")))
+      == ["(story.txt 1) mother", "(story.txt 2) ???", "(copy.txt 1) ?mother", "(copy.txt 2) ???"]
+  })
+}
+
+test "a renamed text keeps its work when a new file has its old name" with scenarios {
+  with_story(() => {
+    gloss_first_word_of_story()
+    write_file("day1.txt", story)
+    write_file("story.txt", "hɔ su.")
+    expect first_glosses(open(each("day1.txt story.txt", "story.txt day1.txt")))
+      == ["(day1.txt 1) mother", "(day1.txt 2) ???", "(story.txt 1) ???"]
+  })
+}
