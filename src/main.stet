@@ -34,11 +34,8 @@ claim before Store.save(_, _) { Store.load returned _ }
 
 // Starts at the first unconfirmed word of the last text that's named.
 fn open_desk(store: Store, texts: [cli.File]) -> App {
-  var sentences = store.load(), start = 0
-  for text in texts {
-    start = transcription.merge(edit sentences, store.read_text(text.path()))
-  }
-
+  var sentences = store.load()
+  start = transcription.merge_all(edit sentences, texts.map(text => store.read_text(text.path())))
   if sentences.is_empty() {
     fail Failure { message: "this desk has no sentences, so name a TEXT" }
   }

@@ -20,6 +20,30 @@ pub fn parse(source: Str, contents: Str) -> List<Sentence> {
   sentences
 }
 
+// Brings the files that were named together onto the desk, and returns where the last one starts.
+pub fn merge_all(edit sentences: List<Sentence>, files: [List<Sentence>]) -> Size {
+  require files.all(file => not file.is_empty())
+  proved require every file in files {
+    every sentence in file { not is_worked_on(sentence) }
+  }
+
+  // Each of them is on the desk afterward, under its own name.
+  claim every file in files { has_text(sentences, file[0].source) }
+
+  claim every work: Sentence {
+    if is_worked_on(work) { copies(sentences, work) == copies(old sentences, work) }
+  }
+
+  var start = 0
+  for done, file in files {
+    invariant every earlier in files[..done] { has_text(sentences, earlier[0].source) }
+
+    start = merge(edit sentences, file)
+  }
+
+  start
+}
+
 // Adds a file's sentences to those on the desk, and returns where they start. If the file is
 // already there, this brings it up to date, and each line that's unchanged keeps its work. Work on
 // a line that has gone is kept too, after the file's last sentence.

@@ -138,3 +138,46 @@ test "when a line is deleted, the copies of other lines keep their own work" (
     if was.line != gone.line { expect work_on(sentences[at]) == work_on(was) }
   }
 }
+
+// Files that are alike in each way that could mislead.
+table Contents | text: Str {
+  list         | "ami\nsu"
+  translated   | "ami\tMother.\nsu"
+  longer       | "ami\nsu\nnisu"
+  unrelated    | "sila"
+}
+
+fn with_translations(sentences: [Sentence], name: Str) -> List<(Text, Text)> {
+  sentences
+    .filter(one => one.source == name and one.number is not none)
+    .map(one => (one.line, one.given_translation))
+}
+
+test "whatever files are named together, work only changes texts by a rename" (
+  sessions: List<List<(Name, Contents)>>,
+) {
+  var sentences = List<Sentence>(), serial = 0
+  for named in sessions.first_items(6) {
+    files = Map.of_pairs(named).map((name, contents) => parse(name.name, contents.text))
+    before = copy sentences
+    _ = merge_all(edit sentences, files)
+    for fresh in files {
+      expect with_translations(sentences, fresh[0].source)
+        == with_translations(fresh, fresh[0].source)
+    }
+
+    for was in before {
+      now = sentences.first_where(one => work_on(one) == work_on(was)) else panic("no work is lost")
+      if now.source == was.source { continue }
+
+      text = with_translations(before, was.source)
+      expect with_translations(sentences, now.source) == text
+      expect files.all(fresh => with_translations(fresh, was.source) != text)
+    }
+
+    for edit sentence in sentences {
+      serial += 1
+      if not sentence.has_work() { mark(edit sentence, serial, 1) }
+    }
+  }
+}
