@@ -47,8 +47,13 @@ pub fn Sentence.parse(line: Str) -> Sentence? {
   Sentence { line, words }
 }
 
-pub fn Sentence.moved_to(self, source: Str, number: Size?, given_translation: Str) -> Sentence {
-  claim same_work(result, self)
+pub fn Sentence.moved_to(
+  take self,
+  source: Str,
+  number: Size?,
+  given_translation: Str,
+) -> Sentence {
+  claim same_work(result, old self)
 
   Sentence { ..self, source, number, given_translation }
 }

@@ -34,6 +34,8 @@ pub fn merge_all(edit sentences: List<Sentence>, files: [List<Sentence>]) -> Siz
     if is_worked_on(work) { copies(sentences, work) == copies(old sentences, work) }
   }
 
+  follow_renames(edit sentences, files)
+
   var start = 0
   for done, file in files {
     invariant every earlier in files[..done] { has_text(sentences, earlier[0].source) }
@@ -44,10 +46,55 @@ pub fn merge_all(edit sentences: List<Sentence>, files: [List<Sentence>]) -> Siz
   start
 }
 
+// Gives each text whose file was renamed its new name.
+fn follow_renames(edit sentences: List<Sentence>, files: [List<Sentence>]) {
+  require files.all(file => not file.is_empty())
+  claim sentences.size == old sentences.size
+    and every at, was in old sentences { same_work(sentences[at], was) }
+
+  // One rename can free the name that another needs.
+  var has_renamed = true
+  while has_renamed {
+    has_renamed = false
+    for file in files {
+      former = former_name(sentences, file, files) else continue
+      for edit one in sentences {
+        if one.source == former {
+          one = one.moved_to(file[0].source, one.number, one.given_translation)
+        }
+      }
+
+      has_renamed = true
+    }
+  }
+}
+
+// A file that's new to the desk was renamed if just one text reads the same and has lost its file.
+fn former_name(sentences: [Sentence], fresh: [Sentence], files: [List<Sentence>]) -> Text? {
+  if find_text(sentences, fresh[0].source) is not none { return none }
+
+  wanted = lines_in_file(fresh)
+  alike = sentences
+    .chunks_by(sentence => sentence.source[..])
+    .filter(text => lines_in_file(text) == wanted and not has_its_file(text, files))
+  if alike.size == 1 { alike[0][0].source } else { none }
+}
+
+// Whether one of the files has this text's name, and at least half of its lines.
+fn has_its_file(text: [Sentence], files: [List<Sentence>]) -> Bool {
+  file = files.first_where(one => one[0].source == text[0].source) else return false
+  (was, now) = (lines_in_file(text), Set.of(file.map(sentence => sentence.line)))
+  2 * was.count(((line, _)) => now.has(line)) >= was.size
+}
+
+fn lines_in_file(text: [Sentence]) -> List<(Text, Text)> {
+  text.filter(one => one.number is not none).map(one => (one.line, one.given_translation))
+}
+
 // Adds a file's sentences to those on the desk, and returns where they start. If the file is
 // already there, this brings it up to date, and each line that's unchanged keeps its work. Work on
 // a line that has gone is kept too, after the file's last sentence.
-pub fn merge(edit sentences: List<Sentence>, fresh: [Sentence]) -> Size {
+fn merge(edit sentences: List<Sentence>, fresh: [Sentence]) -> Size {
   require not fresh.is_empty()
   proved require every sentence in fresh { not is_worked_on(sentence) }
 
@@ -66,12 +113,12 @@ pub fn merge(edit sentences: List<Sentence>, fresh: [Sentence]) -> Size {
   }
 
   claim every at, was in old sentences {
-    if was.source != (old sentences).get(result)?.source {
+    if was.source != fresh[0].source {
       sentences.get(if at < result { at } else { at + sentences.size - old sentences.size }) == was
     }
   }
 
-  (start, end) = earlier_version(sentences, fresh) else (sentences.size, sentences.size)
+  (start, end) = find_text(sentences, fresh[0].source) else (sentences.size, sentences.size)
   later = sentences.split_off(end)
   earlier = sentences.split_off(start)
   sentences.append(follow(earlier, fresh))
@@ -150,48 +197,18 @@ fn follow(take earlier: List<Sentence>, fresh: [Sentence]) -> List<Sentence> {
   followed
 }
 
-// Finds the text that has this file's name, or else the same lines, as after a file is renamed.
-fn earlier_version(sentences: [Sentence], fresh: [Sentence]) -> (Size, Size)? {
-  require not fresh.is_empty()
+// Returns where the text with this name starts and ends.
+fn find_text(sentences: [Sentence], source: Str) -> (Size, Size)? {
+  claim (result is not none) == has_text(sentences, source)
   claim if result is some((start, end)) {
-    is_one_text(sentences, start, end)
-      and (sentences[start].source == fresh[0].source
-        or lines_in_file(sentences[start..end]) == lines_in_file(fresh))
+    start < end <= sentences.size and every at in start..end { sentences[at].source == source }
   }
 
-  claim if has_text(sentences, fresh[0].source) {
-    result is some((start, _)) and sentences[start].source == fresh[0].source
-  }
-
-  var start = 0, renamed: (Size, Size)? = none
-  while start < sentences.size {
-    invariant 0 <= start <= sentences.size and not has_text(sentences[..start], fresh[0].source)
-    invariant start == 0
-      or start == sentences.size
-      or sentences[start - 1].source != sentences[start].source
-
-    (source, rest) = (sentences[start].source[..], sentences[start..])
-    end = start + (rest.find_where(sentence => sentence.source != source) else rest.size)
-    if source == fresh[0].source { return (start, end) }
-    if lines_in_file(sentences[start..end]) == lines_in_file(fresh) { renamed = (start, end) }
-    start = end
-  }
-
-  renamed
+  start = try sentences.find_where(sentence => sentence.source == source)
+  rest = sentences[start..]
+  (start, start + (rest.find_where(sentence => sentence.source != source) else rest.size))
 }
 
 spec fn has_text(sentences: [Sentence], source: Str) -> Bool {
   any sentence in sentences { sentence.source == source }
-}
-
-// Whether these sentences come from one file, and those on either side don't.
-spec fn is_one_text(sentences: [Sentence], start: Int, end: Int) -> Bool {
-  0 <= start < end <= sentences.size
-    and (start == 0 or sentences[start - 1].source != sentences[start].source)
-    and (end == sentences.size or sentences[end].source != sentences[start].source)
-    and every at in start..end { sentences[at].source == sentences[start].source }
-}
-
-fn lines_in_file(text: [Sentence]) -> List<Text> {
-  text.filter_map(sentence => if sentence.number is none { none } else { sentence.line })
 }

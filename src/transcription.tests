@@ -19,9 +19,9 @@ test "work follows its lines when their file is edited or renamed" {
   expect labels(sentences) == ["a 1 tɔ̃", "a 2 su*", "a (no longer in the file) ami*", "b 1 su"]
   expect sentences[1].translation() == "Drink!"
 
-  expect merge(edit sentences, parse("c", "tɔ̃\nsu")) == 0
+  expect merge_all(edit sentences, [parse("c", "tɔ̃\nsu\tSip!")]) == 0
   expect merge(edit sentences, parse("c", "ami\nsu")) == 0
-  expect merge(edit sentences, parse("d", "ami")) == 3
+  expect merge_all(edit sentences, [parse("d", "ami")]) == 3
   expect labels(sentences) == ["c 1 ami*", "c 2 su*", "b 1 su", "d 1 ami"]
 }
 
@@ -56,7 +56,7 @@ type Lines = List<Name> where 1 <= it.size <= 5
 test "whatever files are opened, no work is lost or doubled" (files: List<(Name, Lines, u8)>) {
   var sentences = List<Sentence>(), work = Set<(Text, Text)>()
   for step, (name, lines, choice) in files.first_items(12) {
-    start = merge(edit sentences, parse(name.name, lines.map(line => line.name).join("\n")))
+    start = merge_all(edit sentences, [parse(name.name, lines.map(line => line.name).join("\n"))])
     for at, line in lines { expect sentences[start + at].line == line.name }
 
     found = sentences.filter_map(one => (one.line, try one.own_translation))
@@ -101,7 +101,7 @@ test "however files are edited, glosses stay on their lines, and reopening chang
   var sentences = List<Sentence>()
   for step, (name, rows, choice) in files.first_items(10) {
     (before, fresh) = (copy sentences, file(name.name, rows))
-    start = merge(edit sentences, fresh)
+    start = merge_all(edit sentences, [fresh])
     expect all_work(sentences) == all_work(before)
     expect sentences.all(one => one.number is not none or one.has_work())
 
@@ -114,7 +114,7 @@ test "however files are edited, glosses stay on their lines, and reopening chang
     }
 
     once = copy sentences
-    expect merge(edit sentences, fresh) == start and sentences == once
+    expect merge_all(edit sentences, [fresh]) == start and sentences == once
 
     edit chosen = sentences[start + Int(choice) % rows.size]
     if not chosen.has_work() { mark(edit chosen, step, choice / 8) }
@@ -180,4 +180,14 @@ test "whatever files are named together, work only changes texts by a rename" (
       if not sentence.has_work() { mark(edit sentence, serial, 1) }
     }
   }
+}
+
+test "renames are followed in any order, unless two texts could be meant" {
+  var sentences = parse("a", "ami") + parse("b", "su") + parse("c", "hɔ") + parse("d", "hɔ")
+  for edit sentence in sentences { sentence.set_translation("typed") }
+
+  var files: List<List<Sentence>> = [parse("a", "sila"), parse("b", "ami"), parse("e", "su")]
+  if each(false, true) { files.reverse() }
+  _ = merge_all(edit sentences, files + [parse("f", "hɔ")])
+  expect labels(sentences) == ["b 1 ami*", "e 1 su*", "c 1 hɔ*", "d 1 hɔ*", "a 1 sila", "f 1 hɔ"]
 }
