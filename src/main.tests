@@ -319,3 +319,14 @@ test "a renamed text keeps its work when a new file has its old name" with scena
       == ["(day1.txt 1) mother", "(day1.txt 2) ???", "(story.txt 1) ???"]
   })
 }
+
+test "a rename that was seen is remembered, though nothing was glossed" with scenarios {
+  with_story(() => {
+    gloss_first_word_of_story()
+    write_file("day1.txt", story)
+    finish(open("day1.txt"))
+    write_file("day1.txt", "{story}sila")
+    expect first_glosses(open("day1.txt"))
+      == ["(day1.txt 1) mother", "(day1.txt 2) ???", "(day1.txt 3) ???"]
+  })
+}
