@@ -330,3 +330,27 @@ test "a rename that was seen is remembered, though nothing was glossed" with sce
       == ["(day1.txt 1) mother", "(day1.txt 2) ???", "(day1.txt 3) ???"]
   })
 }
+
+type Revision = renamed | line_added | line_dropped | line_reworded | translated
+
+test "whatever a session showed of an earlier text, the next shows too" (revisions: List<Revision>)
+    with scenarios {
+  set_time_limit(120s)
+  with_story(() => {
+    gloss_first_word_of_story()
+    var name = "story.txt", lines: List<Text> = story.lines().map(line => copy line)
+    for at, revision in revisions.first_items(3) {
+      match revision {
+        :renamed => name = "day{at}.txt"
+        :line_added => lines.push("sila{at} su.")
+        :line_dropped => lines.truncate(max(lines.size - 1, 1))
+        :line_reworded => lines[0] = "ami{at} su."
+        :translated => lines[0] = "{lines[0].cut('\t').0}\tTake {at}."
+      }
+
+      write_file(name, lines.join("\n"))
+      shown = export_and_finish(open(name))
+      expect export_and_finish(open("")) == shown
+    }
+  })
+}
