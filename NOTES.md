@@ -37,8 +37,8 @@
   It can't be started from a guess.
 - A concordance lists confirmed uses only. For an unknown piece, it's a search for the spelling.
 - The editor starts at the first unconfirmed word from the last text named.
-- A change is saved within about a second, and on the way out. A session that changes nothing saves
-  nothing, so opening the wrong file leaves no trace of it.
+- A change is saved within about a second, and on the way out. Following a file's edit or rename is
+  a change. Opening a new text isn't, so opening just the wrong file leaves no trace of it.
 - If a save fails, the title says so and it's tried again. `q` then refuses to quit, and Ctrl-C tries
   once more and quits.
 - Only one session can have a desk open.

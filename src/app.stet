@@ -23,7 +23,7 @@ pub data App {
   screens: List<Screen> = [],  // Opened over the reader. The last is in front.
   notice: Text = "",           // Shown until the next key.
   request: Request? = none,
-  saved_revision: Int = 0,
+  saved_revision: Int? = 0,  // none if opening the desk changed a text that was saved.
   save_problem: Text? = none,
 }
 

@@ -9,6 +9,7 @@ import extra/term_ui as ui
 import ./app { App }
 import ./desk { Desk, Place }
 import ./export { Width }
+import ./sentence { Sentence }
 import ./store { Failure, Store }
 import ./transcription
 import ./view
@@ -34,13 +35,22 @@ claim before Store.save(_, _) { Store.load returned _ }
 
 // Starts at the first unconfirmed word of the last text that's named.
 fn open_desk(store: Store, texts: [cli.File]) -> App {
-  var sentences = store.load()
+  saved = store.load()
+  var sentences = saved
   start = transcription.merge_all(edit sentences, texts.map(text => store.read_text(text.path())))
   if sentences.is_empty() {
     fail Failure { message: "this desk has no sentences, so name a TEXT" }
   }
 
-  App.new(Desk.new(sentences), Place { sentence: start })
+  is_stale = not only_adds_texts(saved, sentences)
+  var app = App.new(Desk.new(sentences), Place { sentence: start })
+  if is_stale { app.saved_revision = none }
+  app
+}
+
+// A new text waits for the first change to be saved, in case it was opened by mistake.
+fn only_adds_texts(saved: [Sentence], opened: [Sentence]) -> Bool {
+  opened.first_items(saved.size) == saved and opened.get(saved.size)?.source != saved.last()?.source
 }
 
 fn save(store: Store, edit app: App) {

@@ -5,7 +5,6 @@ import server/scenarios {
   HostProcess, becomes_true, main_host, read_file, run_command, start_command, write_file,
 }
 import ./fixtures { glossed }
-import ./sentence { Sentence }
 
 const story = "ami su.\tMother drinks.\nnisu bɛ́.\n"
 
