@@ -44,7 +44,7 @@
 - Only one session can have a desk open.
 - A text is known by its path from the folder that the desk is in. A new file is taken for a text
   that was renamed if just one text has exactly its lines and translations. That leaves out a text
-  whose own file is named too, and still has at least half of its lines.
+  whose own file is named too, and still has at least half of its lines. The first screen says so.
 - When a text is named again after its file was edited, unchanged lines keep their work. A line that
   has gone is kept, marked "no longer in the file", until its work is cleared and the file is named
   again. A translation typed at the desk overrides the file's.

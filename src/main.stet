@@ -37,14 +37,17 @@ claim before Store.save(_, _) { Store.load returned _ }
 fn open_desk(store: Store, texts: [cli.File]) -> App {
   saved = store.load()
   var sentences = saved
-  start = transcription.merge_all(edit sentences, texts.map(text => store.read_text(text.path())))
+  merged = transcription.merge_all(edit sentences, texts.map(text => store.read_text(text.path())))
   if sentences.is_empty() {
     fail Failure { message: "this desk has no sentences, so name a TEXT" }
   }
 
   is_stale = not only_adds_texts(saved, sentences)
-  var app = App.new(Desk.new(sentences), Place { sentence: start })
+  var app = App.new(Desk.new(sentences), Place { sentence: merged.start })
   if is_stale { app.saved_revision = none }
+
+  // A copy can't be told from a rename, so the user has to know.
+  app.notice = merged.renames.map(one => "{one.to} was taken for {one.from}, renamed.").join(" ")
   app
 }
 

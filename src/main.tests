@@ -323,7 +323,9 @@ test "a rename that was seen is remembered, though nothing was glossed" with sce
   with_story(() => {
     gloss_first_word_of_story()
     write_file("day1.txt", story)
-    finish(open("day1.txt"))
+    looking = open("day1.txt")
+    press(looking, "", "day1.txt was taken for story.txt, renamed.")
+    finish(looking)
     write_file("day1.txt", "{story}sila")
     expect first_glosses(open("day1.txt"))
       == ["(day1.txt 1) mother", "(day1.txt 2) ???", "(day1.txt 3) ???"]

@@ -20,8 +20,13 @@ pub fn parse(source: Str, contents: Str) -> List<Sentence> {
   sentences
 }
 
-// Brings the files that were named together onto the desk, and returns where the last one starts.
-pub fn merge_all(edit sentences: List<Sentence>, files: [List<Sentence>]) -> Size {
+pub data Rename { from: Text, to: Text }
+
+// `start` is the position of the last file's first sentence.
+pub data Merged { start: Size, renames: List<Rename> }
+
+// Brings the files that were named together onto the desk.
+pub fn merge_all(edit sentences: List<Sentence>, files: [List<Sentence>]) -> Merged {
   require files.all(file => not file.is_empty())
   proved require every file in files {
     every sentence in file { not is_worked_on(sentence) }
@@ -34,8 +39,7 @@ pub fn merge_all(edit sentences: List<Sentence>, files: [List<Sentence>]) -> Siz
     if is_worked_on(work) { copies(sentences, work) == copies(old sentences, work) }
   }
 
-  follow_renames(edit sentences, files)
-
+  renames = follow_renames(edit sentences, files)
   var start = 0
   for done, file in files {
     invariant every earlier in files[..done] { has_text(sentences, earlier[0].source) }
@@ -43,19 +47,19 @@ pub fn merge_all(edit sentences: List<Sentence>, files: [List<Sentence>]) -> Siz
     start = merge(edit sentences, file)
   }
 
-  start
+  Merged { start, renames }
 }
 
 // Gives each text whose file was renamed its new name.
-fn follow_renames(edit sentences: List<Sentence>, files: [List<Sentence>]) {
+fn follow_renames(edit sentences: List<Sentence>, files: [List<Sentence>]) -> List<Rename> {
   require files.all(file => not file.is_empty())
   claim sentences.size == old sentences.size
     and every at, was in old sentences { same_work(sentences[at], was) }
 
   // One rename can free the name that another needs.
-  var has_renamed = true
-  while has_renamed {
-    has_renamed = false
+  var renames = List<Rename>()
+  loop {
+    earlier = renames.size
     for file in files {
       former = former_name(sentences, file, files) else continue
       for edit one in sentences {
@@ -64,8 +68,10 @@ fn follow_renames(edit sentences: List<Sentence>, files: [List<Sentence>]) {
         }
       }
 
-      has_renamed = true
+      renames.push(Rename { from: former, to: file[0].source })
     }
+
+    if renames.size == earlier { return renames }
   }
 }
 

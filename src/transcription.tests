@@ -19,9 +19,9 @@ test "work follows its lines when their file is edited or renamed" {
   expect labels(sentences) == ["a 1 tɔ̃", "a 2 su*", "a (no longer in the file) ami*", "b 1 su"]
   expect sentences[1].translation() == "Drink!"
 
-  expect merge_all(edit sentences, [parse("c", "tɔ̃\nsu\tSip!")]) == 0
+  expect merge_all(edit sentences, [parse("c", "tɔ̃\nsu\tSip!")]).start == 0
   expect merge(edit sentences, parse("c", "ami\nsu")) == 0
-  expect merge_all(edit sentences, [parse("d", "ami")]) == 3
+  expect merge_all(edit sentences, [parse("d", "ami")]).start == 3
   expect labels(sentences) == ["c 1 ami*", "c 2 su*", "b 1 su", "d 1 ami"]
 }
 
@@ -56,7 +56,8 @@ type Lines = List<Name> where 1 <= it.size <= 5
 test "whatever files are opened, no work is lost or doubled" (files: List<(Name, Lines, u8)>) {
   var sentences = List<Sentence>(), work = Set<(Text, Text)>()
   for step, (name, lines, choice) in files.first_items(12) {
-    start = merge_all(edit sentences, [parse(name.name, lines.map(line => line.name).join("\n"))])
+    start =
+      merge_all(edit sentences, [parse(name.name, lines.map(line => line.name).join("\n"))]).start
     for at, line in lines { expect sentences[start + at].line == line.name }
 
     found = sentences.filter_map(one => (one.line, try one.own_translation))
@@ -101,7 +102,7 @@ test "however files are edited, glosses stay on their lines, and reopening chang
   var sentences = List<Sentence>()
   for step, (name, rows, choice) in files.first_items(10) {
     (before, fresh) = (copy sentences, file(name.name, rows))
-    start = merge_all(edit sentences, [fresh])
+    start = merge_all(edit sentences, [fresh]).start
     expect all_work(sentences) == all_work(before)
     expect sentences.all(one => one.number is not none or one.has_work())
 
@@ -114,7 +115,7 @@ test "however files are edited, glosses stay on their lines, and reopening chang
     }
 
     once = copy sentences
-    expect merge_all(edit sentences, [fresh]) == start and sentences == once
+    expect merge_all(edit sentences, [fresh]).start == start and sentences == once
 
     edit chosen = sentences[start + Int(choice) % rows.size]
     if not chosen.has_work() { mark(edit chosen, step, choice / 8) }
