@@ -192,3 +192,12 @@ test "renames are followed in any order, unless two texts could be meant" {
   _ = merge_all(edit sentences, files + [parse("f", "hɔ")])
   expect labels(sentences) == ["b 1 ami*", "e 1 su*", "c 1 hɔ*", "d 1 hɔ*", "a 1 sila", "f 1 hɔ"]
 }
+
+test "a repeated line keeps its work when a passage is deleted or moved" {
+  var sentences = parse("a", "ami\nnisu\nsu\nhɔ\nnisu\nsila")
+  sentences[1].set_translation("A bird.")
+  sentences[4].set_translation("I drink.")
+  edited = each("nisu\nsila", "nisu\nsila\nami\nnisu\nsu")
+  _ = merge(edit sentences, parse("a", edited))
+  expect sentences[0].translation() == "I drink."
+}
