@@ -201,3 +201,42 @@ test "a repeated line keeps its work when a passage is deleted or moved" {
   _ = merge(edit sentences, parse("a", edited))
   expect sentences[0].translation() == "I drink."
 }
+
+// What becomes of a passage of three lines, of which the second is a refrain.
+type Fate = kept | deleted | first_line_cut | last_line_cut | first_reworded | last_reworded
+type Passages = List<(Fate, u8)> where 1 <= it.size <= 5
+
+test "a refrain that's still beside a line of its own passage keeps its own work" (
+  passages: Passages,
+  adds_passage: Bool,
+) {
+  var lines = List<Text>(), edited = List<(u8, Int, Text)>()
+  for at, (fate, position) in passages {
+    lines.push("first{at}\nsu\nlast{at}")
+    edited.push(
+      (
+        position,
+        at,
+        match fate {
+          :kept => lines[at]
+          :deleted => continue
+          :first_line_cut => "su\nlast{at}"
+          :last_line_cut => "first{at}\nsu"
+          :first_reworded => "other{at}\nsu\nlast{at}"
+          :last_reworded => "first{at}\nsu\nother{at}"
+        },
+      )
+    )
+  }
+
+  var sentences = parse("a", lines.join("\n"))
+  for at in 0..passages.size { sentences[3 * at + 1].set_translation("{at}") }
+
+  edited.sort_by(passage => passage.0)
+  opening = if adds_passage { "su\nnew\n" } else { "" }
+  _ = merge(edit sentences, parse("a", "{opening}{edited.map(one => one.2).join("\n")}\nend"))
+
+  refrains = sentences.filter(one => one.line == "su" and one.number is not none)
+  expect refrains.last_items(edited.size).map(one => copy one.translation())
+    == edited.map(passage => "{passage.1}")
+}
