@@ -48,7 +48,8 @@
 - When a text is named again after its file was edited, unchanged lines keep their work. A line that
   has gone is kept, marked "no longer in the file", until its work is cleared and the file is named
   again. A translation typed at the desk overrides the file's.
-- A line that's repeated is told from its other copies by its translation. If one of the copies that
-  are still alike was added or deleted, the lines around them decide. Otherwise their order does.
+- A line that's repeated is told from its other copies by its translation, and then by a line above
+  or below it that no other copy has, unless those two disagree. If one of the copies that are still
+  alike was added or deleted, the two lines around them decide. Otherwise their order does.
 - An export has every text and the lexicon, with guesses marked. It replaces the last export. The
   desk's own two files can't be opened as transcriptions.

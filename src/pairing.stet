@@ -20,7 +20,8 @@ pub fn pair_lines(
     copies_among(result.0, work) + copies_among(result.1, work) == copies(old earlier, work)
   }
 
-  (was, now) = (contexts(earlier), contexts(fresh))
+  (before, after) = (contexts(earlier), contexts(fresh))
+  (was, now) = (without_conflicts(before, after), without_conflicts(after, before))
   var unpaired = List<Sentence?>(), paired: List<Sentence?> = List.filled(fresh.size, none)
   for done, sentence in take earlier {
     invariant unpaired.size == done and every at in 0..done { unpaired[at] == (old earlier)[at] }
@@ -32,7 +33,7 @@ pub fn pair_lines(
   }
 
   // A line can occur more than once and be glossed differently, so the surest pairs come first.
-  for likeness in [Likeness.as_many, :in_place, :translated] {
+  for likeness in [Likeness.alone_after, :alone_before, :as_many, :in_place, :translated] {
     invariant fits(unpaired, was) and fits(paired, now)
     invariant every place in paired {
       if place is some(kept) { (old earlier).has(kept) }
@@ -57,43 +58,86 @@ data Context {
   repeats: Int = 0,  // How often the file has this line with this translation.
   above: Text = "",
   below: Text = "",
+  is_alone_after: Bool = false,  // Whether it has a line above that no other such copy has.
+  is_alone_before: Bool = false,
 }
 
 // How much of two lines' contexts has to match.
 type Likeness =
-  | as_many     // the line, its translation, and how many such copies there are
-  | in_place    // the line, its translation, and the lines around it
-  | translated  // the line and its translation
+  | alone_after   // the line, its translation, and a line above that only this copy has
+  | alone_before  // the same, with the line below
+  | as_many       // the line, its translation, and how many such copies there are
+  | in_place      // the line, its translation, and the lines around it
+  | translated    // the line and its translation
   | line
 
 fn contexts(text: [Sentence]) -> List<Context> {
   claim result.size == text.size and every at, context in result { context.line == text[at].line }
 
+  // The copies of each line and translation, in all and by the line above and the line below.
   var repeats = Map<(Text, Text), Int>()
-  for sentence in text {
-    if sentence.number is not none {
-      repeats.increment((sentence.line, sentence.given_translation))
-    }
+  var after = Map<(Text, Text, Text), Int>(), before = Map<(Text, Text, Text), Int>()
+  for at, sentence in text {
+    if sentence.number is none { continue }
+    repeats.increment((sentence.line, sentence.given_translation))
+    after.increment((sentence.line, sentence.given_translation, neighbor(text, at, -1)))
+    before.increment((sentence.line, sentence.given_translation, neighbor(text, at, 1)))
   }
 
-  List.filled_by(text.size, at => Context {
-    line: text[at].line,
-    translation: text[at].given_translation,
-    repeats: repeats.get((text[at].line, text[at].given_translation)) else 0,
-    above: line_in_file(text, at - 1),
-    below: line_in_file(text, at + 1),
+  List.filled_by(text.size, at => {
+    (line, translation) = (text[at].line, text[at].given_translation)
+    (above, below) = (neighbor(text, at, -1), neighbor(text, at, 1))
+    Context {
+      repeats: repeats.get((line, translation)) else 0,
+      is_alone_after: above != "" and after.get((line, translation, above)) == 1,
+      is_alone_before: below != "" and before.get((line, translation, below)) == 1,
+      line,
+      translation,
+      above,
+      below,
+    }
   })
 }
 
-fn line_in_file(text: [Sentence], at: Int) -> Text {
-  if text.get(at) is some(sentence) and sentence.number is not none { sentence.line } else { "" }
+// This is empty at the file's ends, and for a line that's no longer in the file.
+fn neighbor(text: [Sentence], at: Size, step: Int) -> Text {
+  next = text.get(at + step) else return ""
+  if text[at].number is none or next.number is none { "" } else { next.line }
 }
 
-fn Context.key(self, likeness: Likeness) -> Context {
+// Neither neighbor counts if the two of them point to different copies in the other version.
+fn without_conflicts(own: [Context], other: [Context]) -> List<Context> {
+  claim result.size == own.size and every at, context in result { context.line == own[at].line }
+
+  var places = Map<Context, Size>()
+  for at, context in other {
+    if context.key(:alone_after) is some(key) { places[key] = at }
+    if context.key(:alone_before) is some(key) { places[key] = at }
+  }
+
+  own.map(context => {
+    is_torn = context.key(:alone_after) is some(above)
+      and context.key(:alone_before) is some(below)
+      and places.has(above)
+      and places.has(below)
+      and places[above] != places[below]
+    if is_torn {
+      Context { ..context, is_alone_after: false, is_alone_before: false }
+    } else {
+      context
+    }
+  })
+}
+
+// Returns none if this likeness says nothing about the line.
+fn Context.key(self, likeness: Likeness) -> Context? {
+  translated = Context { line: @line, translation: @translation }
   match likeness {
-    :as_many => Context { line: @line, translation: @translation, repeats: @repeats }
-    :in_place => Context { ..self, repeats: 0 }
-    :translated => Context { line: @line, translation: @translation }
+    :alone_after => if @is_alone_after { Context { ..translated, above: @above } } else { none }
+    :alone_before => if @is_alone_before { Context { ..translated, below: @below } } else { none }
+    :as_many => Context { ..translated, repeats: @repeats }
+    :in_place => Context { ..translated, above: @above, below: @below }
+    :translated => translated
     :line => Context { line: @line }
   }
 }
@@ -120,7 +164,9 @@ fn pair_up(
   // No two that are alike are left apart.
   claim every at, place in paired {
     every from, left in unpaired {
-      if place is none and left is not none { now[at].key(likeness) != was[from].key(likeness) }
+      if place is none and left is not none and now[at].key(likeness) is some(key) {
+        was[from].key(likeness) != key
+      }
     }
   }
 
@@ -129,7 +175,9 @@ fn pair_up(
     invariant holds_only(waiting, unpaired, was, likeness, at)
     invariant holds_all(waiting, unpaired, was, likeness, at)
 
-    if unpaired[at] is not none { waiting.get_or_insert(was[at].key(likeness), []).push(at) }
+    if unpaired[at] is not none and was[at].key(likeness) is some(key) {
+      waiting.get_or_insert(key, []).push(at)
+    }
   }
 
   for at, context in now {
@@ -137,11 +185,16 @@ fn pair_up(
     invariant holds_only(waiting, unpaired, was, likeness, 0)
     invariant holds_all(waiting, unpaired, was, likeness, 0)
     invariant every i in 0..at {
-      if paired[i] is none and waiting.get(now[i].key(likeness)) is some(alike) { alike.size == 0 }
+      if paired[i] is none
+          and now[i].key(likeness) is some(key)
+          and waiting.get(key) is some(alike) {
+        alike.size == 0
+      }
     }
 
     if paired[at] is not none { continue }
-    edit alike = waiting.get(context.key(likeness)) else continue
+    key = context.key(likeness) else continue
+    edit alike = waiting.get(key) else continue
     if alike.pop() is some(from) { paired[at] = unpaired[from].take() }
   }
 }
@@ -173,8 +226,8 @@ spec fn holds_all(
   first: Int,
 ) -> Bool {
   unpaired.size == was.size and every from, left in unpaired {
-    if from >= first and left is not none {
-      waiting.get(was[from].key(likeness)) is some(alike) and alike.has(from)
+    if from >= first and left is not none and was[from].key(likeness) is some(key) {
+      waiting.get(key) is some(alike) and alike.has(from)
     }
   }
 }

@@ -240,3 +240,12 @@ test "a refrain that's still beside a line of its own passage keeps its own work
   expect refrains.last_items(edited.size).map(one => copy one.translation())
     == edited.map(passage => "{passage.1}")
 }
+
+test "a line that moves from beside one copy to beside another doesn't take work with it" {
+  var sentences = parse("a", "ami\nnisu\nsu\nnisu\nsila")
+  sentences[1].set_translation("A bird.")
+  sentences[3].set_translation("I drink.")
+  edited = each("nisu su ami nisu sila", "ami nisu nisu su sila", "ami nisu sila su nisu")
+  _ = merge(edit sentences, parse("a", edited.replace(" ", "\n")))
+  expect sentences.filter_map(one => one.own_translation) == ["A bird.", "I drink."]
+}
