@@ -355,3 +355,13 @@ test "whatever a session showed of an earlier text, the next shows too" (revisio
     }
   })
 }
+
+test "an export doesn't replace a transcription that has its name" with scenarios {
+  with_story(() => {
+    write_file("interlinear.txt", story)
+    process = open("--desk . story.txt")
+    press(process, "w", "xported")
+    expect read_file("interlinear.txt") == story
+    expect screen(process).contains("Not exported")
+  })
+}
