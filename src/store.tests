@@ -1,5 +1,6 @@
 import system { FakeDisk }
 import ./desk { Desk }
+import ./export
 import ./fixtures { Corpus, glossed, written }
 
 with Fs, Disk, FileInfo, FileControl = FakeDisk.new()
@@ -43,4 +44,30 @@ test "the desk's own files aren't transcriptions, by any name" {
   expect store.read_text(
     each("glossing/work.json", "./glossing/../glossing/interlinear.txt")
   ) fails Failure { .. }
+}
+
+fn exported(corpus: Corpus, width: u8) -> Text {
+  export.aligned_text(Desk.new(glossed(written(corpus))), Int(width) + 2)
+}
+
+test "an export replaces any earlier export, and no other file" (
+  corpus: Corpus,
+  width: u8,
+  other: List<u8>,
+) {
+  store = Store.open("glossing")
+  _ = store.save_export(exported(corpus, width))
+  _ = store.save_export("the next")
+  expect io.read_text("glossing/interlinear.txt") == "the next"
+
+  own = concat([each("", "Lexicon\n", "(story 1)\n"), written(corpus), other])
+  io.save("glossing/interlinear.txt", own)
+  is_refused = {
+    _ = store.save_export(exported(corpus, width))
+    false
+  } catch _ {
+    true
+  }
+
+  expect io.read("glossing/interlinear.txt") == own and is_refused
 }
