@@ -37,6 +37,11 @@ pub fn aligned_text(desk: Desk, width: Width) -> Text {
   out
 }
 
+// Every export has the label of a first sentence, and the lexicon's heading.
+pub fn is_export(contents: [u8]) -> Bool {
+  contents.contains(" 1)\n") and contents.contains("\n\nLexicon\n")
+}
+
 // Adds a blank line after the rows.
 fn add_rows(edit out: Text, rows: [Row]) {
   for row in rows {

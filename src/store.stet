@@ -1,6 +1,7 @@
 // The desk's folder, where work is kept between sessions.
 import io
 import json { Json }
+import ./export
 import ./sentence { Sentence }
 import ./transcription
 
@@ -65,8 +66,14 @@ pub fn Store.save(self, sentences: [Sentence]) {
 
 // Returns the name of the file that it wrote.
 pub fn Store.save_export(self, text: Str) -> Text {
-  claim never uses files except [io.save]
+  claim never uses files except [files.read, io.save]
   claim before io.save(path, _, _) { path == @export_file() }
+
+  // The desk's folder may be one where the user keeps other files.
+  earlier = io.read(@export_file()) catch io.Error { reason: :missing, .. } { [] }
+  if not earlier.is_empty() and not export.is_export(earlier) {
+    fail Failure { message: "{@export_file().display()} is in the way, and isn't an export" }
+  }
 
   io.save(@export_file(), text)
   "{@export_file().display()}"

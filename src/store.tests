@@ -1,6 +1,5 @@
 import system { FakeDisk }
 import ./desk { Desk }
-import ./export
 import ./fixtures { Corpus, glossed, written }
 
 with Fs, Disk, FileInfo, FileControl = FakeDisk.new()
