@@ -249,3 +249,10 @@ test "a line that moves from beside one copy to beside another doesn't take work
   _ = merge(edit sentences, parse("a", edited.replace(" ", "\n")))
   expect sentences.filter_map(one => one.own_translation) == ["A bird.", "I drink."]
 }
+
+test "a line may end with LF, CR LF or CR" {
+  (first, second) = (each("\n", "\r\n", "\r"), each("\n", "\r\n", "\r"))
+  sentences = parse("a", "ami su\tMother drinks.{first}nisu\tA bird.{second}sila")
+  expect with_translations(sentences, "a")
+    == [("ami su", "Mother drinks."), ("nisu", "A bird."), ("sila", "")]
+}
