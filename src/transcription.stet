@@ -3,6 +3,8 @@ import unicode
 import ./pairing { copies, copies_among, pair_lines }
 import ./sentence { Sentence, is_worked_on, same_work }
 
+const line_ends = ascii_set("\r\n")
+
 // Each line that isn't blank is a sentence. What follows a tab is its free translation.
 pub fn parse(source: Str, contents: Str) -> List<Sentence> {
   claim every at, sentence in result {
@@ -10,7 +12,7 @@ pub fn parse(source: Str, contents: Str) -> List<Sentence> {
   }
 
   var sentences = List<Sentence>()
-  for row in contents.trim_prefix("\u{feff}").lines() {
+  for row in contents.trim_prefix("\u{feff}").split_in(line_ends) {
     (line, translation) = unicode.trim(row).cut('\t')
     sentence = Sentence.parse(line) else continue
     given = unicode.words(translation else "").join(" ")
