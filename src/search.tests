@@ -19,3 +19,8 @@ test "a search looks at spellings, glosses and translations" {
   )
   expect matches(query, sentences).map(hit => hit.place) == expected
 }
+
+test "a search finds a dotted capital, and words however they were spaced" {
+  (line, query) = each(("İlk", "ilk"), ("ami  su", "ami su"), ("ami\u{a0}su", "ami su"))
+  expect matches(query, [Sentence.parse(line) else panic("it isn't blank")]).size == 1
+}
