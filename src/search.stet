@@ -1,4 +1,5 @@
 // Finds the uses of an entry, or of some text.
+import unicode
 import ./desk { Place }
 import ./entry { Entry }
 import ./sentence { Sentence, Word }
@@ -63,8 +64,10 @@ pub fn matches(query: Str, sentences: [Sentence]) -> List<Hit> {
       if word_has(found, wanted) { hits.push(Hit { place: Place { sentence: at, word } }) }
     }
 
-    if hits.size == earlier
-        and (has(sentence.line, wanted) or has(sentence.translation(), wanted)) {
+    if hits.size > earlier { continue }
+
+    // The screen doesn't show how the line was spaced.
+    if has(unicode.words(sentence.line).join(" "), wanted) or has(sentence.translation(), wanted) {
       hits.push(Hit { place: Place { sentence: at } })
     }
   }

@@ -14,11 +14,12 @@ pub fn loose_key(text: Str) -> Text {
   if text.is_ascii() { return text.lower_ascii() }
 
   var bare = ""
-  for char in unicode.nfd(unicode.fold_simple(text)).chars {
+  for char in unicode.nfd(text).chars {
     if unicode.category(char) != :nonspacing_mark { bare.push_char(char) }
   }
 
-  bare
+  // Turkish ı only meets I by way of capitals.
+  unicode.fold_full(unicode.upper(bare))
 }
 
 expect loose_key("Tɔ̃́L\u{e9}") == "tɔle"
