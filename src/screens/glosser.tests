@@ -38,3 +38,9 @@ test "a gloss can't be blank or pass for a guess" {
   expect user.screen("\r\r").contains("A gloss can't be blank.")
   expect user.screen("?mother\r").contains("marks a guess")
 }
+
+test "a stray accent isn't a gloss, and doesn't hide a ?" {
+  var user = driver.start("ami")
+  expect user.screen("\r\u{301}\r").contains("A gloss can't be blank.")
+  expect user.screen("?mother\r").contains("marks a guess")
+}
