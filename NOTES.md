@@ -29,7 +29,7 @@
   word.
 - A boundary can't separate a letter from its accents, and a morpheme can't be empty.
 - Spaces and hyphens in a gloss become dots. A gloss can't be blank or begin with `?`, and invisible
-  characters at the start of its words are dropped.
+  characters and stray accents at the start of its words are dropped.
 - In a word of several pieces, a new gloss that's in capitals or starts with a digit makes an affix,
   and any other makes a stem. Tab overrules that.
 - Typing the gloss of an existing entry of the same kind offers first to make the piece its variant.

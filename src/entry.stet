@@ -38,13 +38,17 @@ pub fn Entry.from_typed(headword: Str, gloss: Str, kind: Kind) -> Entry {
     char == '-' or char.is_space() or char.is_unsafe_to_print()
   })
 
-  // A paste can bring characters that don't show, and they mustn't hide a blank gloss or a ?.
-  visible = parts.map(part => unicode.split_prefix_where(part, unicode.is_default_ignorable).1)
+  // Characters that don't show mustn't hide a blank gloss or a ?.
+  visible = parts.map(part => unicode.split_prefix_where(part, is_invisible_alone).1)
   dotted = visible.filter(text => not text.is_empty()).join(".")
   if dotted.is_empty() { fail Problem.no_gloss }
   if dotted.starts_with("?") { fail Problem.like_a_guess }
 
   Entry { headword: spelling.key(words.join(" ")), gloss: unicode.nfc(dotted), kind }
+}
+
+fn is_invisible_alone(char: Char) -> Bool {
+  unicode.is_default_ignorable(char) or unicode.char_width(char) == 0
 }
 
 expect Entry.from_typed("Ka", " -go  out\n", :suffix).label() == "-ka ‘go.out’"
