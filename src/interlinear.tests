@@ -135,3 +135,8 @@ test "a search shows a guessed word as a guess" {
   var user = driver.start("su:drink-ka>PST kɔ̃́:sing\nsu:drink kɔ̃́ka")
   expect user.screen("/kɔka\r").contains(" su      kɔ̃́ka\n su      kɔ̃́   -ka\n drink   ?sing-?PST\n")
 }
+
+test "a floating tone is shown, over its gloss" {
+  var user = driver.start("ba:house \u{300}:GEN")
+  expect user.screen().contains(" ba      ◌\u{300}\n ba      ◌\u{300}\n house   GEN\n")
+}
