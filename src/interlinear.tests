@@ -140,3 +140,31 @@ test "a floating tone is shown, over its gloss" {
   var user = driver.start("ba:house \u{300}:GEN")
   expect user.screen().contains(" ba      ◌\u{300}\n ba      ◌\u{300}\n house   GEN\n")
 }
+
+// These can come in any order, so an accent needn't follow a letter.
+table Sign | text: Str {
+  letter   | "a"
+  tone     | "\u{300}"
+  ring     | "\u{20dd}"
+  space    | " "
+  quote    | "«"
+}
+
+type Signs = List<Sign> where 1 <= it.size <= 8
+
+test "each accent of a word is shown, and in its own column" (signs: Signs) {
+  line = "a " + signs.map(sign => sign.text).join("")
+  var user = driver.start(line)
+  accent = each(Sign.tone, Sign.ring).text
+  word = user.app.desk.sentences[0].words.size - 1
+  text = user.app.desk.sentences[0].words[word].text
+
+  // The words, their morphemes, and then the last word in the panel.
+  rows = user.screen("l".repeat(word)).lines().map(row => copy row)
+  in_words = user.app.desk.sentences[0].words.sum(one => one.text.count(accent))
+  expect rows[2].count(accent) == line.count(accent) and rows[3].count(accent) == in_words
+  expect rows[17].count(accent) == text.count(accent)
+
+  exported = export.aligned_text(user.app.desk, 80)
+  expect not exported.contains(" {accent}") and not exported.contains("\n{accent}")
+}
