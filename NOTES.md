@@ -28,6 +28,7 @@
 - Punctuation at a word's edges isn't glossed. An apostrophe, a colon and a hyphen are part of the
   word.
 - A boundary can't separate a letter from its accents, and a morpheme can't be empty.
+- An accent with no letter, such as a floating tone, is shown and exported on a dotted circle.
 - Spaces and hyphens in a gloss become dots. A gloss can't be blank or begin with `?`, and invisible
   characters and stray accents at the start of its words are dropped.
 - In a word of several pieces, a new gloss that's in capitals or starts with a digit makes an affix,

@@ -2,6 +2,7 @@
 // the terminal's columns, where a combining accent takes none.
 import unicode
 import extra/tui { display_width }
+import ./spelling
 
 const word_gap = 3
 
@@ -44,7 +45,7 @@ fn word_parts(word: Size, stack: Stack, width: Size) -> List<Line> {
   var cells = List<Cell>()
   for morph, pair in stack.pairs {
     hyphen = if morph == 0 { "" } else { "-" }
-    forms = break_up("{hyphen}{pair.form}", width)
+    forms = break_up(spelling.visible("{hyphen}{pair.form}"), width)
     glosses = break_up("{hyphen}{pair.gloss}", width)
     for at in 0..max(forms.size, glosses.size) {
       form = forms.get(at) else ""
@@ -52,7 +53,7 @@ fn word_parts(word: Size, stack: Stack, width: Size) -> List<Line> {
     }
   }
 
-  var parts = break_up(stack.word, width)
+  var parts = break_up(spelling.visible(stack.word), width)
     .map(text => { Line { headings: [Heading { column: 0, word, text }] } })
   for at, spot in flow(cells.map(cell => cell.width()), 0, width) {
     parts.grow_to(spot.line + 1, Line {})

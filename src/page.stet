@@ -1,5 +1,6 @@
 // What a screen is made of: rows of styled text, a panel below them and a line of help.
 import extra/tui { Editor, Key, Run, Style, display_width }
+import ./spelling
 
 pub const panel_height = 6
 
@@ -19,7 +20,9 @@ pub data Page { title: Text, body: List<Row>, panel: List<Row> = [], keys: Text 
 // The rows for one item of a list. If they don't all fit, those from `focus` on matter most.
 pub data Block { rows: List<Row>, focus: Size = 0 }
 
-pub fn span(text: Str, style: Style = Style {}) -> Span { Span { column: 0, text, style } }
+pub fn span(text: Str, style: Style = Style {}) -> Span {
+  Span { column: 0, text: spelling.visible(text), style }
+}
 
 // Puts the spans one after another.
 pub fn row(take spans: List<Span>) -> Row {
@@ -79,7 +82,7 @@ pub fn field(label: Str, editor: Editor, width: Size) -> Row {
   typed = rows.flat_map(runs => runs.map(run => run.text)).join("")
   [
     span(shown_label, bold),
-    Span { ..span(tui.without_line_break(typed)), column: start },
+    Span { column: start, text: tui.without_line_break(typed), style: Style {} },
     Span { ..span(""), column: start + column, has_cursor: true },
   ]
 }

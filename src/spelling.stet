@@ -37,3 +37,10 @@ pub fn cut_points(word: Str) -> List<Size> {
 }
 
 expect cut_points("tɔ̃́ka") == [0, 1, 7, 8, 9]
+
+// An accent with no letter, such as a floating tone, needs a dotted circle to be seen.
+pub fn visible(text: Str) -> Text {
+  is_floating = text.chars.first() is some(first)
+    and unicode.category(first) is :nonspacing_mark | :enclosing_mark
+  if is_floating { "◌{text}" } else { text }
+}
