@@ -11,3 +11,7 @@ test "the words and their punctuation are all of the line" (line: Text) {
   shown = split_words(line).map(word => word.with_punctuation()).join(" ")
   expect shown == unicode.words(line).join(" ")
 }
+
+test "so is the punctuation of other scripts" {
+  expect texts("गया। ሄደ። ذهب، （山）") == ["गया", "ሄደ", "ذهب", "山"]
+}
