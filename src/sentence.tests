@@ -15,3 +15,19 @@ test "the words and their punctuation are all of the line" (line: Text) {
 test "so is the punctuation of other scripts" {
   expect texts("गया। ሄደ። ذهب، （山）") == ["गया", "ሄደ", "ذهب", "山"]
 }
+
+test "whatever ends a clause in any script is set aside, apart from the colon" {
+  ranges = unicode.property_ranges("Terminal_Punctuation") else panic("Unicode defines it")
+  for range in ranges.chunks(2) {
+    for code in range[0]..=range[1] {
+      mark = Char.of(u32(code)) else panic("it's a character")
+      expect texts("ami{mark}") == [if mark == ':' { "ami:" } else { "ami" }]
+    }
+  }
+}
+
+test "no letter, digit or accent is ever set aside" (char: Char) {
+  if not unicode.is_punctuation_or_symbol(char) and not char.is_space() {
+    expect texts("{char}a{char}") == ["{char}a{char}"]
+  }
+}
