@@ -25,8 +25,8 @@
 - The lexicon holds just the entries that have a confirmed use. Clearing the last use removes one.
 - Forms are compared without regard to case, or to how an accent was typed. Search also ignores
   accents, and doesn't look at guesses.
-- Punctuation at a word's edges isn't glossed. An apostrophe, a colon and a hyphen are part of the
-  word.
+- Punctuation at a word's edges isn't glossed, in any script. An apostrophe or single quote, a colon
+  and a hyphen are part of the word. A line that's already on the desk keeps the words that it has.
 - A boundary can't separate a letter from its accents, and a morpheme can't be empty.
 - An accent with no letter, such as a floating tone, is shown and exported on a dotted circle.
 - Spaces and hyphens in a gloss become dots. A gloss can't be blank or begin with `?`, and invisible

@@ -3,9 +3,11 @@ import json { Json }
 import unicode
 import ./entry { Entry }
 
-// An apostrophe and a colon aren't here, since they often stand for a glottal stop and a long
-// vowel.
-const punctuation = ".,;!?¿¡…\"“”„«»‹›()[]—–、。，！？「」"
+// The first and last code of each range of full stops, commas and the like, in any script.
+const clause_endings: List<Int> =
+  unicode.property_ranges("Terminal_Punctuation") else panic("Unicode defines it")
+
+const other_punctuation = "¿¡…\"“”„«»‹›()[]—–「」『』（）《》〈〉【】"
 
 // A confirmed use of an entry. `form` is its part of the word, as that was transcribed.
 pub data Morph { form: Text, entry: Entry }
@@ -173,7 +175,14 @@ fn Word.corrected(self, from: Entry, to: Entry) -> Word {
   Word { ..self, morphs }
 }
 
-fn is_punctuation(char: Char) -> Bool { punctuation.chars.any(mark => mark == char) }
+// An apostrophe and a colon don't count, since they often stand for a glottal stop and a long
+// vowel.
+fn is_punctuation(char: Char) -> Bool {
+  if char == ':' or unicode.is_letter(char) { return false }
+
+  other_punctuation.chars.any(mark => mark == char)
+    or clause_endings.chunks(2).any(range => range[0] <= Int(char) <= range[1])
+}
 
 // Punctuation that stands alone goes with the word before it, or else with the first word. In a
 // line that has nothing else, it counts as a word.
