@@ -52,6 +52,6 @@
 - A line that's repeated is told from its other copies by its translation, and then by a line above
   or below it that no other copy has, unless those two disagree. If one of the copies that are still
   alike was added or deleted, the two lines around them decide. Otherwise their order does.
-- An export has every text and the lexicon, with guesses marked. It replaces the last export, even
-  one that was edited by hand, but no other file. The desk's own two files can't be opened as
+- An export has every text and the lexicon, with guesses marked. It replaces the last export, but
+  not a file that doesn't end as an export does. The desk's own two files can't be opened as
   transcriptions.

@@ -37,9 +37,19 @@ pub fn aligned_text(desk: Desk, width: Width) -> Text {
   out
 }
 
-// Every export has the label of a first sentence, and the lexicon's heading.
+// An export ends with its lexicon, each row of which ends with a count, and then a blank line. If
+// there are no rows, then nothing was confirmed, so it starts with the legend.
 pub fn is_export(contents: [u8]) -> Bool {
-  contents.contains(" 1)\n") and contents.contains("\n\nLexicon\n")
+  text = contents.utf8() else return false
+  [_, .., lexicon] = text.split_text("\n\nLexicon\n") else return false
+  if lexicon == "\n" {
+    return text.words().list().join("").starts_with(legend.replace(" ", ""))
+  }
+
+  rows = lexicon.strip_suffix("\n\n") else return false
+  rows.split('\n').all(row => {
+    row.split_text(" ×") is [_, .., count] and count.parse_digits(10) is not none
+  })
 }
 
 // Adds a blank line after the rows.

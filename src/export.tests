@@ -32,3 +32,9 @@ test "any text can be exported at any width" (line: Text, width: u8) {
   if Sentence.parse(line) is some(sentence) { desk = Desk.new(desk.sentences + [sentence]) }
   expect aligned_text(desk, Int(width) + 2).contains("Lexicon")
 }
+
+test "an export is known by its whole shape, and not by its headings" {
+  exported = aligned_text(desk_with(each("ami", "ami:mother su", "ami:mother")), each(2, 80))
+  expect is_export(exported) and not is_export("{exported}My notes\n")
+  expect not is_export("(story 1)\nami\n\nLexicon\n{each("", "\n", "ami  mother\n\n", "1\n\n")}")
+}
