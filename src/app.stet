@@ -50,7 +50,12 @@ pub fn App.handle(edit self, event: Event) {
   }
 
   // Looking at guesses, moving, searching and previewing change nothing.
-  claim may_change_work(event, old @screens.is_empty()) or identical(@desk, old @desk)
+  claim may_change_work(event, old @screens) or identical(@desk, old @desk)
+
+  // Whatever one key changes, one undo takes back.
+  claim identical(@desk, old @desk)
+    or @desk.is_step_after(old @desk)
+    or event is :key(:char('u' | 'U'), :plain)
 
   // No key changes the transcription, or makes a change that won't be saved.
   claim @desk.sentences.size == old @desk.sentences.size
@@ -71,10 +76,11 @@ pub fn App.handle(edit self, event: Event) {
   }
 }
 
-spec fn may_change_work(event: Event, is_reading: Bool) -> Bool {
-  match event {
-    :key(:enter, :plain) => true
-    :key(:char(key), :plain) => is_reading and key is ' ' | '1'..='9' | 'A' | 'x' | 'u' | 'U'
+spec fn may_change_work(event: Event, screens: [Screen]) -> Bool {
+  match screens.last() {
+    none => event is :key(:enter | :char(' ' | '1'..='9' | 'A' | 'x' | 'u' | 'U'), :plain)
+    some(:glosser(_) | :review(_)) => event is :key(:enter, :plain)
+    some(:prompt(prompt)) => event is :key(:enter, :plain) and prompt.question == :translation
     else => false
   }
 }

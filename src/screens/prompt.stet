@@ -11,7 +11,7 @@ pub table Question | label: Str {
   search           | "Search words, glosses and translations: "
 }
 
-pub type Prompt { question: Question, typed: Editor }
+pub type Prompt { pub readonly question: Question, typed: Editor }
 
 pub fn Prompt.new(question: Question, text: Str = "") -> Prompt {
   Prompt { question, typed: Editor.with_text(text, []) }
