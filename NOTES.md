@@ -1,8 +1,21 @@
 # Notes
 
 ## Open questions about the spec
+- May the program read files that aren't named? It can't, so a copy of a text that's opened by itself
+  passes for a rename, and takes the original's place and work. Opening the original by itself takes
+  them back, and naming both keeps them apart. Wider limits would let it see that both still exist.
+- What should happen if work.json is replaced during a session, as by a sync or a `git pull`? The
+  next save writes over it. It could refuse instead, or keep both.
+- Should a line that's edited keep the glosses of its other words? It doesn't, even for a new full
+  stop. Its old wording stays, and counts in the lexicon and the export, until it's cleared. Work
+  doesn't follow a line to another file either, and a text can't be taken off the desk.
+- Can `!` or `?` be a letter, as for a click or a glottal stop? At a word's edge they're punctuation,
+  so `!xoo` counts as `xoo`. A desk could have its own list of marks.
+- Is a hyphen in a transcription a boundary? It's part of the word, so cutting `ami-ka` shows
+  `ami--ka`, and its `-ka` isn't the usual suffix's form.
 - The spec gives no format for the transcription. It's taken to be UTF-8 with a sentence on each
-  line, and perhaps a tab and a free translation after it.
+  line, and perhaps a tab and a free translation after it. A tab at the start of a line is only an
+  indent, so a translation with no sentence before it is read as a sentence.
 - "The linguist picks which ones change" doesn't say what becomes of the others. They keep the old
   entry, so a correction to some of an entry's sentences splits it in two.
 - The spec doesn't say whether undo outlasts a session. It doesn't.
@@ -23,8 +36,8 @@
 
 ## Other rules
 - The lexicon holds just the entries that have a confirmed use. Clearing the last use removes one.
-- Forms are compared without regard to case, or to how an accent was typed. Search also ignores
-  accents, and doesn't look at guesses.
+- Forms are compared without regard to case, or to how an accent was typed. An invisible character
+  does count. Search also ignores accents and extra spaces, and doesn't look at guesses.
 - Punctuation at a word's edges isn't glossed, in any script. An apostrophe or single quote, a colon
   and a hyphen are part of the word. A line that's already on the desk keeps the words that it has.
 - A boundary can't separate a letter from its accents, and a morpheme can't be empty.
@@ -39,7 +52,8 @@
 - A concordance lists confirmed uses only. For an unknown piece, it's a search for the spelling.
 - The editor starts at the first unconfirmed word from the last text named.
 - A change is saved within about a second, and on the way out. Following a file's edit or rename is
-  a change. Opening a new text isn't, so opening just the wrong file leaves no trace of it.
+  a change. Opening a new text isn't, so opening just the wrong file leaves no trace of it. While
+  Ctrl-Z has suspended the program, a save that's due waits.
 - If a save fails, the title says so and it's tried again. `q` then refuses to quit, and Ctrl-C tries
   once more and quits.
 - Only one session can have a desk open.
@@ -54,4 +68,4 @@
   alike was added or deleted, the two lines around them decide. Otherwise their order does.
 - An export has every text and the lexicon, with guesses marked. It replaces the last export, but
   not a file that doesn't end as an export does. The desk's own two files can't be opened as
-  transcriptions.
+  transcriptions. An export's labels and lexicon aren't wrapped.
