@@ -184,6 +184,8 @@ fn pair_up(
     invariant fits(unpaired, was) and fits(paired, now)
     invariant holds_only(waiting, unpaired, was, likeness, 0)
     invariant holds_all(waiting, unpaired, was, likeness, 0)
+
+    // A line is only left empty once nothing like it is waiting.
     invariant every i in 0..at {
       if paired[i] is none
           and now[i].key(likeness) is some(key)
