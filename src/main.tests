@@ -365,3 +365,75 @@ test "an export doesn't replace a transcription that has its name" with scenario
     expect screen(process).contains("Not exported")
   })
 }
+
+const work = "glossing/work.json"
+
+fn kept(number: Int) -> Text? { read_file("glossing/work.kept-{number}.json") }
+
+// Returns what has been printed since the full screen was given back.
+fn parting(process: HostProcess) -> Text {
+  parts = process.terminal_output().split_text("\x1b[?1049l")
+  expect parts.size > 1
+  parts[parts.size - 1]
+}
+
+// Leaves a desk that has just `ami` confirmed, and returns its work with `nisu` confirmed too.
+fn prepare_other_work() -> Text {
+  write_file("story.txt", "ami su.\nnisu pele")
+  gloss_first_word_of_story()
+  own = read_file(work) else panic("it was saved")
+
+  elsewhere = open("story.txt")
+  press(elsewhere, "j\rbird\r", "2 of 4")
+  finish(elsewhere)
+  other = read_file(work) else panic("it was saved")
+  write_file(work, own)
+  other
+}
+
+test "work that arrives during a session is kept, and named" with scenarios {
+  with_story(() => {
+    other = prepare_other_work()
+    first = open("story.txt")
+    write_file(work, other)
+    press(first, "\rdrink\r", "2 of 4")
+    scenarios.wait(3s)
+    expect kept(1) == other
+    press(first, "l\rgo\r", "3 of 4")
+    scenarios.wait(3s)
+    expect screen(first).lines()[0].contains("work.kept-1.json")
+    finish(first)
+    expect kept(1) == other and kept(2) is none and parting(first).contains("work.kept-1.json")
+
+    second = open("story.txt")
+    press(second, "", "nisu isn't confirmed")
+    expect screen(second).contains("3 of 4") and not screen(second).contains("kept")
+    write_file(work, "<<<<<<< conflict")
+    second.type_text("hxq")
+    expect second.wait_for_exit(2s) == 0
+    expect kept(1) == other and kept(2) == "<<<<<<< conflict"
+    expect parting(second).contains("work.kept-2.json") and not parting(second).contains("kept-1")
+    press(open(""), "", "2 of 4")
+  })
+}
+
+test "nothing is kept or said unless a save would destroy something" with scenarios {
+  with_story(() => {
+    other = prepare_other_work()
+    process = open("story.txt")
+    arrival = each("deleted", "same", "other")
+    match arrival {
+      "deleted" => main_host().edit_disk(disk => _ = disk.files.swap_remove(work))
+      "same" => write_file(work, read_file(work) else panic("it was saved"))
+      else => write_file(work, other)
+    }
+
+    expect (read_file(work) is none) == (arrival == "deleted")
+    if arrival != "other" { press(process, "\rdrink\r", "2 of 4") }
+    scenarios.wait(3s)
+    finish(process)
+    expect kept(1) is none and not process.terminal_output().contains("kept")
+    expect read_file(work) is some(saved)
+      and if arrival == "other" { saved == other } else { saved.contains("drink") }
+  })
+}
