@@ -1,5 +1,6 @@
 // These tests run the real main on a simulated machine.
 import json { Json }
+import sim
 import extra/tui
 import server/scenarios {
   HostProcess, becomes_true, main_host, read_file, run_command, start_command, write_file,
@@ -436,4 +437,94 @@ test "nothing is kept or said unless a save would destroy something" with scenar
     expect read_file(work) is some(saved)
       and if arrival == "other" { saved == other } else { saved.contains("drink") }
   })
+}
+
+type Contents = empty | conflict | other_work
+type Happening = arrives(Contents) | deleted | name_taken | changed | changed_on_full_disk
+type Happenings = List<Happening> where it.size <= 5
+
+table Exit  | keys: Str {
+  quit      | "q"
+  interrupt | "\x03"
+  hangup    | ""
+}
+
+test "whatever arrives, it's kept once if a save replaces it, and nothing else is" (
+  happenings: Happenings,
+  exit: Exit,
+) with scenarios {
+  set_time_limit(120s)
+  with_story(() => {
+    if each(true, false) { gloss_first_word_of_story() }
+    process = open("story.txt")
+    var own = read_file(work), expected = List<Text>(), names = List<Text>()
+    for at, happening in happenings + [Happening.changed] {
+      match happening {
+        :arrives(:empty) => write_file(work, "")
+        :arrives(:conflict) => write_file(work, "<<<<<<< {at}")
+        :arrives(:other_work) => write_file(work, sample_work)
+        :deleted => main_host().edit_disk(disk => _ = disk.files.swap_remove(work))
+        :name_taken => {
+          expected.push("mine")
+          write_file("glossing/work.kept-{expected.size}.json", "mine")
+        }
+        :changed | :changed_on_full_disk => {
+          if read_file(work) is some(found) and found != own {
+            expected.push(found)
+            names.push("work.kept-{expected.size}.json")
+          }
+
+          if happening == :changed_on_full_disk {
+            main_host().edit_disk(disk => disk.free_bytes = 0)
+          }
+
+          press(process, "t\x15take {at}\r", "‘take {at}’")
+          if at == happenings.size { break }  // The last change is saved on the way out.
+
+          scenarios.wait(2500ms)
+          main_host().edit_disk(disk => disk.free_bytes = 1 << 20)
+          scenarios.wait(1500ms)
+          own = read_file(work)
+          expect own is some(saved) and saved.contains("take {at}")
+          expect names.all(name => screen(process).lines()[0].contains(name))
+        }
+      }
+    }
+
+    if exit == :hangup { process.signal(:hup) } else { process.type_text(exit.keys) }
+    expect process.wait_for_exit(10s) is not none
+    expect read_file(work) is some(last) and last.contains("take {happenings.size}")
+    for at in 0..=expected.size { expect kept(at + 1) == expected.get(at) }
+    expect parting(process).count("work.kept-") == names.size
+    expect names.all(name => parting(process).contains(name))
+  })
+}
+
+test "work that arrives in the middle of a save is only lost just before the rename"
+    with scenarios {
+  set_time_limit(120s)
+  var lost = 0
+  has_arrived_already = each(true, false)
+  for operation in 1..=70 {
+    with_story(() => {
+      gloss_first_word_of_story()
+      process = open("story.txt")
+      if has_arrived_already { write_file(work, "earlier") }
+      (code, arrival) = sim.pause_at_file_operation(
+        operation,
+        1m,
+        () => {
+          process.type_text("\rdrink\rq")
+          process.wait_for_exit(10s)
+        },
+        _ => write_file(work, "theirs"),
+      )
+
+      expect code == 0 and (operation < 70 or arrival is none)
+      is_somewhere = [read_file(work), kept(1), kept(2)].any(contents => contents == "theirs")
+      if arrival is not none and not is_somewhere { lost += 1 }
+    })
+  }
+
+  expect lost <= 1
 }
