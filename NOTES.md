@@ -4,8 +4,6 @@
 - May the program read files that aren't named? It can't, so a copy of a text that's opened by itself
   passes for a rename, and takes the original's place and work. Opening the original by itself takes
   them back, and naming both keeps them apart. Wider limits would let it see that both still exist.
-- What should happen if work.json is replaced during a session, as by a sync or a `git pull`? The
-  next save writes over it. It could refuse instead, or keep both.
 - Should a line that's edited keep the glosses of its other words? It doesn't, even for a new full
   stop. Its old wording stays, and counts in the lexicon and the export, until it's cleared. Work
   doesn't follow a line to another file either, and a text can't be taken off the desk.
@@ -33,6 +31,7 @@
    counts for nothing in the lexicon or in other guesses.
 5. Each gloss starts in the same column as its morpheme, whatever the accents and the width.
 6. Work that I've done is there next time, and a file that can't be read is never written over.
+7. A save never destroys a work.json that this session didn't read or write.
 
 ## Other rules
 - The lexicon holds just the entries that have a confirmed use. Clearing the last use removes one.
@@ -56,6 +55,8 @@
   Ctrl-Z has suspended the program, a save that's due waits.
 - If a save fails, the title says so and it's tried again. `q` then refuses to quit, and Ctrl-C tries
   once more and quits.
+- If a session keeps several files, the title and the parting line name them all. Where the title is
+  too narrow for that, it shows the latest. The parting line goes to standard error.
 - Only one session can have a desk open.
 - A text is known by its path from the folder that the desk is in. A new file is taken for a text
   that was renamed if just one text has exactly its lines and translations. That leaves out a text

@@ -25,6 +25,7 @@ pub data App {
   request: Request? = none,
   saved_revision: Int? = 0,  // none if opening the desk changed a text that was saved.
   save_problem: Text? = none,
+  kept: List<Text> = [],  // The files that hold other work, which a save has replaced.
 }
 
 // Starts at the first unconfirmed word from `start` on.

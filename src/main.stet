@@ -4,6 +4,7 @@
 import cli
 import io
 import screen_io { ScreenIo }
+import system
 import terminal
 import extra/term_ui as ui
 import ./app { App }
@@ -34,7 +35,7 @@ claim never uses files except [files.read, Store.open, Store.save, Store.save_ex
 claim before Store.save(_, _) { Store.load returned _ }
 
 // Starts at the first unconfirmed word of the last text that's named.
-fn open_desk(store: Store, texts: [cli.File]) -> App {
+fn open_desk(edit store: Store, texts: [cli.File]) -> App {
   saved = store.load()
   var sentences = saved
   merged = transcription.merge_all(edit sentences, texts.map(text => store.read_text(text.path())))
@@ -56,7 +57,7 @@ fn only_adds_texts(saved: [Sentence], opened: [Sentence]) -> Bool {
   opened.first_items(saved.size) == saved and opened.get(saved.size)?.source != saved.last()?.source
 }
 
-fn save(store: Store, edit app: App) {
+fn save(edit store: Store, edit app: App) {
   // The work only counts as saved once it has been.
   claim if app.saved_revision != old app.saved_revision {
     any Store.save(_, sentences) returned _ { sentences == app.desk.sentences }
@@ -65,19 +66,25 @@ fn save(store: Store, edit app: App) {
   claim if succeeds { app.is_saved() }
 
   if app.is_saved() { return }
-  store.save(app.desk.sentences)
+
+  // Work that arrives in the middle of a save stops it, and this may be the session's last.
+  store.save(app.desk.sentences) catch io.Error { reason: :changed, .. } {
+    store.save(app.desk.sentences)
+  }
+
   app.saved_revision = app.desk.revision
 }
 
 // After a failure the work is still in memory, so the session goes on and the save is tried again.
-fn try_saving(store: Store, edit app: App) {
+fn try_saving(edit store: Store, edit app: App) {
   app.save_problem = none
-  save(store, edit app) catch e { app.save_problem = "{e}" }
+  save(edit store, edit app) catch e { app.save_problem = "{e}" }
+  app.kept = store.kept
 }
 
 // Does the work that needs the disk or the terminal.
-fn attend(store: Store, width: Width, edit app: App) {
-  if not app.is_saved() and ui.every("save", save_interval) { try_saving(store, edit app) }
+fn attend(edit store: Store, width: Width, edit app: App) {
+  if not app.is_saved() and ui.every("save", save_interval) { try_saving(edit store, edit app) }
 
   match app.request.take() else return {
     :export => {
@@ -86,7 +93,7 @@ fn attend(store: Store, width: Width, edit app: App) {
       }
     }
     :quit => {
-      try_saving(store, edit app)
+      try_saving(edit store, edit app)
       if app.is_saved() { return ui.quit() }
       app.notice = "Your work isn't saved. Ctrl-C quits anyway."
     }
@@ -94,12 +101,12 @@ fn attend(store: Store, width: Width, edit app: App) {
 }
 
 // The state holds the whole corpus, so this doesn't use `ui.run`, which copies it at every key.
-fn run_on_screen(store: Store, width: Width, edit app: App) -> ui.Ending {
+fn run_on_screen(edit store: Store, width: Width, edit app: App) -> ui.Ending {
   options = ui.Options { uses_mouse: false, uses_alt: false }
   (ending, received) = terminal.full_screen(time_to_stop, screen => with ScreenIo = screen.io() {
     ui.run_without_undo(options, (edit provider) => with ui.View = edit provider {
       view.show(edit app)
-      attend(store, width, edit app)
+      attend(edit store, width, edit app)
     })
   })
 
@@ -117,20 +124,26 @@ fn run(options: Options) -> ui.Ending {
     fail Failure { message: "there's no desk here yet, so name a TEXT" }
   }
 
-  store = Store.open(folder)
-  var app = open_desk(store, options.texts)
-  ending = run_on_screen(store, options.width, edit app) catch e {
-    save_at_exit(store, edit app)
+  var store = Store.open(folder)
+  var app = open_desk(edit store, options.texts)
+  ending = run_on_screen(edit store, options.width, edit app) catch e {
+    save_at_exit(edit store, edit app)
     fail Failure { message: "can't use the terminal: {e}" }
   }
 
-  save_at_exit(store, edit app)
+  save_at_exit(edit store, edit app)
   ending
 }
 
-fn save_at_exit(store: Store, edit app: App) {
-  save(store, edit app) catch e {
-    fail Failure { message: "the latest changes weren't saved: {e}" }
+fn save_at_exit(edit store: Store, edit app: App) {
+  try_saving(edit store, edit app)
+  if not app.kept.is_empty() {
+    names = app.kept.join(", ")
+    io.print_error("glossdesk: other work arrived, and is kept in the desk's folder as {names}")
+  }
+
+  if app.save_problem is some(problem) {
+    fail Failure { message: "the latest changes weren't saved: {system.unquoted_line(problem)}" }
   }
 }
 

@@ -500,6 +500,12 @@ test "whatever arrives, it's kept once if a save replaces it, and nothing else i
   })
 }
 
+fn has_file_with(text: Str) -> Bool {
+  var is_found = false
+  main_host().edit_disk(disk => is_found = disk.files.any((_, bytes) => bytes.contains(text)))
+  is_found
+}
+
 test "work that arrives in the middle of a save is only lost just before the rename"
     with scenarios {
   set_time_limit(120s)
@@ -517,14 +523,21 @@ test "work that arrives in the middle of a save is only lost just before the ren
           process.type_text("\rdrink\rq")
           process.wait_for_exit(10s)
         },
-        _ => write_file(work, "theirs"),
+        _ => {
+          write_file(work, "theirs")
+          has_file_with("drink")
+        },
       )
 
       expect code == 0 and (operation < 70 or arrival is none)
       is_somewhere = [read_file(work), kept(1), kept(2)].any(contents => contents == "theirs")
-      if arrival is not none and not is_somewhere { lost += 1 }
+      if arrival is some(was_drafted) and not is_somewhere {
+        expect was_drafted
+        lost += 1
+      }
     })
   }
 
-  expect lost <= 1
+  // That's how many operations std takes from its last look at the file to the rename.
+  expect lost <= 5
 }

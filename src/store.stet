@@ -1,4 +1,5 @@
 // The desk's folder, where work is kept between sessions.
+import file_changes { Snapshot }
 import io
 import json { Json }
 import ./export
@@ -12,8 +13,13 @@ data Work { sentences: List<Sentence> }
 
 Work is Json { is_saved = true }
 
-// The lock keeps out a second session, whose saves would overwrite this one's.
-pub type Store { folder: Path, lock: io.Lock }
+pub type Store {
+  folder: Path,
+  lock: io.Lock,  // Keeps out a second session, but not a sync.
+  seen: List<u8>? = none,  // What was last loaded, saved or kept.
+  attempted: List<u8>? = none,  // A save that failed, perhaps after it had replaced the file.
+  pub readonly kept: List<Text> = [],  // The names under which this session has kept other work.
+}
 
 pub fn Store.open(folder: Path) -> Store {
   io.make_folders(folder)
@@ -28,7 +34,7 @@ fn Store.work_file(self) -> Path { "{@folder}/work.json" }
 
 fn Store.export_file(self) -> Path { "{@folder}/interlinear.txt" }
 
-pub fn Store.load(self) -> List<Sentence> {
+pub fn Store.load(edit self) -> List<Sentence> {
   claim never uses files except [files.read]
 
   // What a save wrote is read back exactly.
@@ -44,24 +50,66 @@ pub fn Store.load(self) -> List<Sentence> {
   }
 
   claim if succeeds { json.decode_saved<Work> never failed }
+  claim @seen == old @seen or any io.read(_, _) returned saved { @seen == saved }
 
   saved = io.read(@work_file()) catch io.Error { reason: :missing, .. } { return [] }
   work = json.decode_saved<Work>(saved) catch e {
     fail Failure { message: "the desk's work.json is damaged, and was left as it is: {e}" }
   }
 
+  @seen = saved
   work.sentences
 }
 
-pub fn Store.save(self, sentences: [Sentence]) {
-  claim never uses files except [io.save]
-  claim before io.save(path, saved, _) {
-    path == @work_file() and json.spells(saved, Work { sentences })
+// Fails with `changed` if other work arrives in the middle of the save.
+pub fn Store.save(edit self, sentences: [Sentence]) {
+  claim never uses files except [files.read, io.save_new, Snapshot.replace_if_unchanged]
+  claim before Snapshot.replace_if_unchanged(_, path, saved, _) {
+    path == (old self).work_file() and json.spells(saved, Work { sentences })
   }
 
-  claim if succeeds { io.save returned _ }
+  // It only replaces what this session has read or written, or has made a copy of.
+  claim before Snapshot.replace_if_unchanged(replaced, _, _, _) {
+    replaced.bytes is none or (old self).knows(replaced.bytes) or is_copied(replaced.bytes)
+  }
 
-  io.save(@work_file(), json.encode(Work { sentences }))
+  claim every contents: List<u8> {
+    if @knows(contents) {
+      (old self).knows(contents) or is_copied(contents) or json.spells(contents, Work { sentences })
+    }
+  }
+
+  claim if succeeds { Snapshot.replace_if_unchanged returned _ }
+
+  saved = json.encode(Work { sentences }).into_bytes()
+  found = file_changes.snapshot(@work_file())
+  if found.bytes is some(contents) and contents != @seen {
+    if contents != @attempted { @keep(contents) }
+    @seen = contents
+  }
+
+  @attempted = saved
+  found.replace_if_unchanged(@work_file(), saved)
+  @seen = @attempted.take()
+}
+
+spec fn Store.knows(self, contents: List<u8>?) -> Bool {
+  contents == @seen or contents == @attempted
+}
+
+spec fn is_copied(contents: List<u8>?) -> Bool {
+  any io.save_new(_, copied, _) returned _ { contents is some(bytes) and bytes == copied }
+}
+
+// Saves a copy of other work, under the first number that's free.
+fn Store.keep(edit self, contents: [u8]) {
+  var number = 0
+  loop {
+    number += 1
+    name = "work.kept-{number}.json"
+    io.save_new("{@folder}/{name}", contents) catch io.Error { reason: :exists, .. } { continue }
+    return @kept.push(name)
+  }
 }
 
 // Returns the name of the file that it wrote.

@@ -24,20 +24,20 @@ test "a whole desk is loaded as it was saved" (corpus: Corpus, details: Details,
   }
 
   desk = Desk.new(sentences)
-  store = Store.open("glossing")
+  var store = Store.open("glossing")
   store.save(desk.sentences)
   expect Desk.new(store.load()) == desk
 }
 
 test "work that can't be read isn't taken for an empty desk" {
-  store = Store.open("glossing")
+  var store = Store.open("glossing")
   store.save(glossed("ami:mother"))
   Fs.denied = ["glossing/work.json"]
   expect store.load() fails io.Error { reason: :denied, .. }
 }
 
 test "the desk's own files aren't transcriptions, by any name" {
-  store = Store.open("glossing")
+  var store = Store.open("glossing")
   store.save(glossed("ami:mother"))
   _ = store.save_export("ami")
   expect store.read_text(
@@ -69,4 +69,39 @@ test "an export replaces any earlier export, and no other file" (
   }
 
   expect io.read("glossing/interlinear.txt") == own and is_refused
+}
+
+test "other work that can't be read or kept is left alone" {
+  var store = Store.open("glossing")
+  io.save("glossing/work.json", "theirs")
+  Fs.denied = [each("glossing/work.json", "glossing/work.kept-1.json")]
+  expect store.save(glossed("ami:mother")) fails io.Error { reason: :denied, .. }
+  Fs.denied = []
+  expect io.read_text("glossing/work.json") == "theirs" and store.kept.is_empty()
+}
+
+test "other work takes the first name that's free" {
+  var store = Store.open("glossing")
+  io.make_folders("glossing/work.kept-1.json")
+  io.save("glossing/work.kept-3.json", "mine")
+  for arrival in ["first", "second"] {
+    io.save("glossing/work.json", arrival)
+    store.save(glossed("ami:mother"))
+  }
+
+  expect store.kept == ["work.kept-2.json", "work.kept-4.json"]
+}
+
+test "wherever a save fails, other work survives, and the session's own isn't kept" {
+  var store = Store.open("glossing")
+  io.save("glossing/work.json", "theirs")
+  Fs.failing_changes = [each(0..20)]
+  for text in ["ami:mother", "ami:aunt", "ami:sister"] {
+    store.save(glossed(text)) catch _ {}
+  }
+
+  Fs.failing_changes = []
+  store.save(glossed("ami:niece"))
+  expect store.kept.size == 1 and io.read_text("glossing/{store.kept[0]}") == "theirs"
+  expect store.load() == glossed("ami:niece")
 }

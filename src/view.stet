@@ -1,10 +1,14 @@
 // Draws the screen.
+import unicode
 import extra/term_ui as ui
-import extra/tui { Color, Frame, Style }
+import extra/tui { Color, Frame, Style, display_width }
 import ./app { App }
 import ./page { Room, Row, panel_height }
 
 const margin = 1
+
+// Enough to say "Not saved".
+const least_title_width = 11
 
 pub fn show(edit app: App) {
   ui.intercept_keys(event => {
@@ -42,7 +46,17 @@ fn draw_title(edit frame: Frame, title: Str, app: App) {
 
   bar = Style { color: :white, background, bold: true }
   frame.put(0, 0, " ".repeat(frame.columns), bar)
-  frame.put(margin, 0, tui.truncate(text, max(frame.columns - margin, 0)), bar)
+
+  // The kept files are named on the right, and a long title gives way to them.
+  var room = max(frame.columns - margin, 0)
+  if not app.kept.is_empty() {
+    note = "  Other work is in {app.kept.join(", ")} "
+    shown = unicode.truncate_start(note, max(room - least_title_width, 0))
+    room -= display_width(shown)
+    frame.put(margin + room, 0, shown, bar)
+  }
+
+  frame.put(margin, 0, tui.truncate(text, room), bar)
 }
 
 fn put_rows(edit frame: Frame, top: Int, rows: [Row]) {

@@ -39,3 +39,14 @@ test "the cursor's word stays in view in a sentence that's taller than the scree
   user.size = (20, 14)
   for at in 1..60 { expect user.selection("l") == "word{at}" }
 }
+
+test "the title names the kept files on every screen, and beside a failed save" {
+  var user = driver.start("ami:{"mother".repeat(20)}")
+  user.app.kept = ["work.kept-1.json", "work.kept-2.json"]
+  names = "  Other work is in work.kept-1.json, work.kept-2.json"
+  expect user.screen(each("", "c", "L", "?", "rs\r")).lines()[0].ends_with(names)
+
+  user.app.save_problem = "the disk is full ".repeat(9)
+  user.size = (30, 24)
+  expect user.screen().lines()[0] == " Not saved:……work.kept-2.json"
+}
