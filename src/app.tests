@@ -142,3 +142,10 @@ test "whatever is typed on a screen of any size, the rules hold" (
   while user.app.desk.undo() is not none {}
   expect user.app.desk.sentences == original
 }
+
+test "a word that starts with a click or a glottal stop is another word" {
+  var user = driver.start(`xoo !xoo ?ama ama? "!'oo!" ? su`)
+  expect user.app.desk.sentences[0].words.map(word => word.text)
+    == ["xoo", "!xoo", "?ama", "ama", "!'oo", "su"]
+  expect user.screen("\rdie\rA").contains("1 of 6 words confirmed")
+}
