@@ -31,3 +31,24 @@ test "no letter, digit or accent is ever set aside" (char: Char) {
     expect texts("{char}a{char}") == ["{char}a{char}"]
   }
 }
+
+type Count = Int where 0 <= it <= 3
+
+// A word as a linguist builds it, and the punctuation that may be written around it.
+data Written { opening: Count, sounds: List<Bool>, rest: Count, closing: Count, is_set_off: Bool }
+
+test "a word keeps each ! and ? that it starts with, and no punctuation" (
+  first: Written,
+  others: List<Written>,
+) {
+  var line = "", expected = List<Text>()
+  for one in [first] + others {
+    sounds = one.sounds.map(is_click => if is_click { "!" } else { "?" }).join("")
+    word = sounds + ["xoo", "'a", "a!a?a", "ǃɔ̃ʔ"][one.rest]
+    line.add(["", "«", "¿", "?!("][one.opening] + word + ["", "!", "?!", "!\"?"][one.closing])
+    line.add(if one.is_set_off { " ?! " } else { " " })
+    expected.push(word)
+  }
+
+  expect texts(line) == expected
+}
