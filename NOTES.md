@@ -7,8 +7,6 @@
 - Should a line that's edited keep the glosses of its other words? It doesn't, even for a new full
   stop. Its old wording stays, and counts in the lexicon and the export, until it's cleared. Work
   doesn't follow a line to another file either, and a text can't be taken off the desk.
-- Can `!` or `?` be a letter, as for a click or a glottal stop? At a word's edge they're punctuation,
-  so `!xoo` counts as `xoo`. A desk could have its own list of marks.
 - Is a hyphen in a transcription a boundary? It's part of the word, so cutting `ami-ka` shows
   `ami--ka`, and its `-ka` isn't the usual suffix's form.
 - The spec gives no format for the transcription. It's taken to be UTF-8 with a sentence on each
@@ -38,7 +36,8 @@
 - Forms are compared without regard to case, or to how an accent was typed. An invisible character
   does count. Search also ignores accents and extra spaces, and doesn't look at guesses.
 - Punctuation at a word's edges isn't glossed, in any script. An apostrophe or single quote, a colon
-  and a hyphen are part of the word. A line that's already on the desk keeps the words that it has.
+  and a hyphen are part of the word, and so are any `!` and `?` directly before the rest of it. A
+  line that's already on the desk keeps the words that it has, even if it isn't glossed.
 - A boundary can't separate a letter from its accents, and a morpheme can't be empty.
 - An accent with no letter, such as a floating tone, is shown and exported on a dotted circle.
 - Spaces and hyphens in a gloss become dots. A gloss can't be blank or begin with `?`, and invisible

@@ -541,3 +541,19 @@ test "work that arrives in the middle of a save is only lost just before the ren
   // That's how many operations std takes from its last look at the file to the rename.
   expect lost <= 5
 }
+
+// An earlier release saved this for the line below, before hyphens and clicks were read as now.
+const earlier_work = `{"sentences":[{"source":"story.txt","number":1,"line":"ami-ka !xoo su.","words":[{"before":"","text":"ami-ka","after":"","morphs":[{"form":"ami","entry":{"headword":"ami","gloss":"mother","kind":"stem"}},{"form":"-ka","entry":{"headword":"-ka","gloss":"LOC","kind":"suffix"}}]},{"before":"!","text":"xoo","after":"","morphs":[{"form":"xoo","entry":{"headword":"xoo","gloss":"die","kind":"stem"}}]},{"before":"","text":"su","after":".","morphs":[]}],"given_translation":""}]}`
+const earlier_line = "ami-ka !xoo su."
+
+test "a line on an earlier desk keeps its words and their glosses" with scenarios {
+  with_story(() => {
+    write_file(work, earlier_work)
+    write_file("story.txt", "{earlier_line}\n!xoo")
+    process = open("story.txt")
+    expect screen(process).contains("2 of 4") and not screen(process).contains("?die")
+    exported = export_and_finish(process)
+    expect exported.contains("mother-LOC   die") and exported.contains("xoo ×1")
+    expect export_and_finish(open("")) == exported
+  })
+}

@@ -184,6 +184,9 @@ fn is_punctuation(char: Char) -> Bool {
     or clause_endings.chunks(2).any(range => range[0] <= Int(char) <= range[1])
 }
 
+// At the start of a word, these stand for a click and a glottal stop.
+fn is_initial_sound(char: Char) -> Bool { char is '!' | '?' }
+
 // Punctuation that stands alone goes with the word before it, or else with the first word. In a
 // line that has nothing else, it counts as a word.
 fn split_words(line: Str) -> List<Word> {
@@ -191,10 +194,11 @@ fn split_words(line: Str) -> List<Word> {
 
   var words = List<Word>(), opening = ""
   for token in unicode.words(line) {
-    (before, rest) = unicode.split_prefix_where(token, is_punctuation)
+    (marks, rest) = unicode.split_prefix_where(token, is_punctuation)
+    (before, sounds) = unicode.split_suffix_where(marks, is_initial_sound)
     (text, after) = unicode.split_suffix_where(rest, is_punctuation)
     if not text.is_empty() {
-      words.push(Word { before: replace(edit opening, "") + before, text, after })
+      words.push(Word { before: replace(edit opening, "") + before, text: sounds + text, after })
     } else if words.is_empty() {
       opening.add("{token} ")
     } else {
