@@ -7,8 +7,6 @@
 - Should a line that's edited keep the glosses of its other words? It doesn't, even for a new full
   stop. Its old wording stays, and counts in the lexicon and the export, until it's cleared. Work
   doesn't follow a line to another file either, and a text can't be taken off the desk.
-- Is a hyphen in a transcription a boundary? It's part of the word, so cutting `ami-ka` shows
-  `ami--ka`, and its `-ka` isn't the usual suffix's form.
 - The spec gives no format for the transcription. It's taken to be UTF-8 with a sentence on each
   line, and perhaps a tab and a free translation after it. A tab at the start of a line is only an
   indent, so a translation with no sentence before it is read as a sentence.
@@ -21,7 +19,8 @@
   line that's repeated, that's a best match, by the rule below.
 
 ## Rules that must always hold
-1. My transcription is never changed, in its file or on the desk, and a word's morphemes spell it.
+1. My transcription is never changed, in its file or on the desk. A word's morphemes, with the
+   hyphens that I transcribed between them, spell it exactly.
 2. A correction changes every use of that entry in the sentences that I picked, and nothing else:
    not another sentence, and not a morpheme that only has the same spelling.
 3. One undo takes back a whole correction, or any other change, exactly.
@@ -39,7 +38,10 @@
   and a hyphen are part of the word, and so are any `!` and `?` directly before the rest of it. A
   line that's already on the desk keeps the words that it has, even if it isn't glossed.
 - A boundary can't separate a letter from its accents, and a morpheme can't be empty.
-- An accent with no letter, such as a floating tone, is shown and exported on a dotted circle.
+- When placing boundaries, a transcribed hyphen is one place to cut. With its boundary removed, it's
+  spaced like a letter.
+- An accent with no letter, such as a floating tone, is shown and exported on a dotted circle. A
+  hyphen before it still marks a boundary.
 - Spaces and hyphens in a gloss become dots. A gloss can't be blank or begin with `?`, and invisible
   characters and stray accents at the start of its words are dropped.
 - In a word of several pieces, a new gloss that's in capitals or starts with a digit makes an affix,

@@ -113,7 +113,8 @@ fn App.command(edit self, key: Key) {
     :enter | :char(' ') => @accept(@reader.choice)
     :char(digit) if digit.to_digit(10) is some(rank) and rank > 0 => @accept(rank - 1)
     :char('A') => @accept_sentence()
-    :char('b') => @screens.push(splitter.open(@reader.pieces(@desk)))
+    :char('b') =>
+      @screens.push(splitter.open(@desk.word(@reader.place).text, @reader.pieces(@desk)))
     :char('x') => @analyze("clearing", [(@reader.place.word, [])])
     :char('t') => @ask_translation()
     :char('c') => @open_concordance()

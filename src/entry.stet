@@ -16,7 +16,7 @@ pub fn Kind.hyphenate(self, form: Str) -> Text {
   match self {
     :prefix => "{form}-"
     :stem => form
-    :suffix => "-{form}"
+    :suffix => "-{spelling.visible(form)}"
   }
 }
 

@@ -2,7 +2,7 @@
 import ./entry { Entry, Kind }
 import ./lexicon { Lexicon }
 import ./sentence { Morph }
-import ./spelling
+import ./spelling { Cut }
 
 pub const max_guesses = 5
 
@@ -29,8 +29,8 @@ pub fn as_morphs(pieces: [Piece]) -> List<Morph>? {
 }
 
 // Returns the best first: what was chosen for this word before, then new ways to build it from
-// known pieces, and then known affixes around an unknown stem. The last is always the whole word as
-// one unknown piece.
+// known pieces, and then known affixes around an unknown stem. The last is always all unknown, and
+// cut just where the transcription has a boundary.
 pub fn guesses(lexicon: Lexicon, word: Str) -> List<Guess> {
   claim 1 <= result.size <= max_guesses
 
@@ -45,26 +45,27 @@ pub fn guesses(lexicon: Lexicon, word: Str) -> List<Guess> {
   }
 
   found.truncate(max_guesses - 1)
-  found.push(Guess { pieces: [Piece { form: word }] })
+  found.push(Guess { pieces: spelling.parts(word).map(form => Piece { form }) })
   found
 }
 
 // Cuts a word where another spelling of it was cut. The two may differ in their bytes.
-fn cut_like(morphs: [Morph], word: Str, points: [Size]) -> List<Piece>? {
+fn cut_like(morphs: [Morph], word: Str, points: [Cut]) -> List<Piece>? {
   var pieces = List<Piece>(), start = 0
   for morph in morphs {
-    end = try points.first_where(point => {
-      point > start and spelling.key(word[start..point]) == morph.form
+    cut = try points.first_where(point => {
+      point.end > start and spelling.key(word[start..point.end]) == morph.form
     })
 
-    pieces.push(Piece { form: word[start..end], entry: morph.entry })
-    start = end
+    pieces.push(Piece { form: word[start..cut.end], entry: morph.entry })
+    start = cut.start
   }
 
   if start == word.size { pieces } else { none }
 }
 
-// A word is any prefixes, then some known stems or one unknown stem, and then any suffixes.
+// A word is any prefixes, then some known stems or one unknown stem, and then any suffixes. After
+// a hyphen it may start over, as a compound does.
 type Stage = prefixes | stems | suffixes | unknown_stem | unknown_with_suffixes
 
 table advance(stage: Stage, kind: Kind) -> Stage? {
@@ -76,12 +77,34 @@ table advance(stage: Stage, kind: Kind) -> Stage? {
 }
 
 // The last step of a path through the word. It's a known piece, or one letter of an unknown stem.
-// `before` is the position of the step before it, and `end` is an offset in the word.
-type Step { before: Size?, end: Size, entry: Entry?, stage: Stage, score: F64 }
+type Step {
+  before: Size?,  // The position of the step before it.
+  cut: Cut,       // Where it ends.
+  entry: Entry?,
+  stage: Stage,
+  score: F64,
+  unknown_stems: Int,  // In the whole path. Fewer are better, whatever the score.
+}
+
+fn Step.stage_after(self, kind: Kind) -> Stage? {
+  advance(@stage, kind) else if @cut.has_hyphen() { advance(:prefixes, kind) } else { none }
+}
+
+// Whether an unknown letter after this step belongs to the same piece.
+fn Step.is_open(self) -> Bool { @stage == :unknown_stem and not @cut.has_hyphen() }
 
 // A beam search from left to right, whose time grows in step with the word's length.
-fn search(lexicon: Lexicon, word: Str, points: [Size]) -> List<List<Piece>> {
-  var steps: List<Step> = [Step { before: none, end: 0, entry: none, stage: :prefixes, score: 0.0 }]
+fn search(lexicon: Lexicon, word: Str, points: [Cut]) -> List<List<Piece>> {
+  var steps: List<Step> = [
+    Step {
+      before: none,
+      cut: points[0],
+      entry: none,
+      stage: :prefixes,
+      score: 0.0,
+      unknown_stems: 0,
+    },
+  ]
   var reaching = List.filled(points.size, List<Size>())
   reaching[0].push(0)
 
@@ -89,35 +112,45 @@ fn search(lexicon: Lexicon, word: Str, points: [Size]) -> List<List<Piece>> {
   for from in 0..points.size - 1 {
     paths = best_of_each_stage(steps, reaching[from])
     for to in from + 1..min(from + 1 + longest, points.size) {
-      for (entry, count) in lexicon.entries_spelled(word[points[from]..points[to]]) {
+      for (entry, count) in lexicon.entries_spelled(word[points[from].start..points[to].end]) {
         form_score = (F64(count) / F64(lexicon.uses(entry))).ln()
         for path in paths {
-          stage = advance(steps[path].stage, entry.kind) else continue
+          stage = steps[path].stage_after(entry.kind) else continue
           score = steps[path].score + form_score + next_score(lexicon, steps[path], entry)
           reaching[to].push(steps.size)
-          steps.push(Step { before: path, end: points[to], entry, stage, score })
+          steps.push(Step {
+            before: path,
+            cut: points[to],
+            entry,
+            stage,
+            score,
+            unknown_stems: steps[path].unknown_stems,
+          })
         }
       }
     }
 
     for path in paths {
-      if steps[path].stage is not :prefixes | :unknown_stem { continue }
+      if steps[path].stage is not :prefixes | :unknown_stem and not points[from].has_hyphen() {
+        continue
+      }
+
       score = steps[path].score + unknown_letter_score
       reaching[from + 1].push(steps.size)
       steps.push(Step {
         before: path,
-        end: points[from + 1],
+        cut: points[from + 1],
         entry: none,
         stage: :unknown_stem,
         score,
+        unknown_stems: steps[path].unknown_stems + Int(not steps[path].is_open()),
       })
     }
   }
 
   var finished = reaching[points.size - 1].filter(path => steps[path].stage != :prefixes)
   finished.sort_by(path => {
-    has_unknown = steps[path].stage is :unknown_stem | :unknown_with_suffixes
-    (has_unknown, -steps[path].score - next_score(lexicon, steps[path], none))
+    (steps[path].unknown_stems, -steps[path].score - next_score(lexicon, steps[path], none))
   })
 
   finished.first_items(max_guesses).map(path => pieces_of(steps, path, word))
@@ -126,7 +159,7 @@ fn search(lexicon: Lexicon, word: Str, points: [Size]) -> List<List<Piece>> {
 // Paths in different stages can end differently, so they don't compete.
 fn best_of_each_stage(steps: [Step], paths: [Size]) -> List<Size> {
   var kept = List<Size>()
-  for path in paths.sorted_by(at => -steps[at].score) {
+  for path in paths.sorted_by(at => (steps[at].unknown_stems, -steps[at].score)) {
     if kept.count(other => steps[other].stage == steps[path].stage) < max_guesses {
       kept.push(path)
     }
@@ -152,9 +185,9 @@ fn pieces_of(steps: [Step], last: Size, word: Str) -> List<Piece> {
   var pieces = List<Piece>(), at = last, end = word.size
   while steps[at].before is some(before) {
     // The letters of an unknown stem make one piece.
-    if steps[at].stage != :unknown_stem or steps[before].stage != :unknown_stem {
-      pieces.push(Piece { form: word[steps[before].end..end], entry: steps[at].entry })
-      end = steps[before].end
+    if steps[at].stage != :unknown_stem or not steps[before].is_open() {
+      pieces.push(Piece { form: word[steps[before].cut.start..end], entry: steps[at].entry })
+      end = steps[before].cut.end
     }
 
     at = before

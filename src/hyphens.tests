@@ -1,6 +1,9 @@
 // Hyphens in a transcription, followed through the guesses, the screens and the lexicon.
+import ./app { App }
+import ./desk { Desk }
 import ./driver { Driver }
 import ./export
+import ./fixtures { glossed }
 
 fn exported(user: Driver) -> Text { export.aligned_text(user.app.desk, 200) }
 
@@ -12,7 +15,7 @@ test "a hyphen that was transcribed is a boundary, and is shown once" {
   user.press("\r")
   expect exported(user).ends_with("Lexicon\nami  mother  ami ×2\n-ka  LOC     -ka ×2\n\n")
   expect not exported(user).contains("--")
-  expect user.screen(".c").contains("-ka ‘LOC’: 2 confirmed uses, as -ka ×2\n")
+  expect user.screen(".c").contains("-ka ‘LOC’: 2 confirmed uses, as -ka ×2 *\n")
   expect user.screen("r\x15DAT\r\r").contains(" mother-DAT   mother-DAT\n")
 }
 
@@ -84,4 +87,66 @@ test "however a word is cut, no hyphen is doubled, lost or left on a morpheme's 
 
   for keys in ["h", "c", "r", "s\r", "\rL"] { shown.add(user.screen(keys)) }
   expect not shown.contains("--") and not exported(user).contains("--")
+}
+
+// Returns each guess at the first word, as the panel would list it.
+fn guessed(user: Driver) -> List<Text> {
+  user.app.reader.guesses(user.app.desk).map(guess => {
+    guess.pieces.map(piece => "{piece.form}:{piece.entry?.gloss else "?"}").join(" ")
+  })
+}
+
+test "a guess may cut elsewhere too, but doesn't join what a hyphen parts" {
+  found = guessed(driver.start("a-mika\na<3SG-mi:see-ka>PST ami:mother-ka>LOC"))
+  expect found[0] == "a:3SG mi:see ka:PST" and found.all(guess => guess.starts_with("a:"))
+}
+
+test "known pieces are found on either side of a hyphen, however rare they are" {
+  (word, best) = each(
+    ("ami-tupa", "ami:mother tupa:?"),
+    ("tupa-ami", "tupa:? ami:mother"),
+    ("ni-tu-pa-ka", "ni:1SG tu:? pa:? ka:LOC"),
+    ("amika-nisu", "ami:mother ka:LOC ni:1SG su:drink"),
+    ("tupa-su-ka", "tupa:? su:drink ka:LOC"),
+  )
+  expect guessed(driver.start("{word}\n{known}\n{"hɔ:water ".repeat(300)}"))[0] == best
+}
+
+test "a boundary can be removed, and its hyphen then stays inside the morpheme" {
+  var user = driver.start("pele-pele pele-pele ni-")
+  expect user.screen().contains(" pele-pele   pele-pele   ni-\n ??? -???    ??? -???    ???\n")
+  expect user.screen("b").contains(" p e l e-p e l e\n")
+  expect user.screen("x").contains(" p e l e - p e l e\n")
+  expect user.screen("\rwander\r")
+    .contains(" pele-pele   pele-pele   ni-\n wander      ?wander     ???\n")
+  expect exported(user).ends_with("Lexicon\npele-pele  wander  pele-pele ×1\n\n")
+
+  var other = Driver {
+    app: App { desk: Desk.new(glossed("Pele-peleka\n{known}") + user.app.desk.sentences) },
+  }
+
+  expect guessed(other)[0] == "Pele-pele:wander ka:LOC"
+}
+
+test "there's one place to cut at a boundary's hyphen, and a place on each side of any other" {
+  var user = driver.start("-a-b--c-")
+  expect user.screen("bx").contains(" - a - b - - c -\n")
+  expect user.screen(" l l l l l \r").contains(" -  a  b  -  -  c  -\n")
+}
+
+test "pieces on each side of a hyphen keep their entries in the splitter" {
+  var user = driver.start("ami-ka su:drink-ka>PST su:drink-ka>PST ami:mother-ka>LOC")
+  expect user.screen("\rhb\r\r\r").contains(" mother-LOC   drink-PST")
+}
+
+test "the caret stays in view among hyphens" {
+  var user = driver.start(List.filled(60, "山").join("-"))
+  expect user.selection("bx{"l".repeat(50)}").ends_with("-")
+}
+
+test "a floating tone after a hyphen is a morpheme, on a dotted circle" {
+  var user = driver.start("ba-\u{300}")
+  expect user.screen().contains("1  ba-◌\u{300}  ???-???")
+  expect user.screen("\rhouse\rGEN\r").contains(" ba   -◌\u{300}\n house-GEN\n")
+  expect exported(user).contains("-◌\u{300}  GEN")
 }

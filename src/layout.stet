@@ -45,7 +45,7 @@ fn word_parts(word: Size, stack: Stack, width: Size) -> List<Line> {
   var cells = List<Cell>()
   for morph, pair in stack.pairs {
     hyphen = if morph == 0 { "" } else { "-" }
-    forms = break_up(spelling.visible("{hyphen}{pair.form}"), width)
+    forms = break_up("{hyphen}{spelling.visible(pair.form)}", width)
     glosses = break_up("{hyphen}{pair.gloss}", width)
     for at in 0..max(forms.size, glosses.size) {
       form = forms.get(at) else ""

@@ -2,6 +2,7 @@
 import json { Json }
 import unicode
 import ./entry { Entry }
+import ./spelling
 
 // The first and last code of each range of full stops, commas and the like, in any script.
 const clause_endings: List<Int> =
@@ -9,7 +10,8 @@ const clause_endings: List<Int> =
 
 const other_punctuation = "¿¡…\"“”„«»‹›()[]—–「」『』（）《》〈〉【】"
 
-// A confirmed use of an entry. `form` is its part of the word, as that was transcribed.
+// A confirmed use of an entry. `form` is its part of the word, as that was transcribed, without
+// the hyphen of a boundary on either side.
 pub data Morph { form: Text, entry: Entry }
 
 // `before` and `after` are the punctuation around the word, which is shown and never glossed.
@@ -19,8 +21,8 @@ pub type Word {
   pub readonly after: Text = "",
   pub readonly morphs: List<Morph> = [],  // Empty until confirmed. A guess is never stored.
 }
-  // A word's morphemes spell it.
-  claim @morphs.is_empty() or @morphs.map(morph => morph.form).join("") == @text
+  // A word's morphemes, with the hyphens that were transcribed between them, spell it.
+  claim @morphs.is_empty() or spelling.spells(@morphs.map(morph => morph.form), @text)
 
 pub fn Word.is_confirmed(self) -> Bool { not @morphs.is_empty() }
 
@@ -100,7 +102,7 @@ pub spec fn is_worked_on(sentence: Sentence) -> Bool {
 // With no morphemes, this makes the word unconfirmed again.
 pub fn Sentence.set_morphs(edit self, word: Size, take morphs: List<Morph>) {
   require word < @words.size
-  require morphs.is_empty() or morphs.map(morph => morph.form).join("") == @words[word].text
+  require morphs.is_empty() or spelling.spells(morphs.map(morph => morph.form), @words[word].text)
   claim same_transcription(self, old self) and @own_translation == old @own_translation
   claim every at, was in old @words {
     @words[at].morphs == if at == word { old morphs } else { was.morphs }

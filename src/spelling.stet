@@ -24,19 +24,65 @@ pub fn loose_key(text: Str) -> Text {
 
 expect loose_key("Tɔ̃́L\u{e9}") == "tɔle"
 
-// Returns the byte offsets where a word may be cut, including both of its ends. None of them
-// separates a letter from its accents.
-pub fn cut_points(word: Str) -> List<Size> {
-  var points: List<Size> = [0], end = 0
-  for letter in unicode.graphemes(word) {
-    end += letter.size
-    points.push(end)
+// A hyphen inside a word, with no other beside it, marks a boundary.
+pub fn is_boundary(word: [u8], at: Int) -> Bool {
+  0 < at < word.size - 1 and word[at] == '-' and word[at - 1] != '-' and word[at + 1] != '-'
+}
+
+// Returns the parts of a word between the boundaries that were transcribed.
+pub fn parts(word: Str) -> List<Str> {
+  var found = List<Str>(), start = 0
+  for at in 0..word.size {
+    if not is_boundary(word, at) { continue }
+    found.push(word[start..at])
+    start = at + 1
+  }
+
+  found.push(word[start..])
+  found
+}
+
+expect parts("-a-b--c-d-") == ["-a", "b--c", "d-"] and parts("-") == ["-"]
+
+// A place to cut a word, in bytes. One piece stops at `end`, and the next begins at `start`.
+pub data Cut { end: Size, start: Size }
+
+// Whether it's at a transcribed boundary, whose hyphen is left out of both pieces.
+pub fn Cut.has_hyphen(self) -> Bool { @end < @start }
+
+// Returns the places where a word may be cut, including both of its ends. None of them separates a
+// letter from its accents.
+pub fn cut_points(word: Str) -> List<Cut> {
+  var points: List<Cut> = [Cut { end: 0, start: 0 }]
+  for at, part in parts(word) {
+    if at > 0 { points[points.size - 1].start += 1 }
+    for letter in unicode.graphemes(part) {
+      end = points[points.size - 1].start + letter.size
+      points.push(Cut { end, start: end })
+    }
   }
 
   points
 }
 
-expect cut_points("tɔ̃́ka") == [0, 1, 7, 8, 9]
+expect cut_points("tɔ̃́ka").map(point => point.end) == [0, 1, 7, 8, 9]
+expect cut_points("a-b").map(point => (point.end, point.start)) == [(0, 0), (1, 2), (3, 3)]
+
+// Whether these forms, with the hyphens that were transcribed between them, are exactly the word.
+pub fn spells(forms: [Text], word: [u8]) -> Bool {
+  var at = 0
+  for form in forms {
+    if not word[at..].starts_with(form) and is_boundary(word, at) { at += 1 }
+    if not word[at..].starts_with(form) { return false }
+    at += form.size
+  }
+
+  at == word.size
+}
+
+expect spells(["a", "mi", "ka"], each("amika", "a-mika", "a-mi-ka")) and spells(["a-b"], "a-b")
+expect not spells(["a", "b"], each("-ab", "ab-", "a--b", "a.b", "a", "abb"))
+expect not spells(each(["ab"], ["a-", "-b"], ["a"]), "a-b") and not spells(["a-", "b"], "a--b")
 
 // An accent with no letter, such as a floating tone, needs a dotted circle to be seen.
 pub fn visible(text: Str) -> Text {

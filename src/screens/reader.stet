@@ -6,6 +6,7 @@ import /src/interlinear { Part }
 import /src/layout
 import /src/page { Block, Page, Room, Row, Span, span }
 import /src/sentence { Morph, Word }
+import /src/spelling
 
 // `choice` is the rank of the guess that's shown for the cursor's word. Other words show their
 // best.
@@ -141,7 +142,10 @@ fn Reader.guess_cells(self, shown: Guess, rank: Size) -> List<Span> {
   [
     page.pointer(rank == @choice),
     span("{rank + 1}", page.bold),
-    span(shown.pieces.map(piece => piece.form).join("-"), interlinear.guess_style),
+    span(
+      shown.pieces.map(piece => spelling.visible(piece.form)).join("-"),
+      interlinear.guess_style,
+    ),
     span(
       shown.pieces.map(piece => piece.entry?.gloss else "???").join("-"),
       interlinear.guess_style,
