@@ -29,6 +29,7 @@
 5. Each gloss starts in the same column as its morpheme, whatever the accents and the width.
 6. Work that I've done is there next time, and a file that can't be read is never written over.
 7. A save never destroys a work.json that this session didn't read or write.
+8. A desk that an earlier release saved opens with every gloss that I confirmed.
 
 ## Other rules
 - The lexicon holds just the entries that have a confirmed use. Clearing the last use removes one.
@@ -40,6 +41,9 @@
 - A boundary can't separate a letter from its accents, and a morpheme can't be empty.
 - When placing boundaries, a transcribed hyphen is one place to cut. With its boundary removed, it's
   spaced like a letter.
+- On a desk from an earlier release, a boundary's hyphen is taken out of the form beside it, and out
+  of that entry's headword, which may merge two entries. A hyphen that was glossed by itself stays a
+  morpheme until the word is glossed again. Once the desk is saved, an earlier release refuses it.
 - An accent with no letter, such as a floating tone, is shown and exported on a dotted circle. A
   hyphen before it still marks a boundary.
 - Spaces and hyphens in a gloss become dots. A gloss can't be blank or begin with `?`, and invisible

@@ -82,7 +82,7 @@ test "work is there next time, however the session ended" with scenarios {
   })
 }
 
-data Saved is Json { sentences: List<Sentence> }
+data Saved is Json { stet_version: Int, sentences: List<Sentence> }
 
 fn export_and_finish(process: HostProcess) -> Text {
   press(process, "w", "Exported")
@@ -554,6 +554,7 @@ test "a line on an earlier desk keeps its words and their glosses" with scenario
     expect screen(process).contains("2 of 4") and not screen(process).contains("?die")
     exported = export_and_finish(process)
     expect exported.contains("mother-LOC   die") and exported.contains("xoo ×1")
+    expect exported.contains("-ka ×1") and not exported.contains("--")
     expect export_and_finish(open("")) == exported
   })
 }

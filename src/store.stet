@@ -5,13 +5,26 @@ import json { Json }
 import ./export
 import ./sentence { Sentence }
 import ./transcription
+import ./upgrade
 
 pub data Failure { message: LogLine }
 
 // The lexicon isn't saved, since it follows from the sentences.
 data Work { sentences: List<Sentence> }
 
-Work is Json { is_saved = true }
+Work is Json {
+  is_saved = true
+  version = 2
+
+  fn upgrade(take old: WorkV1) -> Work {
+    Work { sentences: upgrade.without_boundary_hyphens(old.sentences) }
+  }
+}
+
+// In this version, every hyphen of a word was in one of its morphemes.
+data WorkV1 { sentences: List<Sentence> }
+
+WorkV1 is Json
 
 pub type Store {
   folder: Path,

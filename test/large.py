@@ -25,6 +25,8 @@ def morph(form, gloss, kind):
 stems = [morph("".join(random.choices(syllables, k=3)), f"stem{i}", "stem") for i in range(4000)]
 prefixes = [morph(form, f"P{i}", "prefix") for i, form in enumerate(syllables[:12])]
 suffixes = [morph("ka", "PST", "suffix"), morph("ka", "LOC", "suffix"), morph("lu", "PL", "suffix")]
+# The desk is an earlier release's, which kept a transcribed hyphen in the morpheme.
+suffixes += [morph("-ka", "PST", "suffix"), morph("-lu", "PL", "suffix")]
 
 
 def sentence(number):
@@ -73,6 +75,9 @@ def press(name, keys, expected):
 
 try:
     press("start", "", "90000 of 100000")
+    with open("glossing/work.json", "a", encoding="utf-8") as file:
+        file.write("\n")
+    arrived = read("glossing/work.json")
     press("accept a word", "\r", "90001 of 100000")
     press("undo it", "u", "Undid the glossing")
     press("move 20 times", "j" * 20, "corpus.txt 9021")
@@ -97,6 +102,7 @@ finally:
 saved = json.loads(read("glossing/work.json"))["sentences"]
 assert glosses(saved) == ["PFV" if gloss == "PST" else gloss for gloss in glosses(corpus)]
 assert read("corpus.txt") == transcription
+assert read("glossing/work.kept-1.json") == arrived and not os.path.exists("glossing/work.kept-2.json")
 
 
 def hyphen_columns(row):
@@ -105,7 +111,9 @@ def hyphen_columns(row):
 
 
 # In the export, every morpheme's hyphen is above its gloss's.
-rows = [row for row in read("glossing/interlinear.txt").split("Lexicon")[0].split("\n") if "-" in row]
-assert len(rows) > 2 * SENTENCES
-for forms, glossed in zip(rows[::2], rows[1::2]):
+exported = read("glossing/interlinear.txt")
+assert "--" not in exported
+lines = [block.split("\n")[-2:] for block in exported.split("\n\nLexicon")[0].split("\n\n")[1:]]
+assert len(lines) > SENTENCES
+for forms, glossed in lines:
     assert hyphen_columns(forms) == hyphen_columns(glossed), (forms, glossed)
