@@ -1,22 +1,10 @@
 # Notes
 
 ## Open questions about the spec
-- May the program read files that aren't named? It can't, so a copy of a text that's opened by itself
-  passes for a rename, and takes the original's place and work. Opening the original by itself takes
-  them back, and naming both keeps them apart. Wider limits would let it see that both still exist.
 - Should a line that's edited keep the glosses of its other words? It doesn't, even for a new full
   stop. Its old wording stays, and counts in the lexicon and the export, until it's cleared. Work
   doesn't follow a line to another file either, and a text can't be taken off the desk.
-- The spec gives no format for the transcription. It's taken to be UTF-8 with a sentence on each
-  line, and perhaps a tab and a free translation after it. A tab at the start of a line is only an
-  indent, so a translation with no sentence before it is read as a sentence.
-- "The linguist picks which ones change" doesn't say what becomes of the others. They keep the old
-  entry, so a correction to some of an entry's sentences splits it in two.
-- The spec doesn't say whether undo outlasts a session. It doesn't.
-- An entry is known by its headword, gloss and kind together, so two homonyms need different
-  glosses. Correcting one entry to match another merges them, and the preview says so.
-- The spec doesn't say what happens if a transcription is edited. Work follows its line, and for a
-  line that's repeated, that's a best match, by the rule below.
+- Should a word processor's hyphens (U+2010 and U+2011) mark a boundary too? Only `-` does.
 
 ## Rules that must always hold
 1. My transcription is never changed, in its file or on the desk. A word's morphemes, with the
@@ -32,6 +20,11 @@
 8. A desk that an earlier release saved opens with every gloss that I confirmed.
 
 ## Other rules
+- A transcription is UTF-8 with a sentence on each line, and perhaps a tab and a free translation
+  after it. A tab at the start of a line is only an indent, so a translation with no sentence before
+  it is read as a sentence.
+- An entry is its headword, gloss and kind together, so two homonyms need different glosses.
+  Correcting one entry to match another merges them, and the preview says so.
 - The lexicon holds just the entries that have a confirmed use. Clearing the last use removes one.
 - Forms are compared without regard to case, or to how an accent was typed. An invisible character
   does count. Search also ignores accents and extra spaces, and doesn't look at guesses.
@@ -52,7 +45,9 @@
   and any other makes a stem. Tab overrules that.
 - Typing the gloss of an existing entry of the same kind offers first to make the piece its variant.
 - A correction starts with all of its sentences picked, and changes every use in a picked sentence.
-  It can't be started from a guess.
+  It can't be started from a guess. The other sentences keep the old entry, so correcting only some
+  of them splits it in two.
+- Undo ends with the session.
 - A concordance lists confirmed uses only. For an unknown piece, it's a search for the spelling.
 - The editor starts at the first unconfirmed word from the last text named.
 - A change is saved within about a second, and on the way out. Following a file's edit or rename is
@@ -66,12 +61,16 @@
 - A text is known by its path from the folder that the desk is in. A new file is taken for a text
   that was renamed if just one text has exactly its lines and translations. That leaves out a text
   whose own file is named too, and still has at least half of its lines. The first screen says so.
-- When a text is named again after its file was edited, unchanged lines keep their work. A line that
-  has gone is kept, marked "no longer in the file", until its work is cleared and the file is named
-  again. A translation typed at the desk overrides the file's.
-- A line that's repeated is told from its other copies by its translation, and then by a line above
-  or below it that no other copy has, unless those two disagree. If one of the copies that are still
-  alike was added or deleted, the two lines around them decide. Otherwise their order does.
+- The program reads no transcription that isn't named. So a copy that's opened by itself passes for
+  a rename, with its notice, and takes the original's place and work. Opening the original by itself
+  takes them back, and naming both keeps them apart.
+- Work follows its line: when a text is named again after its file was edited, unchanged lines keep
+  their work. A line that has gone is kept, marked "no longer in the file", until its work is cleared
+  and the file is named again. A translation typed at the desk overrides the file's.
+- For a line that's repeated, that's the best match. It's told from its other copies by its
+  translation, and then by a line above or below it that no other copy has, unless those two
+  disagree. If one of the copies that are still alike was added or deleted, the two lines around
+  them decide. Otherwise their order does.
 - An export has every text and the lexicon, with guesses marked. It replaces the last export, but
   not a file that doesn't end as an export does. The desk's own two files can't be opened as
   transcriptions. An export's labels and lexicon aren't wrapped.
