@@ -35,6 +35,8 @@ pub type Store {
 }
 
 pub fn Store.open(folder: Path) -> Store {
+  claim if succeeds { result.seen is none and result.attempted is none }
+
   io.make_folders(folder)
   lock = io.lock("{folder}/", 0s) catch io.Error { reason: :busy, .. } {
     fail Failure { message: "this desk is open in another session" }
@@ -63,7 +65,10 @@ pub fn Store.load(edit self) -> List<Sentence> {
   }
 
   claim if succeeds { json.decode_saved<Work> never failed }
+
+  // It only takes what it read for the session's own.
   claim @seen == old @seen or any io.read(_, _) returned saved { @seen == saved }
+  claim @attempted == old @attempted
 
   saved = io.read(@work_file()) catch io.Error { reason: :missing, .. } { return [] }
   work = json.decode_saved<Work>(saved) catch e {
