@@ -1,23 +1,28 @@
 # Notes
 
 ## Open questions about the spec
-- Should a line that's edited keep the glosses of its other words? It doesn't, even for a new full
-  stop. Its old wording stays, and counts in the lexicon and the export, until it's cleared. Work
-  doesn't follow a line to another file either, and a text can't be taken off the desk.
-- Should a word processor's hyphens (U+2010 and U+2011) mark a boundary too? Only `-` does.
+- Should `x` in the review of old lines also untick its own line? It changes no tick, so Enter then
+  drops all of that line's work, as the review shows.
+- Should an old word count as dropped if I've already given its match the very same analysis? It
+  does, since nothing moves. So a line that I've glossed again by hand starts unticked.
+- Should there be a way to take a text off the desk? There's none.
 
 ## Rules that must always hold
-1. My transcription is never changed, in its file or on the desk. A word's morphemes, with the
-   hyphens that I transcribed between them, spell it exactly.
+1. My transcription is never changed, in its file or on the desk, which only an old line can leave.
+   A word's morphemes, with the hyphens that I transcribed between them, spell it exactly.
 2. A correction changes every use of that entry in the sentences that I picked, and nothing else:
    not another sentence, and not a morpheme that only has the same spelling.
-3. One undo takes back a whole correction, or any other change, exactly.
+3. One undo takes back a whole correction, a whole review with its old lines, or any other change,
+   exactly.
 4. A guess looks like a guess, on the screen and in an export, until I confirm it. Until then it
-   counts for nothing in the lexicon or in other guesses.
+   counts for nothing in the lexicon or in other guesses. Carrying work never confirms one.
 5. Each gloss starts in the same column as its morpheme, whatever the accents and the width.
 6. Work that I've done is there next time, and a file that can't be read is never written over.
 7. A save never destroys a work.json that this session didn't read or write.
 8. A desk that an earlier release saved opens with every gloss that I confirmed.
+9. Opening a desk moves no gloss to a line that reads differently.
+10. Enter in the review of old lines does just what the review showed. Each confirmed word of a
+    ticked old line moves to one matching word, or was shown as dropped, and no other work changes.
 
 ## Other rules
 - A transcription is UTF-8 with a sentence on each line, and perhaps a tab and a free translation
@@ -31,6 +36,7 @@
 - Punctuation at a word's edges isn't glossed, in any script. An apostrophe or single quote, a colon
   and a hyphen are part of the word, and so are any `!` and `?` directly before the rest of it. A
   line that's already on the desk keeps the words that it has, even if it isn't glossed.
+- Only `-` marks a boundary. A word processor's hyphens (U+2010 and U+2011) don't.
 - A boundary can't separate a letter from its accents, and a morpheme can't be empty.
 - When placing boundaries, a transcribed hyphen is one place to cut. With its boundary removed, it's
   spaced like a letter.
@@ -65,12 +71,32 @@
   a rename, with its notice, and takes the original's place and work. Opening the original by itself
   takes them back, and naming both keeps them apart.
 - Work follows its line: when a text is named again after its file was edited, unchanged lines keep
-  their work. A line that has gone is kept, marked "no longer in the file", until its work is cleared
-  and the file is named again. A translation typed at the desk overrides the file's.
+  their work. A line that has gone with work on it is kept as an old line, marked "no longer in the
+  file", until a review removes it, or its work is cleared and the file is named again. A
+  translation typed at the desk overrides the file's.
 - For a line that's repeated, that's the best match. It's told from its other copies by its
   translation, and then by a line above or below it that no other copy has, unless those two
   disagree. If one of the copies that are still alike was added or deleted, the two lines around
   them decide. Otherwise their order does.
+- An old line can pair with the lines that came into its text's file when it left, or later. If an
+  earlier release saved it, any line in that file will do. A line that comes back comes in anew, and
+  one that only moves or gets another translation doesn't.
+- Two words match if they're the same form, confirmed or not. Within a pair, the longest run of
+  matching words is matched first, then the longest among those left, in whatever order they stand.
+  A tie goes to the earliest in the old line, then in the new.
+- Pairs are taken one at a time: most matched words first, then fewest words in the two lines, then
+  the same translation in the file (or none in both), then the earliest old line on the desk, then
+  the earliest new one. A word is matched in just one pair. A pair needs at least half of its
+  shorter line's words to match, or all of them if either line is already in a pair.
+- In the review, an old line starts ticked if any of its work would be carried. Its counts and marks
+  say what ticking it would do, and its paired lines are shown as Enter would leave them with the
+  ticks as they are. Their guesses come from the lexicon as it is now. Enter needs a tick.
+- A confirmed word gives its boundaries and entries to its match, in that word's own spelling,
+  unless that's confirmed already. A typed translation goes to the earliest paired line, unless one
+  was typed there. Several are joined by spaces, in the list's order. One that was typed as blank is
+  carried too, and adds no space. The rest is dropped.
+- After the review's Enter, the cursor goes to the first unconfirmed word in the lines that got
+  work. If there's none it stays, or if its line was removed, goes to the next or else the last.
 - An export has every text and the lexicon, with guesses marked. It replaces the last export, but
   not a file that doesn't end as an export does. The desk's own two files can't be opened as
   transcriptions. An export's labels and lexicon aren't wrapped.
