@@ -107,14 +107,14 @@ test "every kind of work comes back, and follows an edit to its file" with scena
     expect export_and_finish(open(each("", "story.txt"))) == edited
 
     var expected = glossed("ni<1SG-su:drink\nami:mother-ka>LOC su.\nɛ́:and\ntɔ̃:river-ga/ka>LOC")
-    places: List<(Size?, Text)> = [
-      (1, "A bird."),
-      (2, "To Mother."),
-      (3, ""),
-      (none, "At the river."),
+    places: List<(Size?, Text, Size)> = [
+      (1, "A bird.", 0),
+      (2, "To Mother.", 0),
+      (3, "", 1),
+      (none, "At the river.", 1),
     ]
-    for at, (number, given) in places {
-      expected[at] = expected[at].moved_to("story.txt", number, given)
+    for at, (number, given, since) in places {
+      expected[at] = expected[at].moved_to("story.txt", number, given).dated(since)
     }
 
     expected[0].set_translation("I drink.")

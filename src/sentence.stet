@@ -32,6 +32,9 @@ pub type Sentence {
   pub readonly source: Text = "",  // The name of the file that it came from.
   // Its place in that file, from 1, or none if it's no longer there.
   pub readonly number: Size? = none,
+  // The edition of the file in which it came in, or for an old line, in which it left. Earlier
+  // releases didn't count editions, so all that they saved is in the first.
+  pub readonly since: Size = 0,
   pub readonly line: Text,  // Exactly as it was transcribed.
   pub readonly words: List<Word>,
   pub readonly given_translation: Text = "",   // From the file.
@@ -62,6 +65,11 @@ pub fn Sentence.moved_to(
   Sentence { ..self, source, number, given_translation }
 }
 
+pub fn Sentence.dated(take self, since: Size) -> Sentence { Sentence { ..self, since } }
+
+// Whether it's no longer in its file.
+pub fn Sentence.is_old(self) -> Bool { @number is none }
+
 pub fn Sentence.translation(self) -> Str {
   if @own_translation is some(own) { own } else { @given_translation }
 }
@@ -81,6 +89,7 @@ pub spec fn same_transcription(a: Sentence, b: Sentence) -> Bool {
   a.line == b.line
     and a.source == b.source
     and a.number == b.number
+    and a.since == b.since
     and a.given_translation == b.given_translation
     and a.words.size == b.words.size
     and every at in 0..a.words.size {

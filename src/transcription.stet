@@ -162,6 +162,7 @@ fn follow(take earlier: List<Sentence>, fresh: [Sentence]) -> List<Sentence> {
       }
   }
 
+  edition = next_edition(earlier)
   (paired, unpaired) = pair_lines(earlier, fresh)
   var followed = List<Sentence>()
   for at, sentence in fresh {
@@ -175,7 +176,8 @@ fn follow(take earlier: List<Sentence>, fresh: [Sentence]) -> List<Sentence> {
 
     followed.push(match paired[at] {
       some(kept) => kept.moved_to(sentence.source, sentence.number, sentence.given_translation)
-      none => sentence
+        .dated(if kept.is_old() { edition } else { kept.since })
+      none => sentence.dated(edition)
     })
   }
 
@@ -198,11 +200,17 @@ fn follow(take earlier: List<Sentence>, fresh: [Sentence]) -> List<Sentence> {
     }
 
     if left is some(gone) and gone.has_work() {
-      followed.push(gone.moved_to(fresh[0].source, none, gone.given_translation))
+      since = if gone.is_old() { gone.since } else { edition }
+      followed.push(gone.moved_to(fresh[0].source, none, gone.given_translation).dated(since))
     }
   }
 
   followed
+}
+
+// Editions only have to be in order, so the lines that are on the desk are enough to count them.
+fn next_edition(text: [Sentence]) -> Size {
+  if text.map(sentence => sentence.since).max() is some(latest) { latest + 1 } else { 0 }
 }
 
 // Returns where the text with this name starts and ends.

@@ -256,3 +256,35 @@ test "a line may end with LF, CR LF or CR" {
   expect with_translations(sentences, "a")
     == [("ami su", "Mother drinks."), ("nisu", "A bird."), ("sila", "")]
 }
+
+test "a line is dated when it comes, leaves or comes back, and not when it moves or is renamed" {
+  var sentences = List<Sentence>()
+  _ = merge(edit sentences, parse("a", "ami\nsu\nnisu"))
+  for edit sentence in sentences { sentence.set_translation("typed") }
+
+  _ = merge(edit sentences, parse("a", "sila\nnisu\tA bird."))
+  _ = merge(edit sentences, parse("a", "nisu\nsila\nsu\nhɔ"))
+  _ = merge_all(edit sentences, [parse("b", "nisu\nsila\nsu\nhɔ")])
+  expect sentences.map(one => "{one.line} {one.since}")
+    == ["nisu 0", "sila 1", "su 2", "hɔ 2", "ami 1"]
+}
+
+test "however a file is edited, the dates say which lines came when an old one left, or later" (
+  editions: List<Lines>,
+) {
+  var sentences = List<Sentence>(), in_file = Set<Text>(), changed_at = Map<Text, Int>()
+  for step, lines in editions.first_items(8) {
+    now = Set.of(lines.map(line => copy line.name))
+    for line in now.difference(in_file).union(in_file.difference(now)) { changed_at[line] = step }
+    in_file = now
+
+    _ = merge(edit sentences, parse("a", in_file.keys().join("\n")))
+    for gone in sentences.filter(one => one.is_old()) {
+      for one in sentences.filter(other => not other.is_old()) {
+        expect (one.since >= gone.since) == (changed_at[one.line] >= changed_at[gone.line])
+      }
+    }
+
+    sentences[0].set_translation("typed")
+  }
+}
