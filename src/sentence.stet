@@ -28,6 +28,15 @@ pub fn Word.is_confirmed(self) -> Bool { not @morphs.is_empty() }
 
 pub fn Word.with_punctuation(self) -> Text { "{@before}{@text}{@after}" }
 
+// Returns this word's boundaries and entries, in another word's spelling. There are none to give
+// unless this one is confirmed, and the two are the same form.
+pub fn Word.morphs_for(self, other: Str) -> List<Morph>? {
+  if not @is_confirmed() or spelling.key(@text) != spelling.key(other) { return none }
+
+  forms = try spelling.respell(@morphs.map(morph => morph.form), @text, other)
+  List.filled_by(@morphs.size, at => Morph { form: forms[at], entry: @morphs[at].entry })
+}
+
 pub type Sentence {
   pub readonly source: Text = "",  // The name of the file that it came from.
   // Its place in that file, from 1, or none if it's no longer there.

@@ -1,3 +1,5 @@
+import ./fixtures { glossed, morphs }
+
 fn texts(line: Str) -> List<Text> { split_words(line).map(word => word.text) }
 
 test "punctuation is set aside, but not the marks that stand for sounds" {
@@ -51,4 +53,11 @@ test "a word keeps each ! and ? that it starts with, and no punctuation" (
   }
 
   expect texts(line) == expected
+}
+
+test "only a confirmed word has morphemes to give, and only to the same form" {
+  words = glossed("m\u{e9}:see-ka>PST ami")[0].words
+  expect words[0].morphs_for("Me\u{301}KA") == morphs("Me\u{301}:see-KA>PST")
+  expect words[0].morphs_for(each("m\u{e8}ka", "m\u{e9}-ka")) is none
+  expect words[1].morphs_for("ami") is none
 }

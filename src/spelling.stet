@@ -84,6 +84,36 @@ expect spells(["a", "mi", "ka"], each("amika", "a-mika", "a-mi-ka")) and spells(
 expect not spells(["a", "b"], each("-ab", "ab-", "a--b", "a.b", "a", "abb"))
 expect not spells(each(["ab"], ["a-", "-b"], ["a"]), "a-b") and not spells(["a-", "b"], "a--b")
 
+// Cuts `other` after the same letters as `word`, which is the same form and is cut into `forms`.
+// Returns none if their letters don't line up with those cuts.
+pub fn respell(forms: [Text], word: Str, other: Str) -> List<Text>? {
+  if word == other { return copy forms }
+
+  (was, now) = (letter_edges(word), letter_edges(other))
+  if was.size != now.size { return none }
+
+  var respelled = List<Text>(), at = 0
+  for form in forms {
+    if not word[at..].starts_with(form) { at += 1 }  // A hyphen is between them.
+    start = now[try was.find(at)]
+    at += form.size
+    respelled.push(other[start..now[try was.find(at)]])
+  }
+
+  respelled
+}
+
+// A boundary's hyphen counts as a letter here, since on an earlier desk it can be a morpheme.
+fn letter_edges(word: Str) -> List<Size> {
+  var edges = List<Size>()
+  for point in cut_points(word) {
+    edges.push(point.end)
+    if point.has_hyphen() { edges.push(point.start) }
+  }
+
+  edges
+}
+
 // An accent with no letter, such as a floating tone, needs a dotted circle to be seen.
 pub fn visible(text: Str) -> Text {
   is_floating = text.chars.first() is some(first)

@@ -20,3 +20,51 @@ test "forms spell no other word, except with a lone hyphen between two of them" 
   other = each(written(word), "{a}-{b}", "{a}--{b}", "-{a}{b}", "{a}{b}-")
   expect spells([a, b], other) == (other == a + b or (other == "{a}-{b}" and is_lone))
 }
+
+fn recut(forms: Str, word: Str, other: Str) -> Text? {
+  respell(forms.split('|').map(form => copy form), word, other).map(cut => cut.join("|"))
+}
+
+test recut {
+  "m\u{e9}|ka", "m\u{e9}ka", "Me\u{301}ka" => "Me\u{301}|ka"
+  "a|mi|ka", "a-mika", "A-MIKA"            => "A|MI|KA"
+  "pele-pele", "pele-pele", "Pele-pele"    => "Pele-pele"
+  "ami|-|ka", "ami-ka", "AMI-KA"           => "AMI|-|KA"
+  "οσ|α", "οσα", "ΟΣΑ"                     => "ΟΣ|Α"
+  "e|\u{301}", "e\u{301}", "\u{e9}"        => none
+}
+
+// Two spellings of one letter, which may differ in their size.
+table Letter | first: Str | second: Str {
+  plain      | "k"        | "K"
+  accented   | "\u{e9}"   | "E\u{301}"
+  stacked    | "ɔ̃́"        | "Ɔ̃́"
+  reordered  | "\u{1ed9}" | "o\u{302}\u{323}"
+  dotted     | "İ"        | "i\u{307}"
+  syllable   | "\u{d55c}" | "\u{1112}\u{1161}\u{11ab}"
+}
+
+type Gap = nothing | cut | hyphen | cut_at_hyphen
+
+test "a word is cut after the same letters in any spelling" (
+  first: Letter,
+  rest: List<(Gap, Letter)>,
+) {
+  var word = copy first.first, other = copy first.second
+  var forms: List<Text> = [word], expected: List<Text> = [other]
+  for (gap, letter) in rest {
+    hyphen = if gap is :hyphen | :cut_at_hyphen { "-" } else { "" }
+    word.add("{hyphen}{letter.first}")
+    other.add("{hyphen}{letter.second}")
+    if gap is :cut | :cut_at_hyphen {
+      forms.push(letter.first)
+      expected.push(letter.second)
+    } else {
+      forms[forms.size - 1].add("{hyphen}{letter.first}")
+      expected[expected.size - 1].add("{hyphen}{letter.second}")
+    }
+  }
+
+  expect key(word) == key(other) and spells(expected, other)
+  expect respell(forms, word, other) == expected and respell(expected, other, word) == forms
+}
