@@ -3,6 +3,7 @@ import ./desk { Desk, Place }
 import ./entry { Entry, Kind }
 import ./sentence { Morph, Sentence }
 import ./spelling
+import ./transcription
 
 // Reads "su:drink", "ni<1SG" for a prefix or "ka>PST" for a suffix. "ga/ka>PST" is a variant
 // of -ka.
@@ -21,10 +22,12 @@ pub fn morph(written: Str) -> Morph {
 
 pub fn morphs(written: Str) -> List<Morph> { written.split('-').map(one => morph(one)) }
 
-// Reads lines of words such as "ni<1SG-su:drink". A word with no gloss is left unconfirmed.
+// Reads lines of words such as "ni<1SG-su:drink". A word with no gloss is left unconfirmed. What
+// follows a tab is a translation that was typed.
 pub fn glossed(lines: Str) -> List<Sentence> {
   var sentences = List<Sentence>()
-  for line in lines.lines() {
+  for row in lines.lines() {
+    (line, typed) = row.cut('\t')
     words = line.words().list()
     plain = words.map(word => {
       if word.has(':') { morphs(word).map(one => one.form).join("") } else { copy word }
@@ -35,9 +38,30 @@ pub fn glossed(lines: Str) -> List<Sentence> {
       if word.has(':') { sentence.set_morphs(at, morphs(word)) }
     }
 
+    sentence.set_translation(typed else "")
     sentences.push(sentence.moved_to("text", sentences.size + 1, ""))
   }
 
+  sentences
+}
+
+// Writes a sentence as `glossed` reads it, but with its punctuation, and "old: " if it's that.
+pub fn described(sentence: Sentence) -> Text {
+  words = sentence.words.map(word => {
+    analysis = word.morphs.map(one => {
+      "{one.form}{["<", ":", ">"][Int(one.entry.kind)]}{one.entry.gloss}"
+    })
+
+    "{word.before}{if word.is_confirmed() { analysis.join("-") } else { word.text }}{word.after}"
+  })
+
+  typed = if sentence.own_translation is some(own) { "\t{own}" } else { "" }
+  "{if sentence.is_old() { "old: " } else { "" }}{words.join(" ")}{typed}"
+}
+
+// Returns the sentences once their text's file has been edited to read like this.
+pub fn revised(take sentences: List<Sentence>, file: Str, name: Str = "text") -> List<Sentence> {
+  _ = transcription.merge_all(edit sentences, [transcription.parse(name, file)])
   sentences
 }
 
