@@ -12,7 +12,7 @@ import ./screens/prompt { Prompt }
 import ./screens/reader { Reader }
 import ./screens/screen { Outcome, Screen }
 import ./screens/splitter
-import ./sentence { Morph, same_transcription }
+import ./sentence { Morph, same_files, same_transcription }
 
 // Something that only main can do.
 pub type Request = export | quit
@@ -59,8 +59,12 @@ pub fn App.handle(edit self, event: Event) {
     or event is :key(:char('u' | 'U'), :plain)
 
   // No key changes the transcription, or makes a change that won't be saved.
-  claim @desk.sentences.size == old @desk.sentences.size
-    and every at, was in old @desk.sentences { same_transcription(@desk.sentences[at], was) }
+  claim same_files(@desk.sentences, old @desk.sentences)
+  claim if not may_move_old_lines(event, old @screens) {
+    @desk.sentences.size == old @desk.sentences.size
+      and every at, was in old @desk.sentences { same_transcription(@desk.sentences[at], was) }
+  }
+
   claim @saved_revision == old @saved_revision
     and (identical(@desk, old @desk) or @desk.revision > old @desk.revision)
 
@@ -84,6 +88,10 @@ spec fn may_change_work(event: Event, screens: [Screen]) -> Bool {
     some(:prompt(prompt)) => event is :key(:enter, :plain) and prompt.question == :translation
     else => false
   }
+}
+
+spec fn may_move_old_lines(event: Event, screens: [Screen]) -> Bool {
+  screens.size == 0 and event is :key(:char('u' | 'U'), :plain)
 }
 
 fn App.carry_out(edit self, take outcome: Outcome) {

@@ -1,15 +1,13 @@
 // The linguist's work, and every way to change it.
+import ./carry { Carry }
+import ./change { Change, Edit, all_fit, can_make, keeps_transcription, leads }
 import ./entry { Entry }
 import ./lexicon { Lexicon }
 import ./sentence {
-  Morph, Sentence, Word, is_analyzed, is_corrected, is_translated, same_transcription,
+  Morph, Sentence, Word, is_analyzed, is_corrected, is_translated, same_files, same_transcription,
 }
 
 pub data Place { sentence: Size = 0, word: Size = 0 }
-
-// Other versions of some sentences, by their positions. Swapping them in makes a change, and
-// swapping back what they replaced undoes it.
-pub data Change { name: Text, place: Place, versions: Map<Size, Sentence> }
 
 pub type Desk {
   pub readonly sentences: List<Sentence>,
@@ -18,14 +16,15 @@ pub type Desk {
   undos: List<Change> = [],
   redos: List<Change> = [],
 }
-  claim every change in @undos { keeps_transcription(change, @sentences) }
-  claim every change in @redos { keeps_transcription(change, @sentences) }
+  claim can_make(@undos, @sentences) and can_make(@redos, @sentences)
 
   // The lexicon is a tally of the confirmed words, and of nothing else.
   claim @lexicon.is_tally_of(@sentences)
 
-  // Nothing that's done at the desk changes the transcription.
-  claim every method {
+  // Nothing that's done at the desk changes the transcription. Only old lines come and go, and only
+  // as their work is carried over, or that's undone or redone.
+  claim every method { same_files(@sentences, old @sentences) }
+  claim every method except [carry, make, undo, redo] {
     @sentences.size == old @sentences.size and every at in 0..@sentences.size {
       same_transcription(@sentences[at], (old @sentences)[at])
     }
@@ -36,18 +35,6 @@ pub type Desk {
 
   // The revision is how the app knows that a save is due.
   claim every method { identical(self, old self) or @revision > old @revision }
-
-spec fn keeps_transcription(change: Change, sentences: [Sentence]) -> Bool {
-  every at, version in change.versions {
-    at < sentences.size and same_transcription(version, sentences[at])
-  }
-}
-
-// Whether making the change turns `from` into `to`.
-spec fn leads(change: Change, from: [Sentence], to: [Sentence]) -> Bool {
-  from.size == to.size
-    and every at in 0..from.size { to[at] == (change.versions.get(at) else from[at]) }
-}
 
 // Whether the next undo brings back these sentences.
 spec fn Desk.undoes_to(self, sentences: [Sentence]) -> Bool {
@@ -166,7 +153,41 @@ pub fn Desk.correct(edit self, place: Place, from: Entry, to: Entry, picked: [Si
     versions[at] = @sentences[at].corrected(from, to)
   }
 
-  @make(Change { name: "correction of {from.label()}", place, versions })
+  @swap("correction of {from.label()}", place, versions)
+}
+
+// Removes old lines and carries their work over, as one change. Returns where the cursor goes.
+pub fn Desk.carry(edit self, cursor: Place, carries: [Carry]) -> Place {
+  require every at, one in carries {
+    one.line < @sentences.size
+      and @sentences[one.line].is_old()
+      and (at == 0 or carries[at - 1].line < one.line)
+  }
+
+  versions = carry.versions(@sentences, carries)
+  removed = carries.map(one => one.line)
+  place = @place_without(removed, first_unconfirmed(versions) else cursor)
+
+  var edits: List<Edit> = removed.map(at => :remove(at))
+  edits.push(:swap(versions))
+  @make(Change { name: "review of old lines", from: cursor, to: place, edits })
+  place
+}
+
+fn first_unconfirmed(versions: Map<Size, Sentence>) -> Place? {
+  places = versions.filter_map((sentence, version) => {
+    Place { sentence, word: try version.words.find_where(word => not word.is_confirmed()) }
+  })
+
+  places.min_by(place => place.sentence)
+}
+
+// Where a place will be once these lines are removed. If its own is, that's the next, or the last.
+fn Desk.place_without(self, removed: [Size], place: Place) -> Place {
+  sentence = place.sentence - removed.count(at => at < place.sentence)
+  if not removed.has(place.sentence) { return Place { ..place, sentence } }
+
+  Place { sentence: min(sentence, @sentences.size - removed.size - 1) }
 }
 
 // Returns the name and place of the change that was undone, or none if there wasn't one.
@@ -183,9 +204,9 @@ pub fn Desk.undo(edit self) -> (Text, Place)? {
   claim (result is none) == old @undos.is_empty()
 
   change = try @undos.pop()
-  @redos.push(swap_in(edit @sentences, edit @lexicon, change))
+  @redos.push(change.make(edit @sentences, edit @lexicon))
   @revision += 1
-  (change.name, change.place)
+  (change.name, change.to)
 }
 
 pub fn Desk.redo(edit self) -> (Text, Place)? {
@@ -201,9 +222,9 @@ pub fn Desk.redo(edit self) -> (Text, Place)? {
   claim (result is none) == old @redos.is_empty()
 
   change = try @redos.pop()
-  @undos.push(swap_in(edit @sentences, edit @lexicon, change))
+  @undos.push(change.make(edit @sentences, edit @lexicon))
   @revision += 1
-  (change.name, change.place)
+  (change.name, change.to)
 }
 
 fn Desk.revise(edit self, name: Str, place: Place, take version: Sentence) {
@@ -217,41 +238,23 @@ fn Desk.revise(edit self, name: Str, place: Place, take version: Sentence) {
 
   var versions = Map<Size, Sentence>()
   versions[place.sentence] = version
-  @make(Change { name, place, versions })
+  @swap(name, place, versions)
+}
+
+fn Desk.swap(edit self, name: Str, place: Place, take versions: Map<Size, Sentence>) {
+  proved require keeps_transcription(versions, @sentences)
+  claim @sentences.size == old @sentences.size
+    and every at, was in old @sentences { @sentences[at] == ((old versions).get(at) else was) }
+  claim @is_step_after(old self)
+
+  @make(Change { name, from: place, to: place, edits: [:swap(versions)] })
 }
 
 fn Desk.make(edit self, change: Change) {
-  proved require keeps_transcription(change, @sentences)
+  proved require all_fit(change.edits, @sentences)
   claim leads(change, old @sentences, @sentences) and @undoes_to(old @sentences)
 
   @redos.clear()
-  @undos.push(swap_in(edit @sentences, edit @lexicon, change))
+  @undos.push(change.make(edit @sentences, edit @lexicon))
   @revision += 1
-}
-
-// Makes the change, and returns the one that takes it back.
-fn swap_in(edit sentences: List<Sentence>, edit lexicon: Lexicon, change: Change) -> Change {
-  proved require keeps_transcription(change, sentences), lexicon.is_tally_of(sentences)
-  claim lexicon.is_tally_of(sentences)
-  claim leads(change, old sentences, sentences) and leads(result, sentences, old sentences)
-  claim keeps_transcription(result, sentences)
-  claim every at in 0..sentences.size { same_transcription(sentences[at], (old sentences)[at]) }
-
-  var replaced = Map<Size, Sentence>()
-  for at, version in change.versions {
-    invariant lexicon.is_tally_of(sentences)
-    invariant every done, was in replaced { done < sentences.size and was == (old sentences)[done] }
-    invariant every i in 0..sentences.size {
-      if change.versions.has(i) and not _rest.has(i) {
-        replaced.has(i) and sentences[i] == change.versions[i]
-      } else {
-        sentences[i] == (old sentences)[i]
-      }
-    }
-
-    lexicon.update(sentences[at], version)
-    replaced[at] = replace(edit sentences[at], version)
-  }
-
-  Change { name: change.name, place: change.place, versions: replaced }
 }

@@ -1,4 +1,6 @@
-import ./fixtures { Corpus, Token, desk_with, glossed, morph, morphs, place, written }
+import ./fixtures {
+  Corpus, Token, described, desk_with, glossed, morph, morphs, place, revised, written,
+}
 import ./guess
 
 test "changes are undone and redone one at a time" {
@@ -56,7 +58,44 @@ test "a correction into an existing entry merges them, and undo parts them again
   expect desk.sentences == glossed(mixed)
 }
 
-type Step = accept(u8, u8) | clear(u8) | translate(u8) | correct(u8) | undo | redo
+// Two texts, each with a line that was revised and one that was deleted.
+fn revised_desk() -> Desk {
+  other = glossed("hɔ:and\nsu:drink nisu:bird\tTyped.")
+    .map(one => { one.moved_to("other", one.number, "") })
+
+  first = revised(glossed("ami:mother pele:go\nsila:fish ɛ́") + other, "ami pele!")
+  Desk.new(revised(first, "su nisu wasu", "other"))
+}
+
+test "carrying removes its old lines, and one undo brings them back" {
+  var desk = revised_desk()
+  before = copy desk
+  carries = carry.plan(desk.sentences)
+  landing = desk.carry(place(2, 1), [carries[0], carries[1], carries[3]])
+  after = copy desk
+  expect desk.sentences.map(one => described(one))
+    == ["ami:mother pele:go!", "su:drink nisu:bird wasu\tTyped.", "old: hɔ:and"]
+  expect landing == place(1, 2) and desk.lexicon == Lexicon.of(desk.sentences)
+
+  expect desk.undo() == ("review of old lines", place(2, 1))
+  expect desk.sentences == before.sentences and desk.lexicon == before.lexicon
+  expect desk.redo() == ("review of old lines", landing)
+  expect desk.sentences == after.sentences and desk.lexicon == after.lexicon
+}
+
+test "with no unconfirmed word to go to, the cursor stays on its word, or as near as it can" {
+  (cursor, ticked, expected) = each(
+    (place(0, 1), 0, place(0, 1)),
+    (place(3, 2), 0, place(2, 2)),
+    (place(2, 1), 1, place(2)),
+    (place(4), 2, place(4)),
+  )
+  var desk = revised_desk()
+  expect desk.carry(cursor, [carry.plan(desk.sentences)[ticked]]) == expected
+  expect desk.carry(place(4, 1), [Carry { line: 4 }]) == place(3)
+}
+
+type Step = accept(u8, u8) | clear(u8) | translate(u8) | correct(u8) | carry(u8) | undo | redo
 type Steps = List<Step> where it.size <= 12
 
 // Takes any step but an undo or a redo.
@@ -67,7 +106,8 @@ fn Desk.work(edit self, step: Step) {
     })
     .flat_map(row => row)
 
-  :accept(choice, _) | :clear(choice) | :translate(choice) | :correct(choice) = step else return
+  :accept(choice, _) | :clear(choice) | :translate(choice) | :correct(choice) | :carry(choice) =
+    step else return
   at = places[Int(choice) % places.size]
   match step {
     :accept(_, rank) => {
@@ -77,6 +117,10 @@ fn Desk.work(edit self, step: Step) {
     }
     :clear(_) => @analyze("clear", at, [(at.word, [])])
     :translate(_) => @translate(at, "{choice % 3}")
+    :carry(_) => {
+      ticked = carry.plan(@sentences).filter(one => (choice >> (one.line % 8)) % 2 == 0)
+      if not ticked.is_empty() { _ = @carry(at, ticked) }
+    }
     else => if @word(at).morphs.last() is some(last) {
       from = copy last.entry
       @correct(at, from, Entry { ..from, gloss: "{from.gloss}2" }, [at.sentence])
@@ -97,9 +141,15 @@ fn from_confirmed_words(sentences: [Sentence]) -> Lexicon {
 
 test "undo and redo walk through snapshots, and guesses depend only on what's confirmed now" (
   corpus: Corpus,
+  revision: Corpus?,
   steps: Steps,
 ) {
-  var desk = desk_with(written(corpus)), snapshots: List<List<Sentence>> = [desk.sentences], now = 0
+  var sentences = glossed(written(corpus))
+  if revision is some(lines) {
+    sentences = revised(sentences, glossed(written(lines)).map(one => one.line).join("\n"))
+  }
+
+  var desk = Desk.new(sentences), snapshots: List<List<Sentence>> = [sentences], now = 0
   for step in steps {
     match step {
       :undo => {

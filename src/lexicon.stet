@@ -45,7 +45,7 @@ fn Tally.total<A: Key, B: Key>(self, a: A) -> Int {
 }
 
 // Whether a word is being added or taken away.
-type Sign = Int where it == 1 or it == -1
+pub type Sign = Int where it == 1 or it == -1
 
 // Every spelling in here is a `spelling.key`.
 pub type Lexicon {
@@ -81,7 +81,8 @@ pub fn Lexicon.update(edit self, before: Sentence, after: Sentence) {
   @count_all(before, -1)
 }
 
-fn Lexicon.count_all(edit self, sentence: Sentence, step: Sign) {
+// Adds a sentence's confirmed words, or takes them away.
+pub fn Lexicon.count_all(edit self, sentence: Sentence, step: Sign) {
   claim every fact: Fact {
     @times(fact) == (old self).times(fact) + step * in_sentence(sentence, fact)
   }

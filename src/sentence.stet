@@ -108,6 +108,30 @@ pub spec fn same_transcription(a: Sentence, b: Sentence) -> Bool {
     }
 }
 
+// Whether two desks have the same lines in their files, whatever their work and their old lines.
+pub spec fn same_files(a: [Sentence], b: [Sentence]) -> Bool { in_files(a) == in_files(b) }
+
+spec fn in_files(sentences: [Sentence]) -> [Transcribed] {
+  sentences.filter(one => one.number is not none).map(one => transcribed(one))
+}
+
+// All that `same_transcription` compares.
+spec data Transcribed {
+  place: (Text, Size?, Size),
+  line: Text,
+  translation: Text,
+  words: List<(Text, Text, Text)>,
+}
+
+spec fn transcribed(sentence: Sentence) -> Transcribed {
+  Transcribed {
+    place: (sentence.source, sentence.number, sentence.since),
+    line: sentence.line,
+    translation: sentence.given_translation,
+    words: sentence.words.map(word => (word.before, word.text, word.after)),
+  }
+}
+
 // Whether two sentences have the same line and the same work on it, wherever they are.
 pub spec fn same_work(a: Sentence, b: Sentence) -> Bool {
   a.line == b.line and a.words == b.words and a.own_translation == b.own_translation
