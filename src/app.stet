@@ -1,5 +1,6 @@
 // The state of the interface, and what each key does. There are no ports here.
 import extra/tui { Event, Key }
+import ./carry { Carry }
 import ./desk { Desk, Place }
 import ./guess
 import ./page { Page, Room }
@@ -8,6 +9,7 @@ import ./screens/concordance { Concordance }
 import ./screens/corrector { Corrector }
 import ./screens/glosser { Glosser }
 import ./screens/help { Help }
+import ./screens/old_lines { OldLines }
 import ./screens/prompt { Prompt }
 import ./screens/reader { Reader }
 import ./screens/screen { Outcome, Screen }
@@ -84,14 +86,18 @@ pub fn App.handle(edit self, event: Event) {
 spec fn may_change_work(event: Event, screens: [Screen]) -> Bool {
   match screens.last() {
     none => event is :key(:enter | :char(' ' | '1'..='9' | 'A' | 'x' | 'u' | 'U'), :plain)
-    some(:glosser(_) | :review(_)) => event is :key(:enter, :plain)
+    some(:glosser(_) | :review(_) | :old_lines(_)) => event is :key(:enter, :plain)
     some(:prompt(prompt)) => event is :key(:enter, :plain) and prompt.question == :translation
     else => false
   }
 }
 
 spec fn may_move_old_lines(event: Event, screens: [Screen]) -> Bool {
-  screens.size == 0 and event is :key(:char('u' | 'U'), :plain)
+  match screens.last() {
+    none => event is :key(:char('u' | 'U'), :plain)
+    some(:old_lines(_)) => event is :key(:enter, :plain)
+    else => false
+  }
 }
 
 fn App.carry_out(edit self, take outcome: Outcome) {
@@ -109,6 +115,7 @@ fn App.carry_out(edit self, take outcome: Outcome) {
       @return_to(@reader.place)
       @notice = "Corrected {picked.size.with_noun("sentence", "sentences")}. Press u to undo."
     }
+    :carry(carries) => @carry_over(carries)
     :translate(translation) => {
       @desk.translate(@reader.place, translation)
       @screens.clear()
@@ -127,6 +134,7 @@ fn App.command(edit self, key: Key) {
     :char('t') => @ask_translation()
     :char('c') => @open_concordance()
     :char('r') => @open_corrector()
+    :char('R') => @open_old_lines()
     :char('/') => @screens.push(:prompt(Prompt.new(:search)))
     :char('L') => @screens.push(:browser(Browser.new(@desk.lexicon)))
     :char('u') => @show_step("Undid", "undo", @desk.undo())
@@ -178,6 +186,17 @@ fn App.open_corrector(edit self) {
     else return @notice.add("This is only a guess. Press b to gloss it differently.")
 
   @screens.push(:corrector(Corrector.new(morph.entry)))
+}
+
+fn App.open_old_lines(edit self) {
+  review = OldLines.open(@desk) else return @notice.add("There are no old lines.")
+  @screens.push(:old_lines(review))
+}
+
+fn App.carry_over(edit self, carries: [Carry]) {
+  (carried, dropped) = carry.count_words(@desk.sentences, carries)
+  @return_to(@desk.carry(@reader.place, carries))
+  @notice = "{old_lines.describe_counts(carried, dropped)}. Press u to undo."
 }
 
 fn App.next_word(edit self) {

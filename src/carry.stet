@@ -29,6 +29,11 @@ pub fn Carry.words_dropped(self, sentences: [Sentence]) -> Int {
   sentences[@line].words.count(word => word.is_confirmed()) - @moves.size
 }
 
+// Returns how many confirmed words these carry, and how many they drop.
+pub fn count_words(sentences: [Sentence], carries: [Carry]) -> (Int, Int) {
+  (carries.sum(carry => carry.moves.size), carries.sum(carry => carry.words_dropped(sentences)))
+}
+
 // Returns a Carry for each old line, in the desk's order.
 pub fn plan(sentences: [Sentence]) -> List<Carry> {
   pairs = pairs_by_old_line(sentences)

@@ -17,6 +17,7 @@ const keys: List<(Text, Text)> = [
   ("t", "type the free translation"),
   ("c", "concordance of the morpheme"),
   ("r", "correct the morpheme's entry, with a preview"),
+  ("R", "review old lines, and carry their work over"),
   ("L", "lexicon"),
   ("/", "search words, glosses and translations"),
   ("u U", "undo, redo"),

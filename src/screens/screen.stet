@@ -1,6 +1,7 @@
 // The screens that open over the reader, and what they can ask of the app. None of them can change
 // the desk itself.
 import extra/tui { Event }
+import /src/carry { Carry }
 import /src/desk { Desk }
 import /src/entry { Entry }
 import /src/page { Page, Room }
@@ -11,6 +12,7 @@ import ./concordance { Concordance }
 import ./corrector { Corrector }
 import ./glosser { Glosser }
 import ./help { Help }
+import ./old_lines { OldLines }
 import ./prompt { Prompt }
 import ./reader { Reader }
 import ./review { Review }
@@ -24,6 +26,7 @@ pub type Screen =
   | browser(Browser)
   | corrector(Corrector)
   | review(Review)
+  | old_lines(OldLines)
   | help(Help)
 
 pub type Outcome =
@@ -34,6 +37,7 @@ pub type Outcome =
   | translate(Text)
   | jump(Hit)
   | correct(from: Entry, to: Entry, picked: List<Size>)
+  | carry(List<Carry>)
 
 pub fn Screen.handle(edit self, event: Event, desk: Desk) -> Outcome {
   match edit self {
@@ -44,6 +48,7 @@ pub fn Screen.handle(edit self, event: Event, desk: Desk) -> Outcome {
     :browser(state) => state.handle(event, desk)
     :corrector(state) => state.handle(event, desk)
     :review(state) => state.handle(event, desk)
+    :old_lines(state) => state.handle(event, desk)
     :help(state) => state.handle(event)
   }
 }
@@ -61,6 +66,7 @@ pub fn page_of(screens: [Screen], reader: Reader, desk: Desk, room: Room) -> Pag
     :concordance(state) => state.page(desk, room)
     :browser(state) => state.page(desk.lexicon, room)
     :review(state) => state.page(desk, room)
+    :old_lines(state) => state.page(desk, room)
     :help(state) => state.page(room)
   }
 }

@@ -1,0 +1,190 @@
+// Lists the old lines, and previews where their work would go, for the user to pick among them.
+import unicode
+import extra/tui { Event, Style }
+import /src/carry { Carry }
+import /src/desk { Desk, Place }
+import /src/interlinear
+import /src/layout { Stack }
+import /src/lexicon { Lexicon }
+import /src/page { Block, Page, Room, Row, Span, span }
+import /src/sentence { Sentence }
+import ./screen { Outcome }
+
+const carried_style = Style { color: :magenta, bold: true }
+const dropped_style = Style { color: :red, bold: true }
+
+// This is in the text itself, so it shows without colors. A gloss has no spaces, so can't be it.
+const dropped_mark = " [dropped]"
+
+data Item { planned: Carry, is_picked: Bool, is_set_aside: Bool = false }
+
+// All that's shown of an old line comes from this, and so does what Enter does with it.
+fn Item.carry(self) -> Carry {
+  if @is_set_aside { Carry { line: @planned.line } } else { @planned }
+}
+
+// `focus` is the word to keep in view, if the preview is taller than the screen. It counts through
+// the selected old line, and then the lines that it's paired with.
+pub type OldLines { items: List<Item>, selected: Size = 0, focus: Size = 0 }
+
+// Returns none if the desk has no old lines.
+pub fn OldLines.open(desk: Desk) -> OldLines? {
+  items =
+    carry.plan(desk.sentences).map(planned => Item { is_picked: planned.moves_work(), planned })
+  if items.is_empty() { none } else { OldLines { items } }
+}
+
+pub fn OldLines.handle(edit self, event: Event, desk: Desk) -> Outcome {
+  :key(key, :plain) = event else return :stay
+  match key {
+    :char(' ') => @items[@selected].is_picked = not @items[@selected].is_picked
+    :char('a') => for edit item in @items { item.is_picked = true }
+    :char('n') => for edit item in @items { item.is_picked = false }
+    :char('x') => {
+      @items[@selected].is_set_aside = not @items[@selected].is_set_aside
+      @focus = 0
+    }
+    :enter if @picked().is_empty() => return :refuse("No old line is ticked.")
+    :enter => return :carry(@picked())
+    :left | :char('h') => @focus = max(@focus - 1, 0)
+    :right | :char('l') => if @focus + 1 < @words_shown(desk).size { @focus += 1 }
+    else => if page.move_in_list(key, @selected, @items.size) is some(at) {
+      (@selected, @focus) = (at, 0)
+    }
+  }
+
+  :stay
+}
+
+fn OldLines.picked(self) -> List<Carry> {
+  @items.filter(item => item.is_picked).map(item => item.carry())
+}
+
+// Returns the selected old line, and then those that it's paired with.
+fn OldLines.lines_shown(self) -> List<Size> {
+  selected = @items[@selected].carry()
+  [selected.line] + selected.partners
+}
+
+// Here a place's sentence is its position among the lines that are shown.
+fn OldLines.words_shown(self, desk: Desk) -> List<Place> {
+  var places = List<Place>()
+  for sentence, at in @lines_shown() {
+    places.append(List.filled_by(desk.sentences[at].words.size, word => Place { sentence, word }))
+  }
+
+  places
+}
+
+pub fn OldLines.page(self, desk: Desk, room: Room) -> Page {
+  (picked, shown, focus) = (@picked(), @lines_shown(), @words_shown(desk)[@focus])
+  (carried, dropped) = carry.count_words(desk.sentences, picked)
+  ticked = "{picked.size.with_commas()} of {@items.size.with_noun("old line", "old lines")} ticked"
+  Page {
+    title: "{ticked}: {describe_counts(carried, dropped)}",
+    body: page.window(shown.size, focus.sentence, room.height, at => {
+      word = if at == focus.sentence { focus.word } else { none }
+      if at == 0 {
+        old_block(@items[@selected], word, desk, room.width)
+      } else {
+        new_block(shown[at], picked, word, desk, room.width)
+      }
+    }),
+    panel: page.window(@items.size, @selected, page.panel_height, at => {
+      Block { rows: [list_row(@items[at], at == @selected, desk, room.width)] }
+    }),
+    keys: "↑↓ line  ←→ word  Space tick  a all  n none  x pairs  Enter apply  Esc back",
+  }
+}
+
+pub fn describe_counts(carried: Int, dropped: Int) -> Text {
+  "{carried.with_noun("word", "words")} carried, {dropped.with_commas()} dropped"
+}
+
+fn list_row(item: Item, is_selected: Bool, desk: Desk, width: Size) -> Row {
+  (one, sentence) = (item.carry(), desk.sentences[item.planned.line])
+  var summary = "[{if item.is_picked { "x" } else { " " }}] "
+  summary.add(describe_counts(one.moves.size, one.words_dropped(desk.sentences)))
+  if one.translation_to is not none { summary.add(", translation carried") }
+  if one.drops_translation(desk.sentences) { summary.add(", translation dropped") }
+
+  page.row([
+    span(summary, Style { bold: true, reverse: is_selected }),
+    span("  {unicode.truncate_start(sentence.source, width / 5)}  ", page.muted),
+    span(tui.truncate(sentence.words.map(word => word.with_punctuation()).join(" "), width)),
+  ])
+}
+
+// The old line, with a mark on whatever would be dropped.
+fn old_block(item: Item, focus: Size?, desk: Desk, width: Size) -> Block {
+  one = item.carry()
+  var sentence = desk.sentences[one.line], heading = sentence.label()
+  if one.partners.is_empty() {
+    heading.add(if item.planned.partners.is_empty() { ", no pair" } else { ", pairs set aside" })
+  }
+
+  if not item.is_picked { heading.add(", stays unless ticked") }
+
+  var below = List<Row>()
+  if one.drops_translation(desk.sentences) {
+    below = page.paragraph("‘{sentence.translation()}’{dropped_mark}", dropped_style, width)
+    sentence.set_translation("")
+  }
+
+  dropped = List.filled_by(sentence.words.size, word => one.drops_word(word, desk.sentences))
+  stacks = List.filled_by(sentence.words.size, word => {
+    marked_stack(sentence, word, dropped[word], desk.lexicon)
+  })
+
+  var block = block_of(heading, sentence, stacks, focus, width, word => {
+    if dropped[word] { dropped_style } else { none }
+  })
+
+  block.rows.append(below + [[]])
+  block
+}
+
+fn marked_stack(sentence: Sentence, word: Size, is_dropped: Bool, lexicon: Lexicon) -> Stack {
+  var stack = interlinear.stack(sentence.words[word], lexicon)
+  if is_dropped { stack.pairs[stack.pairs.size - 1].gloss.add(dropped_mark) }
+  stack
+}
+
+// A paired line as Enter would leave it, with the work of every old line that's ticked.
+fn new_block(at: Size, picked: [Carry], focus: Size?, desk: Desk, width: Size) -> Block {
+  was = desk.sentences[at]
+  versions = carry.versions(desk.sentences, picked.filter(one => one.partners.has(at)))
+  sentence = versions.get(at) else was
+  stacks = sentence.words.map(word => interlinear.stack(word, desk.lexicon))
+  var block = block_of("→ {sentence.label()}", sentence, stacks, focus, width, word => {
+    if sentence.words[word] != was.words[word] { carried_style } else { none }
+  })
+
+  block.rows.push([])
+  block
+}
+
+// `gloss_style` is given a word's position, and returns none for the usual style.
+fn block_of(
+  heading: Str,
+  sentence: Sentence,
+  stacks: [Stack],
+  focus: Size?,
+  width: Size,
+  gloss_style: fn(Size) -> Style?,
+) -> Block {
+  lines = layout.lay_out(stacks, width)
+  var rows: List<Row> = [[span(heading, page.muted)]]
+  rows.append(interlinear.rows(sentence, lines, width, (word, part) => {
+    usual = interlinear.usual_style(sentence.words[word], part)
+    match part {
+      :word => Style { ..usual, underline: word == focus }
+      :form(_) => usual
+      :gloss(_) => gloss_style(word) else usual
+    }
+  }))
+
+  word = focus else return Block { rows }
+  line = layout.line_of(lines, word, 0) else panic("each word is laid out")
+  Block { rows, focus: 2 + line * interlinear.rows_per_line }
+}
