@@ -48,8 +48,19 @@ fn open_desk(edit store: Store, texts: [cli.File]) -> App {
   if is_stale { app.saved_revision = none }
 
   // A copy can't be told from a rename, so the user has to know.
-  app.notice = merged.renames.map(one => "{one.to} was taken for {one.from}, renamed.").join(" ")
+  renames = merged.renames.map(one => "{one.to} was taken for {one.from}, renamed.").join(" ")
+  app.notice = [renames, old_lines_notice(app.desk.sentences)]
+    .filter(notice => not notice.is_empty())
+    .join("\n")
   app
+}
+
+fn old_lines_notice(sentences: [Sentence]) -> Text {
+  match sentences.count(sentence => sentence.is_old()) {
+    0 => ""
+    1 => "There's 1 old line, no longer in its file. R reviews it."
+    count => "There are {count.with_commas()} old lines, no longer in their files. R reviews them."
+  }
 }
 
 // A new text waits for the first change to be saved, in case it was opened by mistake.

@@ -558,3 +558,71 @@ test "a line on an earlier desk keeps its words and their glosses" with scenario
     expect export_and_finish(open("")) == exported
   })
 }
+
+fn saved_lines() -> List<Text> {
+  json.decode<Saved>(read_file(work) else "").sentences.map(one => fixtures.described(one))
+}
+
+test "opening a revised file moves no gloss, and says that R reviews its old lines" with scenarios {
+  with_story(() => {
+    first = open("story.txt")
+    expect not screen(first).contains("old line")
+    press(first, "\rmother\rj\rbird\r", "2 of 4")
+    finish(first)
+
+    write_file("story.txt", "«Ami su.»\nnisu bɛ́.")
+    second = open("story.txt")
+    expect screen(second).contains("There's 1 old line, no longer in its file. R reviews it.")
+    finish(second)
+    expect saved_lines() == ["«Ami su.»", "nisu:bird bɛ́.", "old: ami:mother su."]
+
+    write_file("story.txt", "«Ami su.»\nnisu bɛ́!")
+    finish(open("story.txt"))
+    write_file("a_much_longer_name.txt", "«Ami su.»\nnisu bɛ́!")
+    third = open("a_much_longer_name.txt")
+    expect screen(third).contains("a_much_longer_name.txt was taken for story.txt, renamed.")
+    expect screen(third)
+      .contains("There are 2 old lines, no longer in their files. R reviews them.")
+    press(third, "R\r", "2 words carried, 0 dropped.")
+    finish(third)
+    expect saved_lines() == ["«Ami:mother su.»", "nisu:bird bɛ́!"]
+  })
+}
+
+test "a later session still knows which lines were in the file all along" with scenarios {
+  with_story(() => {
+    write_file("story.txt", "ami su.\nami su. pele")
+    first = open("story.txt")
+    press(first, "\rmother\r\rdrink\r", "2 of 5")
+    finish(first)
+    for line in ["ami sila", "ami sila."] {
+      write_file("story.txt", "{line}\nami su. pele")
+      finish(open("story.txt"))
+    }
+
+    last = open(each("", "story.txt"))
+    press(last, "R\r", "1 word carried, 1 dropped.")
+    finish(last)
+    expect saved_lines() == ["ami:mother sila.", "ami su. pele"]
+  })
+}
+
+// The release before editions saved this, after a full stop was added to a line that was glossed.
+const undated_work = `{"stet_version":2,"sentences":[{"source":"story.txt","number":1,"line":"ami su.","words":[{"before":"","text":"ami","after":"","morphs":[]},{"before":"","text":"su","after":".","morphs":[]}],"given_translation":""},{"source":"story.txt","line":"ami su","words":[{"before":"","text":"ami","after":"","morphs":[{"form":"ami","entry":{"headword":"ami","gloss":"mother","kind":"stem"}}]},{"before":"","text":"su","after":"","morphs":[{"form":"su","entry":{"headword":"su","gloss":"drink","kind":"stem"}}]}],"given_translation":""}]}`
+
+test "an old line that an earlier release saved pairs with any line in its file" with scenarios {
+  with_story(() => {
+    write_file(work, undated_work)
+    write_file("story.txt", "ami su.\n")
+    first = open("")
+    expect screen(first).contains("There's 1 old line")
+    press(first, "R\r", "2 words carried, 0 dropped.")
+    finish(first)
+    expect saved_lines() == ["ami:mother su:drink."]
+
+    second = open(each("", "story.txt"))
+    expect not screen(second).contains("old line")
+    press(second, "R", "There are no old lines.")
+    expect read_file("story.txt") == "ami su.\n"
+  })
+}

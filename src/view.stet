@@ -30,12 +30,17 @@ fn draw(edit frame: Frame, app: App) {
   draw_title(edit frame, shown.title, app)
   put_rows(edit frame, 1, shown.body)
   frame.put(0, 1 + height, "─".repeat(frame.columns), page.muted)
-  if not app.notice.is_empty() {
-    frame.put(margin, 1 + height, " {app.notice} ", Style { color: :magenta, bold: true })
-  }
-
+  draw_notice(edit frame, 1 + height, app.notice)
   put_rows(edit frame, 2 + height, shown.panel.first_items(panel_height))
   frame.put(margin, frame.rows - 1, tui.truncate(shown.keys, width), page.muted)
+}
+
+// A notice of several lines ends on the rule, and covers the body above it.
+fn draw_notice(edit frame: Frame, bottom: Int, notice: Str) {
+  for above, line in notice.lines().reversed().first_items(bottom) {
+    frame.put(0, bottom - above, "─".repeat(frame.columns), page.muted)
+    frame.put(margin, bottom - above, " {line} ", Style { color: :magenta, bold: true })
+  }
 }
 
 fn draw_title(edit frame: Frame, title: Str, app: App) {
