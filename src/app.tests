@@ -149,3 +149,30 @@ test "a word that starts with a click or a glottal stop is another word" {
     == ["xoo", "!xoo", "?ama", "ama", "!'oo", "su"]
   expect user.screen("\rdie\rA").contains("1 of 6 words confirmed")
 }
+
+const review_moves: List<Text> = ["R", "R\r", "Ra\r", "Rnj \r", "RGx\r", "u", "U", "Gl", "lll"]
+
+test "whatever is typed around a review, the file's lines stay, and undo brings back the old" (
+  choices: List<(Bool, u8)>,
+  columns: u8,
+  rows: u8,
+) {
+  set_time_limit(120s)
+  original = fixtures.revised(
+    glossed("{known}\tTyped.\nsu:drink-ka>PST ɛ́\n山:hill tɔ̃́:river sila"),
+    "Nisu nisu.\nNisu amika, Suka\nɛ́",
+  )
+  var user = driver.Driver { app: App { desk: Desk.new(original) } }
+  user.size = (1 + columns % 90, 1 + rows % 30)
+
+  for (is_review, choice) in choices.first_items(20) {
+    keys = if is_review { review_moves } else { moves }
+    user.press(keys[Int(choice) % keys.size])
+    desk = user.app.desk
+    expect desk.lexicon == Lexicon.of(desk.sentences)
+    expect desk.sentences[..3].map(one => one.line) == original[..3].map(one => one.line)
+  }
+
+  while user.app.desk.undo() is not none {}
+  expect user.app.desk.sentences == original
+}

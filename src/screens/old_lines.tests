@@ -157,3 +157,103 @@ test "in a preview that's taller than the screen, each word can be seen" {
   expect user.screen("l".repeat(99)).contains("sila")
   expect user.screen("h".repeat(121)).contains("no longer in the file")
 }
+
+type Form = su | mi | ka
+data DrawnWord { form: Form, is_confirmed: Bool }
+type DrawnWords = List<DrawnWord> where 1 <= it.size <= 4
+data DrawnLine { words: DrawnWords, is_typed: Bool }
+type DrawnText = List<DrawnLine> where 1 <= it.size <= 3
+
+table Press | keys: Str {
+  down      | "j"
+  up        | "k"
+  toggle    | " "
+  set_aside | "x"
+  tick_all  | "a"
+  tick_none | "n"
+}
+
+// Each gloss and translation is unlike any other, so that it can be followed.
+fn drawn(text: [DrawnLine], prefix: Str) -> List<Sentence> {
+  lines = List.filled_by(text.size, at => {
+    words = List.filled_by(text[at].words.size, word => {
+      DrawnWord { form, is_confirmed } = text[at].words[word]
+      spelled = if prefix == "old" { copy form.name } else { form.name.upper_ascii() }
+      if is_confirmed { "{spelled}:{prefix}{at}{word}" } else { spelled }
+    })
+
+    "{words.join(" ")}\t{if text[at].is_typed { "{prefix}.typed{at}" } else { "" }}"
+  })
+
+  glossed(lines.join("\n"))
+}
+
+// Returns each word's confirmed gloss or else ?, and then any translation.
+fn work_of(sentence: Sentence) -> List<Text> {
+  sentence.words.map(word => word.morphs.first()?.entry.gloss else "?")
+    + sentence.translation().words().map(typed => copy typed)
+}
+
+// The same, from the rows below a line's heading.
+fn work_shown(below: Str) -> List<Text> {
+  rows = below.lines()
+  rows[2].words().map(gloss => if gloss.starts_with("?") { "?" } else { copy gloss })
+    + rows[3].replace("‘", "").replace("’", "").words().map(typed => copy typed)
+}
+
+test "Enter does just what the review showed" (
+  earlier: DrawnText,
+  later: DrawnText,
+  presses: List<Press>,
+) {
+  set_time_limit(120s)
+  (gone, fresh) = (drawn(earlier, "old"), drawn(later, "new"))
+  var user = open(fresh + gone.map(one => one.moved_to("text", none, "")))
+  user.size = (100, 40)
+  before = copy user.app.desk.sentences
+  user.press("R{presses.first_items(6).map(press => press.keys).join("")}g")
+
+  var shown = fresh.map(one => work_of(one)), staying = List<Sentence>(), carried = List<Text>()
+  var words_carried = 0, words_dropped = 0
+  for at, was in gone {
+    (screen, row) = (user.screen(), user.selection())
+    user.press("j")
+    for line in 0..fresh.size {
+      if screen.cut_text("→ text {line + 1}\n").1 is some(below) { shown[line] = work_shown(below) }
+    }
+
+    work = work_of(was).filter(one => one != "?")
+    kept = work.filter(one => not screen.replace("’", "").contains("{one} [dropped]"))
+    words = kept.count(one => not one.contains("typed"))
+    dropped = was.words.count(word => word.is_confirmed()) - words
+    expect row.contains("] {words.with_noun("word", "words")} carried, {dropped} dropped")
+    if presses.is_empty() { expect row.starts_with("[x]") == not kept.is_empty() }
+
+    if row.starts_with("[x]") {
+      carried.append(kept)
+      (words_carried, words_dropped) = (words_carried + words, words_dropped + dropped)
+    } else {
+      staying.push(before[fresh.size + at])
+    }
+  }
+
+  notice = user.screen("\r")
+  after = copy user.app.desk.sentences
+  expect after[fresh.size..] == staying and after[..fresh.size].map(one => work_of(one)) == shown
+  expect shown.flat_map(work => work).filter(one => one.starts_with("old")).sorted()
+    == carried.sorted()
+
+  for at, was in fresh {
+    expect was.own_translation is none or after[at].own_translation == was.own_translation
+    for word, now in after[at].words {
+      if now == was.words[word] { continue }
+      expect not was.words[word].is_confirmed() and now.morphs[0].form == now.text
+      expect now.morphs[0].entry.headword == now.text.lower_ascii()
+    }
+  }
+
+  if staying.size == gone.size { return }
+  expect notice.contains("{describe_counts(words_carried, words_dropped)}. Press u")
+  user.press("u")
+  expect user.app.desk.sentences == before
+}
