@@ -17,8 +17,11 @@ pub data Carry {
 
 pub fn Carry.moves_work(self) -> Bool { not @moves.is_empty() or @translation_to is not none }
 
-pub fn Carry.drops_word(self, word: Size, sentences: [Sentence]) -> Bool {
-  sentences[@line].words[word].is_confirmed() and not @moves.any(move => move.word == word)
+// Says for each word of the old line whether its gloss is dropped.
+pub fn Carry.drops_words(self, sentences: [Sentence]) -> List<Bool> {
+  var dropped = sentences[@line].words.map(word => word.is_confirmed())
+  for move in @moves { dropped[move.word] = false }
+  dropped
 }
 
 pub fn Carry.drops_translation(self, sentences: [Sentence]) -> Bool {
@@ -26,7 +29,7 @@ pub fn Carry.drops_translation(self, sentences: [Sentence]) -> Bool {
 }
 
 pub fn Carry.words_dropped(self, sentences: [Sentence]) -> Int {
-  sentences[@line].words.count(word => word.is_confirmed()) - @moves.size
+  @drops_words(sentences).count(is_dropped => is_dropped)
 }
 
 // Returns how many confirmed words these carry, and how many they drop.

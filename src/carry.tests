@@ -12,7 +12,7 @@ test "a word that's respelled, added or unconfirmed gets nothing" {
 
   carry = plan(sentences)[0]
   expect carry.words_dropped(sentences) == 1
-  expect List.filled_by(4, at => carry.drops_word(at, sentences)) == [false, true, false, false]
+  expect carry.drops_words(sentences) == [false, true, false, false]
 }
 
 test "work that's on the new line already stays, even if it's the same" {
@@ -22,7 +22,7 @@ test "work that's on the new line already stays, even if it's the same" {
   expect carried(sentences) == ["{described(sentences[0]).cut(' ').0} pele:go.\tMine."]
 
   carry = plan(sentences)[0]
-  expect carry.drops_word(0, sentences) and carry.drops_translation(sentences)
+  expect carry.drops_words(sentences) == [true, false] and carry.drops_translation(sentences)
 }
 
 test "a translation goes to the earliest paired line, and not to the best" {

@@ -1,17 +1,11 @@
 #!/usr/bin/env python3
 """Works on a corpus of 100,000 words in the built program, $PROGRAM, on a pseudo-terminal."""
-import fcntl
 import json
 import os
-import pty
 import random
-import re
-import select
-import struct
-import subprocess
-import termios
-import time
 import unicodedata
+
+from terminal import Session
 
 SENTENCES, GLOSSED, WORDS = 10_000, 9_000, 10
 random.seed(1)
@@ -56,24 +50,8 @@ os.mkdir("glossing")
 with open("glossing/work.json", "w", encoding="utf-8") as file:
     json.dump({"sentences": corpus}, file)
 
-keyboard, terminal = pty.openpty()
-fcntl.ioctl(terminal, termios.TIOCSWINSZ, struct.pack("4H", 40, 120, 0, 0))
-program = subprocess.Popen([os.environ["PROGRAM"], "corpus.txt"], stdin=terminal, stdout=terminal)
-os.close(terminal)
-
-
-def press(name, keys, expected):
-    """Types the keys and waits for the text. Ctrl-L has the whole screen sent again."""
-    start, output = time.monotonic(), b""
-    os.write(keyboard, keys.encode() + (b"\x0c" if keys else b""))
-    # A plain space is sent as a move of the cursor.
-    while expected.encode() not in re.sub(rb"\x1b\[\d+;\d+H", b" ", output):
-        assert select.select([keyboard], [], [], 60)[0], f"{name} didn't show {expected}"
-        output += os.read(keyboard, 1 << 16)
-    print(f"{name}: {time.monotonic() - start:.3f} s")
-
-
-try:
+with Session("corpus.txt") as session:
+    press = session.press
     press("start", "", "90000 of 100000")
     with open("glossing/work.json", "a", encoding="utf-8") as file:
         file.write("\n")
@@ -89,15 +67,7 @@ try:
     press("undo it", "u", "Undid the correction")
     press("redo it", "U", "Redid the correction")
     press("export", "w", "Exported")
-    os.write(keyboard, b"q")
-    try:
-        while os.read(keyboard, 1 << 16):
-            pass
-    except OSError:
-        pass  # On Linux, this is how a read says that the program has closed the terminal.
-    assert program.wait(60) == 0
-finally:
-    program.kill()
+    session.quit()
 
 saved = json.loads(read("glossing/work.json"))["sentences"]
 assert glosses(saved) == ["PFV" if gloss == "PST" else gloss for gloss in glosses(corpus)]

@@ -131,7 +131,7 @@ fn old_block(item: Item, focus: Size?, desk: Desk, width: Size) -> Block {
     sentence.set_translation("")
   }
 
-  dropped = List.filled_by(sentence.words.size, word => one.drops_word(word, desk.sentences))
+  dropped = one.drops_words(desk.sentences)
   stacks = List.filled_by(sentence.words.size, word => {
     marked_stack(sentence, word, dropped[word], desk.lexicon)
   })
