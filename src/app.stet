@@ -1,6 +1,6 @@
 // The state of the interface, and what each key does. There are no ports here.
 import extra/tui { Event, Key }
-import ./carry { Carry }
+import ./carry { Carry, is_carried }
 import ./desk { Desk, Place }
 import ./guess
 import ./page { Page, Room }
@@ -50,6 +50,11 @@ pub fn App.handle(edit self, event: Event) {
   // Enter in a preview corrects the sentences that are ticked, and no others.
   claim if old @screens.last() is some(:review(review)) and event is :key(:enter, :plain) {
     review.is_applied(old @desk.sentences, @desk.sentences)
+  }
+
+  // Enter in the review of old lines removes those that are ticked, and carries just their work.
+  claim if old @screens.last() is some(:old_lines(review)) and event is :key(:enter, :plain) {
+    is_carried(old @desk.sentences, @desk.sentences, review.ticked())
   }
 
   // Looking at guesses, moving, searching and previewing change nothing.

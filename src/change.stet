@@ -1,7 +1,9 @@
 // A change to the desk's sentences, which can be made and taken back.
 import ./desk { Place }
 import ./lexicon { Lexicon }
-import ./sentence { Sentence, same_files, same_transcription }
+import ./sentence {
+  Sentence, old_line_is_in_no_file, same_files, same_transcription, work_leaves_files,
+}
 
 pub type Edit =
   | swap(Map<Size, Sentence>)  // Other versions of some sentences, by their positions.
@@ -56,6 +58,38 @@ pub spec fn can_make(changes: [Change], sentences: [Sentence]) -> Bool {
     and can_make(changes[..changes.size - 1], edited(last.edits, sentences))
 }
 
+// Old lines that are removed from the last to the first keep their positions until their turn.
+pub proof fn removes_in_turn(edits: [Edit], lines: [Size], sentences: [Sentence]) {
+  require edits.size == lines.size,
+    every i, line in lines {
+      edits[i] == :remove(line)
+        and line < sentences.size
+        and sentences[line].number is none
+        and every earlier in lines[..i] { earlier < line }
+    }
+
+  claim all_fit(edits, sentences)
+  claim edited(edits, sentences).size == sentences.size - lines.size
+  claim every at, was in sentences {
+    lines.has(at) or edited(edits, sentences).get(at - lines.count(line => line < at)) == was
+  }
+
+  last = lines.last() else return
+  (rest, shorter) = (lines[..lines.size - 1], sentences[..last] + sentences[last + 1..])
+  removes_in_turn(edits[..rest.size], rest, shorter)
+  prove edited(edits, sentences) == edited(edits[..rest.size], shorter)
+  prove every at in 0..last {
+    shorter[at] == sentences[at] and lines.count(line => line < at) == rest.count(line => line < at)
+  }
+
+  prove every at in last + 1..sentences.size {
+    shorter[at - 1] == sentences[at]
+      and not rest.has(at - 1)
+      and lines.count(line => line < at) == lines.size
+      and rest.count(line => line < at - 1) == rest.size
+  }
+}
+
 // Makes the change, and returns the one that takes it back.
 pub fn Change.make(self, edit sentences: List<Sentence>, edit lexicon: Lexicon) -> Change {
   proved require all_fit(@edits, sentences), lexicon.is_tally_of(sentences)
@@ -85,14 +119,21 @@ fn Edit.make(self, edit sentences: List<Sentence>, edit lexicon: Lexicon) -> Edi
   claim same_files(sentences, old sentences)
 
   match self {
-    :swap(versions) => :swap(swap_in(edit sentences, edit lexicon, versions))
+    :swap(versions) => {
+      replaced = swap_in(edit sentences, edit lexicon, versions)
+      proof work_leaves_files(sentences, old sentences)
+      :swap(replaced)
+    }
     :remove(at) => {
+      proof old_line_is_in_no_file(sentences, at)
       lexicon.count_all(sentences[at], -1)
       :insert(at, sentences.remove(at))
     }
     :insert(at, sentence) => {
       lexicon.count_all(sentence, 1)
       sentences.insert(at, sentence)
+      proof old_line_is_in_no_file(sentences, at)
+      prove sentences[..at] + sentences[at + 1..] == old sentences
       :remove(at)
     }
   }

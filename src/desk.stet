@@ -1,5 +1,5 @@
 // The linguist's work, and every way to change it.
-import ./carry { Carry }
+import ./carry { Carry, is_carried }
 import ./change { Change, Edit, all_fit, can_make, keeps_transcription, leads }
 import ./entry { Entry }
 import ./lexicon { Lexicon }
@@ -158,18 +158,20 @@ pub fn Desk.correct(edit self, place: Place, from: Entry, to: Entry, picked: [Si
 
 // Removes old lines and carries their work over, as one change. Returns where the cursor goes.
 pub fn Desk.carry(edit self, cursor: Place, carries: [Carry]) -> Place {
-  require every at, one in carries {
-    one.line < @sentences.size
-      and @sentences[one.line].is_old()
-      and (at == 0 or carries[at - 1].line < one.line)
-  }
+  require every at in 1..carries.size { carries[at - 1].line < carries[at].line }
+  require carries.all(one => one.fits(@sentences))
+  claim is_carried(old @sentences, @sentences, carries)
 
   versions = carry.versions(@sentences, carries)
   removed = carries.map(one => one.line)
   place = @place_without(removed, first_unconfirmed(versions) else cursor)
 
   var edits: List<Edit> = removed.map(at => :remove(at))
+  spec swapped = Edit.swap(versions).applied_to(@sentences)
+  proof change.removes_in_turn(edits, removed, swapped)
+  spec removals = edits
   edits.push(:swap(versions))
+  prove edits[..removed.size] == removals
   @make(Change { name: "review of old lines", from: cursor, to: place, edits })
   place
 }

@@ -31,10 +31,22 @@ pub fn Word.with_punctuation(self) -> Text { "{@before}{@text}{@after}" }
 // Returns this word's boundaries and entries, in another word's spelling. There are none to give
 // unless this one is confirmed, and the two are the same form.
 pub fn Word.morphs_for(self, other: Str) -> List<Morph>? {
+  claim if result is some(morphs) { same_entries(morphs, @morphs) and same_form(@text, other) }
+
   if not @is_confirmed() or spelling.key(@text) != spelling.key(other) { return none }
 
   forms = try spelling.respell(@morphs.map(morph => morph.form), @text, other)
   List.filled_by(@morphs.size, at => Morph { form: forms[at], entry: @morphs[at].entry })
+}
+
+pub spec fn same_form(a: Str, b: Str) -> Bool { form_of(a) is some(form) and form_of(b) == form }
+
+// It's optional so that a spec can use it: to a proof, it's none if the call doesn't return.
+fn form_of(word: Str) -> Text? { spelling.key(word) }
+
+// Whether two words are both confirmed, with the same entries in the same order.
+pub spec fn same_entries(a: [Morph], b: [Morph]) -> Bool {
+  a.size == b.size > 0 and every at, morph in a { morph.entry == b[at].entry }
 }
 
 pub type Sentence {
@@ -113,6 +125,30 @@ pub spec fn same_files(a: [Sentence], b: [Sentence]) -> Bool { in_files(a) == in
 
 spec fn in_files(sentences: [Sentence]) -> [Transcribed] {
   sentences.filter(one => one.number is not none).map(one => transcribed(one))
+}
+
+pub proof fn work_leaves_files(a: [Sentence], b: [Sentence]) {
+  require a.size == b.size, every at in 0..a.size { same_transcription(a[at], b[at]) }
+  claim same_files(a, b)
+
+  if a.size > 0 {
+    last = a.size - 1
+    work_leaves_files(a[..last], b[..last])
+    prove transcribed(a[last]).words == transcribed(b[last]).words
+    prove in_files(a) == in_files(a[..last]) + in_files([a[last]])
+    prove in_files(b) == in_files(b[..last]) + in_files([b[last]])
+  }
+}
+
+pub proof fn old_line_is_in_no_file(sentences: [Sentence], at: Size) {
+  require at < sentences.size, sentences[at].number is none
+  claim same_files(sentences, sentences[..at] + sentences[at + 1..])
+
+  (before, after) = (sentences[..at], sentences[at + 1..])
+  prove sentences == before + [sentences[at]] + after
+  filter_join(before + [sentences[at]], after, one => one.number is not none)
+  filter_join(before, [sentences[at]], one => one.number is not none)
+  filter_join(before, after, one => one.number is not none)
 }
 
 // All that `same_transcription` compares.

@@ -1,13 +1,13 @@
 // Lists the old lines, and previews where their work would go, for the user to pick among them.
 import unicode
 import extra/tui { Event, Style }
-import /src/carry { Carry }
+import /src/carry { Carry, moves_match }
 import /src/desk { Desk, Place }
 import /src/interlinear
 import /src/layout { Stack }
 import /src/lexicon { Lexicon }
 import /src/page { Block, Page, Room, Row, Span, span }
-import /src/sentence { Sentence }
+import /src/sentence { Sentence, Word }
 import ./screen { Outcome }
 
 const carried_style = Style { color: :magenta, bold: true }
@@ -27,14 +27,54 @@ fn Item.carry(self) -> Carry {
 // the selected old line, and then the lines that it's paired with.
 pub type OldLines { items: List<Item>, selected: Size = 0, focus: Size = 0 }
 
+// What each ticked line would carry.
+pub spec fn OldLines.ticked(self) -> [Carry] {
+  @items
+    .filter(item => item.is_picked)
+    .map(item => if item.is_set_aside { Carry { line: item.planned.line } } else { item.planned })
+}
+
 // Returns none if the desk has no old lines.
 pub fn OldLines.open(desk: Desk) -> OldLines? {
+  // The review has every old line, and no other.
+  claim every at, sentence in desk.sentences {
+    (sentence.number is none)
+      == (result is some(review) and any item in review.items { item.planned.line == at })
+  }
+
+  // It only offers to move a word's analysis to a word of the same form.
+  claim if result is some(review) {
+    every item in review.items {
+      moves_match(item.planned.moves, item.planned.line, desk.sentences)
+    }
+  }
+
   items =
     carry.plan(desk.sentences).map(planned => Item { is_picked: planned.moves_work(), planned })
   if items.is_empty() { none } else { OldLines { items } }
 }
 
 pub fn OldLines.handle(edit self, event: Event, desk: Desk) -> Outcome {
+  // Only Space, a and n change a tick. Only x sets pairs aside, and just the selected line's.
+  claim @items.size == old @items.size and every at, was in old @items {
+    @items[at].planned == was.planned
+      and @items[at].is_set_aside
+        == (was.is_set_aside != (event is :key(:char('x'), :plain) and at == old @selected))
+      and @items[at].is_picked == match event {
+        :key(:char(' '), :plain) if at == old @selected => not was.is_picked
+        :key(:char('a'), :plain) => true
+        :key(:char('n'), :plain) => false
+        else => was.is_picked
+      }
+  }
+
+  // Enter asks for just the ticked lines to be carried, if there are any.
+  claim if event is :key(:enter, :plain) and (old self).ticked().size > 0 {
+    result is :carry(carries) and carries == (old self).ticked()
+  } else {
+    result is :stay | :refuse(_)
+  }
+
   :key(key, :plain) = event else return :stay
   match key {
     :char(' ') => @items[@selected].is_picked = not @items[@selected].is_picked
@@ -133,7 +173,7 @@ fn old_block(item: Item, focus: Size?, desk: Desk, width: Size) -> Block {
 
   dropped = one.drops_words(desk.sentences)
   stacks = List.filled_by(sentence.words.size, word => {
-    marked_stack(sentence, word, dropped[word], desk.lexicon)
+    marked_stack(sentence.words[word], dropped[word], desk.lexicon)
   })
 
   var block = block_of(heading, sentence, stacks, focus, width, word => {
@@ -144,8 +184,18 @@ fn old_block(item: Item, focus: Size?, desk: Desk, width: Size) -> Block {
   block
 }
 
-fn marked_stack(sentence: Sentence, word: Size, is_dropped: Bool, lexicon: Lexicon) -> Stack {
-  var stack = interlinear.stack(sentence.words[word], lexicon)
+fn marked_stack(word: Word, is_dropped: Bool, lexicon: Lexicon) -> Stack {
+  claim word.is_confirmed() or every pair in result.pairs { pair.gloss.starts_with("?") }
+  claim if word.is_confirmed() {
+    result.pairs.size == word.morphs.size and every at, morph in word.morphs {
+      is_marked = is_dropped and at == word.morphs.size - 1
+      result.pairs[at].form == morph.form
+        and result.pairs[at].gloss
+          == if is_marked { morph.entry.gloss + dropped_mark } else { morph.entry.gloss }
+    }
+  }
+
+  var stack = interlinear.stack(word, lexicon)
   if is_dropped { stack.pairs[stack.pairs.size - 1].gloss.add(dropped_mark) }
   stack
 }
