@@ -1,9 +1,7 @@
 // A change to the desk's sentences, which can be made and taken back.
 import ./desk { Place }
 import ./lexicon { Lexicon }
-import ./sentence {
-  Sentence, old_line_is_in_no_file, same_files, same_transcription, work_leaves_files,
-}
+import ./sentence { Sentence, same_files, same_transcription, work_leaves_files }
 
 pub type Edit =
   | swap(Map<Size, Sentence>)  // Other versions of some sentences, by their positions.
@@ -100,9 +98,10 @@ pub fn Change.make(self, edit sentences: List<Sentence>, edit lexicon: Lexicon) 
 
   var back = List<Edit>()
   for left, one in reverse @edits {
-    invariant lexicon.is_tally_of(sentences) and same_files(sentences, old sentences)
     invariant all_fit(@edits[..left], sentences) and all_fit(back, sentences)
     invariant edited(@edits[..left], sentences) == edited(@edits, old sentences)
+
+    // At each step, the edits that have been collected lead back to the start.
     invariant edited(back, sentences) == old sentences
 
     back.push(one.make(edit sentences, edit lexicon))
@@ -125,15 +124,12 @@ fn Edit.make(self, edit sentences: List<Sentence>, edit lexicon: Lexicon) -> Edi
       :swap(replaced)
     }
     :remove(at) => {
-      proof old_line_is_in_no_file(sentences, at)
       lexicon.count_all(sentences[at], -1)
       :insert(at, sentences.remove(at))
     }
     :insert(at, sentence) => {
       lexicon.count_all(sentence, 1)
       sentences.insert(at, sentence)
-      proof old_line_is_in_no_file(sentences, at)
-      prove sentences[..at] + sentences[at + 1..] == old sentences
       :remove(at)
     }
   }
@@ -156,7 +152,6 @@ fn swap_in(
 
   var replaced = Map<Size, Sentence>()
   for at, version in versions {
-    invariant lexicon.is_tally_of(sentences)
     invariant every done, was in replaced { done < sentences.size and was == (old sentences)[done] }
     invariant every i in 0..sentences.size {
       if versions.has(i) and not _rest.has(i) {

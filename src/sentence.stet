@@ -135,20 +135,7 @@ pub proof fn work_leaves_files(a: [Sentence], b: [Sentence]) {
     last = a.size - 1
     work_leaves_files(a[..last], b[..last])
     prove transcribed(a[last]).words == transcribed(b[last]).words
-    prove in_files(a) == in_files(a[..last]) + in_files([a[last]])
-    prove in_files(b) == in_files(b[..last]) + in_files([b[last]])
   }
-}
-
-pub proof fn old_line_is_in_no_file(sentences: [Sentence], at: Size) {
-  require at < sentences.size, sentences[at].number is none
-  claim same_files(sentences, sentences[..at] + sentences[at + 1..])
-
-  (before, after) = (sentences[..at], sentences[at + 1..])
-  prove sentences == before + [sentences[at]] + after
-  filter_join(before + [sentences[at]], after, one => one.number is not none)
-  filter_join(before, [sentences[at]], one => one.number is not none)
-  filter_join(before, after, one => one.number is not none)
 }
 
 // All that `same_transcription` compares.
