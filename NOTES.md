@@ -42,7 +42,8 @@
   spaced like a letter.
 - On a desk from an earlier release, a boundary's hyphen is taken out of the form beside it, and out
   of that entry's headword, which may merge two entries. A hyphen that was glossed by itself stays a
-  morpheme until the word is glossed again. Once the desk is saved, an earlier release refuses it.
+  morpheme until the word is glossed again.
+- Once this release has saved a desk, any earlier release refuses it, and leaves it as it is.
 - An accent with no letter, such as a floating tone, is shown and exported on a dotted circle. A
   hyphen before it still marks a boundary.
 - Spaces and hyphens in a gloss become dots. A gloss can't be blank or begin with `?`, and invisible

@@ -200,6 +200,8 @@ fn App.open_old_lines(edit self) {
 
 fn App.carry_over(edit self, carries: [Carry]) {
   (carried, dropped) = carry.count_words(@desk.sentences, carries)
+
+  // allow(slow-guard): it checks each ticked line once.
   @return_to(@desk.carry(@reader.place, carries))
   @notice = "{old_lines.describe_counts(carried, dropped)}. Press u to undo."
 }
