@@ -1,11 +1,8 @@
 # Notes
 
 ## Open questions about the spec
-- Should `x` in the review of old lines also untick its own line? It changes no tick, so Enter then
-  drops all of that line's work, as the review shows.
-- Should an old word count as dropped if I've already given its match the very same analysis? It
-  does, since nothing moves. So a line that I've glossed again by hand starts unticked.
-- Should there be a way to take a text off the desk? There's none.
+- Should `W` use another name where its own is taken by a transcription, as with `--desk .`, or by
+  one of the desk's files, as for a text called interlinear.txt? It refuses, and says why.
 
 ## Rules that must always hold
 1. My transcription is never changed, in its file or on the desk, which only an old line can leave.
@@ -23,6 +20,8 @@
 9. Opening a desk moves no gloss to a line that reads differently.
 10. Enter in the review of old lines does just what the review showed. Each confirmed word of a
     ticked old line moves to one matching word, or was shown as dropped, and no other work changes.
+11. Each sentence in `W`'s export reads exactly as it would in `w`'s at that moment, guesses included.
+12. `W` changes no work, adds no step to undo, and leaves `w`'s export as it is.
 
 ## Other rules
 - A transcription is UTF-8 with a sentence on each line, and perhaps a tab and a free translation
@@ -65,6 +64,7 @@
 - If a session keeps several files, the title and the parting line name them all. Where the title is
   too narrow for that, it shows the latest. The parting line goes to standard error.
 - Only one session can have a desk open.
+- A text can't be taken off the desk.
 - A text is known by its path from the folder that the desk is in. A new file is taken for a text
   that was renamed if just one text has exactly its lines and translations. That leaves out a text
   whose own file is named too, and still has at least half of its lines. The first screen says so.
@@ -92,12 +92,17 @@
 - In the review, an old line starts ticked if any of its work would be carried. Its counts and marks
   say what ticking it would do, and its paired lines are shown as Enter would leave them with the
   ticks as they are. Their guesses come from the lexicon as it is now. Enter needs a tick.
+- `x` in the review changes no tick, so Enter then drops all of a ticked line's work.
+- An old word counts as dropped even if its match has the same analysis. So a line that I've glossed
+  again by hand starts unticked.
 - A confirmed word gives its boundaries and entries to its match, in that word's own spelling,
   unless that's confirmed already. A typed translation goes to the earliest paired line, unless one
   was typed there. Several are joined by spaces, in the list's order. One that was typed as blank is
   carried too, and adds no space. The rest is dropped.
 - After the review's Enter, the cursor goes to the first unconfirmed word in the lines that got
   work. If there's none it stays, or if its line was removed, goes to the next or else the last.
-- An export has every text and the lexicon, with guesses marked. It replaces the last export, but
-  not a file that doesn't end as an export does. The desk's own two files can't be opened as
-  transcriptions. An export's labels and lexicon aren't wrapped.
+- `w`'s export has every text and the lexicon, with guesses marked. Either kind of export replaces
+  the last one of its name, but not a file that doesn't end as an export does. The desk's work.json
+  and interlinear.txt can't be opened as transcriptions. An export's labels and lexicon aren't wrapped.
+- `W` never writes where a text on the desk has its file, even if that's missing, empty or reads like
+  an export. Nor does it write work.json, work.kept-*.json or interlinear.txt, in any case of letters.
