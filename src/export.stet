@@ -1,9 +1,11 @@
 // Writes the desk's texts and lexicon as plain text, aligned for a font of fixed width.
 import extra/tui { Style, display_width }
-import ./desk { Desk, Place }
+import ./desk { Desk }
 import ./interlinear
 import ./layout
+import ./lexicon { Lexicon }
 import ./page { Row, span }
+import ./sentence { Sentence }
 
 // It has to hold the widest letter.
 pub type Width = Int where 2 <= it <= 65_535, "must be from 2 to 65535"
@@ -13,24 +15,35 @@ pub const default_width: Width = 80
 const legend = "A gloss that begins with ? is an unconfirmed guess, and ??? is unknown."
 
 pub fn aligned_text(desk: Desk, width: Width) -> Text {
+  align(desk.sentences, desk.lexicon, desk.lexicon, width)
+}
+
+// Has just the lines that are in this text's file, and the entries that are confirmed in them.
+pub fn one_text(desk: Desk, source: Str, width: Width) -> Text {
+  text = desk.sentences.filter(sentence => sentence.source == source and not sentence.is_old())
+  align(text, desk.lexicon, Lexicon.of(text), width)
+}
+
+// Guesses come from `evidence`, and the export ends with the entries of `listed`.
+fn align(sentences: [Sentence], evidence: Lexicon, listed: Lexicon, width: Width) -> Text {
   var out = ""
-  if desk.unconfirmed_after(Place {}) is not none {
+  if sentences.any(sentence => sentence.words.any(word => not word.is_confirmed())) {
     add_rows(edit out, page.paragraph(legend, Style {}, width))
   }
 
-  for sentence in desk.sentences {
-    stacks = sentence.words.map(word => interlinear.stack(word, desk.lexicon))
+  for sentence in sentences {
+    stacks = sentence.words.map(word => interlinear.stack(word, evidence))
     rows = interlinear.rows(sentence, layout.lay_out(stacks, width), width, (_, _) => Style {})
     out.add("({sentence.label()})\n")
     add_rows(edit out, rows)
   }
 
   out.add("Lexicon\n")
-  add_rows(edit out, page.columns(desk.lexicon.all_entries().map(entry => {
+  add_rows(edit out, page.columns(listed.all_entries().map(entry => {
     [
       span(entry.kind.hyphenate(entry.headword)),
       span(entry.gloss),
-      span(desk.lexicon.describe_variants(entry)),
+      span(listed.describe_variants(entry)),
     ]
   })))
 
