@@ -135,14 +135,45 @@ pub fn Store.save_export(self, text: Str) -> Text {
   claim never uses files except [files.read, io.save]
   claim before io.save(path, _, _) { path == @export_file() }
 
-  // The desk's folder may be one where the user keeps other files.
-  earlier = io.read(@export_file()) catch io.Error { reason: :missing, .. } { [] }
-  if not earlier.is_empty() and not export.is_export(earlier) {
-    fail Failure { message: "{@export_file().display()} is in the way, and isn't an export" }
+  replace_export(@export_file(), text)
+}
+
+// Saves the export of the text `source`, under the name of its file. `sentences` are all that are
+// on the desk. Returns the name of the file that it wrote.
+pub fn Store.save_text_export(self, source: Str, text: Str, sentences: [Sentence]) -> Text {
+  name = source.cut_last('/').1 else source
+  file: Path = "{@folder}/{name}"
+  if is_own_name(name) {
+    fail Failure { message: "{file.display()} is one of the desk's own files" }
   }
 
-  io.save(@export_file(), text)
-  "{@export_file().display()}"
+  // A transcription may be empty or missing by now, or may read like an export.
+  desk = io.real_path(@folder)
+  as_source = text_name(desk, "{desk}/{name}")
+  if sentences.any(sentence => sentence.source == as_source) {
+    fail Failure { message: "{file.display()} is a transcription" }
+  }
+
+  replace_export(file, text)
+}
+
+// Case is ignored, as it is by some of the disks that a desk may be on.
+fn is_own_name(name: Str) -> Bool {
+  lower = name.lower_ascii()
+  lower == "work.json"
+    or lower == "interlinear.txt"
+    or (lower.starts_with("work.kept-") and lower.ends_with(".json"))
+}
+
+fn replace_export(file: Path, text: Str) -> Text {
+  // The desk's folder may be one where the user keeps other files.
+  earlier = io.read(file) catch io.Error { reason: :missing, .. } { [] }
+  if not earlier.is_empty() and not export.is_export(earlier) {
+    fail Failure { message: "{file.display()} is in the way, and isn't an export" }
+  }
+
+  io.save(file, text)
+  file.display()
 }
 
 // Returns the sentences of a transcription, of which there's at least one.

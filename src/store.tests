@@ -71,6 +71,44 @@ test "an export replaces any earlier export, and no other file" (
   expect io.read("glossing/interlinear.txt") == own and is_refused
 }
 
+test "a text's export has its file's name, and replaces the last one" (corpus: Corpus, width: u8) {
+  store = Store.open("glossing")
+  name = each("river.txt", "tɔ̃ 1", "work.txt")
+  for (folders, text) in [("", exported(corpus, width)), ("../day1/", "the next")] {
+    source = "{folders}{name}"
+    sentences = transcription.parse(source, "ami")
+    expect store.save_text_export(source, text, sentences) == "glossing/{name}"
+    expect io.read_text("glossing/{name}") == text
+  }
+}
+
+test "a text's export doesn't take the name of one of the desk's own files" {
+  store = Store.open("glossing")
+  name = each("work.json", "Work.JSON", "work.kept-1.json", "interlinear.txt")
+  expect store.save_text_export("day1/{name}", "ami", []) fails Failure { .. }
+  expect io.list_names("glossing").is_empty()
+}
+
+test "a text's export doesn't replace a file that isn't an export" {
+  store = Store.open("glossing")
+  io.save("glossing/river.txt", "My notes")
+  expect store.save_text_export("river.txt", "ami", []) fails Failure { .. }
+  expect io.read_text("glossing/river.txt") == "My notes"
+}
+
+test "a text's export doesn't take any transcription's place, whatever is there now" {
+  store = Store.open("glossing")
+  file: Path = "glossing/river.txt"
+  io.save(file, "ami")
+  sentences = transcription.parse("river.txt", "su") + store.read_text(file)
+
+  now: Text? = each(none, "", export.aligned_text(Desk.new(sentences), 80))
+  if now is some(contents) { io.save(file, contents) } else { io.remove(file) }
+  source = sentences[each(0, 1)].source
+  expect store.save_text_export(source, "the next", sentences) fails Failure { .. }
+  expect Fs.files.get("glossing/river.txt").map(bytes => bytes.utf8_lossy()) == now
+}
+
 test "other work that can't be read or kept is left alone" {
   var store = Store.open("glossing")
   io.save("glossing/work.json", "theirs")
