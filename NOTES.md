@@ -100,7 +100,8 @@
   was typed there. Several are joined by spaces, in the list's order. One that was typed as blank is
   carried too, and adds no space. The rest is dropped.
 - After the review's Enter, the cursor goes to the first unconfirmed word in the lines that got
-  work. If there's none it stays, or if its line was removed, goes to the next or else the last.
+  work. If there's none it stays, or if its line was removed, goes to the next in that text or else
+  to that text's last.
 - `w`'s export has every text and the lexicon, with guesses marked. Either kind of export replaces
   the last one of its name, but not a file that doesn't end as an export does. The desk's work.json
   and interlinear.txt can't be opened as transcriptions. An export's labels and lexicon aren't wrapped.

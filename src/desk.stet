@@ -184,12 +184,15 @@ fn first_unconfirmed(versions: Map<Size, Sentence>) -> Place? {
   places.min_by(place => place.sentence)
 }
 
-// Where a place will be once these lines are removed. If its own is, that's the next, or the last.
+// Where a place will be once these lines are removed. If its own is, that's the next in its text,
+// or that text's last.
 fn Desk.place_without(self, removed: [Size], place: Place) -> Place {
   sentence = place.sentence - removed.count(at => at < place.sentence)
   if not removed.has(place.sentence) { return Place { ..place, sentence } }
 
-  Place { sentence: min(sentence, @sentences.size - removed.size - 1) }
+  source = @sentences[place.sentence].source
+  end = place.sentence + @sentences[place.sentence..].count(one => one.source == source)
+  Place { sentence: min(sentence, end - removed.count(at => at < end) - 1) }
 }
 
 // Returns the name and place of the change that was undone, or none if there wasn't one.

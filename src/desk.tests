@@ -83,11 +83,12 @@ test "carrying removes its old lines, and one undo brings them back" {
   expect desk.sentences == after.sentences and desk.lexicon == after.lexicon
 }
 
-test "with no unconfirmed word to go to, the cursor stays on its word, or as near as it can" {
+test "with no unconfirmed word to go to, the cursor stays on its word, or nearby in its text" {
   (cursor, ticked, expected) = each(
     (place(0, 1), 0, place(0, 1)),
     (place(3, 2), 0, place(2, 2)),
-    (place(2, 1), 1, place(2)),
+    (place(1, 1), 0, place(1)),
+    (place(2, 1), 1, place(1)),
     (place(4), 2, place(4)),
   )
   var desk = revised_desk()
