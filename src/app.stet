@@ -17,7 +17,7 @@ import ./screens/splitter
 import ./sentence { Morph, same_files, same_transcription }
 
 // Something that only main can do.
-pub type Request = export | quit
+pub type Request = export | export_text(source: Text) | quit
 
 pub data App {
   desk: Desk,
@@ -145,6 +145,7 @@ fn App.command(edit self, key: Key) {
     :char('u') => @show_step("Undid", "undo", @desk.undo())
     :char('U') => @show_step("Redid", "redo", @desk.redo())
     :char('w') => @request = :export
+    :char('W') => @request = :export_text(@desk.sentences[@reader.place.sentence].source)
     :char('?') => @screens.push(:help(Help.new()))
     :char('q') => @request = :quit
     else => {}

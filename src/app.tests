@@ -72,6 +72,7 @@ test "a word that's cleared stops being evidence" {
 test "? lists the keys" {
   var user = driver.start("ami")
   expect user.screen("?").contains("place boundaries") and user.screen("G").contains("export")
+  expect user.screen().contains("W            export just the text that the cursor is in")
 }
 
 // Keys by themselves, and runs of them that reach the deeper screens.
@@ -98,6 +99,7 @@ const moves: List<Text> = [
   "/",
   "u",
   "U",
+  "W",
   "?",
   "G",
   "a",

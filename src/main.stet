@@ -31,7 +31,14 @@ const time_to_stop = 5s
 const save_interval = 1s
 
 // Only the store writes, and it saves nothing until the earlier work has been read.
-claim never uses files except [files.read, Store.open, Store.save, Store.save_export]
+claim never uses files except [
+  files.read,
+  Store.open,
+  Store.save,
+  Store.save_export,
+  Store.save_text_export,
+]
+
 claim before Store.save(_, _) { Store.load returned _ }
 
 // Starts at the first unconfirmed word of the last text that's named.
@@ -93,6 +100,11 @@ fn try_saving(edit store: Store, edit app: App) {
   app.kept = store.kept
 }
 
+// Returns the name of the file that it wrote.
+fn export_text(store: Store, desk: Desk, source: Str, width: Width) -> Text {
+  store.save_text_export(source, export.one_text(desk, source, width), desk.sentences)
+}
+
 // Does the work that needs the disk or the terminal.
 fn attend(edit store: Store, width: Width, edit app: App) {
   if not app.is_saved() and ui.every("save", save_interval) { try_saving(edit store, edit app) }
@@ -100,6 +112,11 @@ fn attend(edit store: Store, width: Width, edit app: App) {
   match app.request.take() else return {
     :export => {
       app.notice = "Exported to {store.save_export(export.aligned_text(app.desk, width))}" catch e {
+        "Not exported: {e}"
+      }
+    }
+    :export_text(source) => {
+      app.notice = "Exported to {export_text(store, app.desk, source, width)}" catch e {
         "Not exported: {e}"
       }
     }

@@ -245,13 +245,17 @@ test "an export that fails says so" with scenarios {
   })
 }
 
-test "the README's tour of the sample" with scenarios {
+fn with_sample(scene: fn()) {
   files: List<(Str, [u8])> = [
     ("glossing/work.json", sample_work),
     ("river.txt", sample_river),
     ("evening.txt", sample_evening),
   ]
-  scenarios.run(main, autostart: false, files: files, () => {
+  scenarios.run(main, autostart: false, files: files, scene)
+}
+
+test "the README's tour of the sample" with scenarios {
+  with_sample(() => {
     process = start_command("evening.txt river.txt", has_terminal: true)
     press(process, "", "Nisulu isn't confirmed")
     press(process, "A", "Confirmed 4 words.")
@@ -624,5 +628,161 @@ test "an old line that an earlier release saved pairs with any line in its file"
     expect not screen(second).contains("old line")
     press(second, "R", "There are no old lines.")
     expect read_file("story.txt") == "ami su.\n"
+  })
+}
+
+const guess_note = "A gloss that begins with ? is an unconfirmed guess, and ??? is unknown.\n\n"
+
+// Presses W, and returns what it wrote.
+fn text_export(process: HostProcess, file: Str) -> Text {
+  press(process, "W", " Exported to {file} ")
+  read_file(file) else panic("the notice named it")
+}
+
+fn labels_in(exported: Str) -> List<Text> {
+  exported.lines().filter(line => line.starts_with("(")).map(line => copy line)
+}
+
+fn labels_of(source: Str, count: Size) -> List<Text> {
+  List.filled_by(count, at => "({source} {at + 1})")
+}
+
+// Returns each entry's forms and counts.
+fn entries_in(exported: Str) -> List<Text> {
+  lexicon = exported.cut_text("\nLexicon\n").1 else panic("an export has a lexicon")
+  lexicon.trim().lines().filter_map(row => copy (try row.split_text("  ").last()).trim())
+}
+
+test "W exports just the cursor's text of the sample, and leaves w and undo alone" with scenarios {
+  with_sample(() => {
+    process = start_command("evening.txt river.txt", has_terminal: true)
+    press(process, "", "Nisulu isn't confirmed")
+    river = text_export(process, "glossing/river.txt")
+    expect river.starts_with(guess_note) and labels_in(river) == labels_of("river.txt", 10)
+    expect entries_in(river).size == 22 and entries_in(river).has("ami ×4")
+    expect not river.contains("evening") and read_file("glossing/interlinear.txt") is none
+
+    press(process, "GA", "Confirmed 2 words.")
+    evening = text_export(process, "glossing/evening.txt")
+    expect labels_in(evening) == labels_of("evening.txt", 5)
+    expect entries_in(evening) == ["ami ×1", "kɔ̃ ×1", "-mɛ́ ×1", "ni- ×1", "-sə̀ ×1"]
+    expect evening.cut_text("(evening.txt 4)\n").1 is some(rest)
+      and rest.lines()[2].starts_with("?bird ")
+
+    press(process, "w", "Exported to glossing/interlinear.txt")
+    whole = read_file("glossing/interlinear.txt") else ""
+    expect labels_in(whole).size == 15 and entries_in(whole).has("ami ×5")
+
+    press(process, "u", "Undid the glossing of a sentence.")
+    expect text_export(process, "glossing/evening.txt").ends_with("\n\nLexicon\n\n")
+    press(process, "u", "There's nothing to undo.")
+    expect read_file("glossing/interlinear.txt") == whole
+  })
+}
+
+test "W replaces its text's export in a later session, and leaves out old lines" with scenarios {
+  with_story(() => {
+    write_file("a.txt", "ami su\tMother drinks.\n")
+    write_file("b.txt", "ami pele hɔ\n")
+    confirmed = """
+      (a.txt 1)
+      ami      su
+      ami      su
+      mother   drink
+      ‘Mother drinks.’
+
+      Lexicon
+      ami  mother  ami ×1
+      su   drink   su ×1
+      """
+      + "\n\n"
+
+    (texts, to_a, to_b) = each(("a.txt b.txt", "g", "G"), ("b.txt a.txt", "G", "g"))
+    first = start_command(texts, has_terminal: true)
+    press(first, "", "0 of 5")
+    press(first, "{to_a}\rmother\r\rdrink\r{to_b}\r\rgo\r{to_a}", "4 of 5")
+    expect text_export(first, "glossing/a.txt") == confirmed
+    press(first, "{to_b}n", "hɔ isn't confirmed")
+    expect text_export(first, "glossing/b.txt").starts_with("{guess_note}(b.txt 1)\n")
+    expect read_file("glossing/a.txt") == confirmed
+    finish(first)
+
+    write_file("a.txt", "ami su.\tMother drinks.\n")
+    guessed = """
+      (a.txt 1)
+      ami       su.
+      ami       su
+      ?mother   ?drink
+      ‘Mother drinks.’
+
+      Lexicon
+      """
+
+    second = open("a.txt")
+    press(second, "j", "ami is confirmed")  // That's the old line.
+    expect text_export(second, "glossing/a.txt") == "{guess_note}{guessed}\n\n"
+    press(second, "R\r", "2 words carried")
+    expect text_export(second, "glossing/a.txt") == confirmed.replace("su\nami", "su.\nami")
+  })
+}
+
+test "texts whose files have the same name share an export, in any desk's folder" with scenarios {
+  with_story(() => {
+    write_file("july/story.txt", "hɔ wasuka")
+    write_file("june/story.txt", "ami nisu amika apeleka")
+    arguments = "--desk notes --width 20 july/story.txt june/story.txt"
+    process = start_command(arguments, has_terminal: true)
+    press(process, "", "0 of 6")
+    june = text_export(process, "notes/story.txt")
+    expect labels_in(june) == ["(june/story.txt 1)"]
+    expect june.contains("\nami   nisu   amika\n") and june.contains("\n\napeleka\n")
+
+    press(process, "k", "hɔ isn't confirmed")
+    expect labels_in(text_export(process, "notes/story.txt")) == ["(july/story.txt 1)"]
+    finish(process)
+    expect read_file("notes/work.json") is none
+  })
+}
+
+test "each W exports the text as it was then, however fast the next keys come" with scenarios {
+  with_story(() => {
+    write_file("song.txt", "su. Ami")
+    process = open("song.txt story.txt")
+    process.type_text("\rmother\rWugWq")
+    expect process.wait_for_exit(2s) == 0
+    expect read_file("glossing/story.txt").map(text => entries_in(text)) == ["ami ×1"]
+    expect read_file("glossing/song.txt") is some(song) and not song.contains("mother")
+  })
+}
+
+test "W says why it can't export, and the session goes on" with scenarios {
+  with_story(() => {
+    (arguments, file, reason) = each(
+      ("--desk . story.txt", "story.txt", "is a transcription"),
+      ("story.txt", "glossing/story.txt", "is in the way, and isn't an export"),
+      ("interlinear.txt", "interlinear.txt", "is one of the desk's own files"),
+      ("work.json", "work.json", "is one of the desk's own files"),
+    )
+    write_file(file, story)
+    process = open(arguments)
+    press(process, "W", `Not exported: "`)
+    expect screen(process).contains("{file}\" {reason}")
+    press(process, "\rmother\r", "1 of 4")
+    press(process, "w", "Exported to")
+    finish(process)
+    expect read_file(file) == story
+    press(open(arguments), "", "1 of 4")
+  })
+}
+
+test "W on a full disk keeps the last export, and works once there's room" with scenarios {
+  with_story(() => {
+    process = open("story.txt")
+    earlier = text_export(process, "glossing/story.txt")
+    main_host().edit_disk(disk => disk.free_bytes = 0)
+    press(process, "\rmother\rW", "Not exported: ")
+    expect read_file("glossing/story.txt") == earlier
+    main_host().edit_disk(disk => disk.free_bytes = 1 << 20)
+    expect entries_in(text_export(process, "glossing/story.txt")) == ["ami ×1"]
   })
 }

@@ -9,6 +9,10 @@ import ./upgrade
 
 pub data Failure { message: LogLine }
 
+pub Failure is Shown {
+  fn text(self) -> LogLine { @message }
+}
+
 // The lexicon isn't saved, since it follows from the sentences.
 data Work { sentences: List<Sentence> }
 

@@ -22,6 +22,7 @@ const keys: List<(Text, Text)> = [
   ("/", "search words, glosses and translations"),
   ("u U", "undo, redo"),
   ("w", "export as aligned text"),
+  ("W", "export just the text that the cursor is in"),
   ("q", "quit"),
 ]
 
