@@ -60,6 +60,13 @@ pub fn App.handle(edit self, event: Event) {
   // Looking at guesses, moving, searching and previewing change nothing.
   claim may_change_work(event, old @screens) or identical(@desk, old @desk)
 
+  // W asks for the cursor's text, and leaves the work, its undo and the cursor as they were.
+  claim if old @screens.is_empty() and event is :key(:char('W'), :plain) {
+    @request == Request.export_text(@desk.sentences[@reader.place.sentence].source)
+      and identical(@desk, old @desk)
+      and @reader == old @reader
+  }
+
   // Whatever one key changes, one undo takes back.
   claim identical(@desk, old @desk)
     or @desk.is_step_after(old @desk)

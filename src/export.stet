@@ -15,11 +15,22 @@ pub const default_width: Width = 80
 const legend = "A gloss that begins with ? is an unconfirmed guess, and ??? is unknown."
 
 pub fn aligned_text(desk: Desk, width: Width) -> Text {
+  claim before align(_, evidence, _, _) { identical(evidence, desk.lexicon) }
+
   align(desk.sentences, desk.lexicon, desk.lexicon, width)
 }
 
-// Has just the lines that are in this text's file, and the entries that are confirmed in them.
 pub fn one_text(desk: Desk, source: Str, width: Width) -> Text {
+  // It has just the lines that are in this text's file, and the entries that are confirmed in them.
+  claim before align(sentences, _, listed, _) {
+    sentences == desk.sentences.filter(one => one.source == source and one.number is not none)
+      and listed.is_tally_of(sentences)
+  }
+
+  // Its guesses don't lose what the other texts have shown.
+  claim before align(_, evidence, _, _) { identical(evidence, desk.lexicon) }
+  claim any align(_, _, _, _) returned aligned { result == aligned }
+
   text = desk.sentences.filter(sentence => sentence.source == source and not sentence.is_old())
   align(text, desk.lexicon, Lexicon.of(text), width)
 }

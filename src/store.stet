@@ -53,6 +53,8 @@ fn Store.work_file(self) -> Path { "{@folder}/work.json" }
 
 fn Store.export_file(self) -> Path { "{@folder}/interlinear.txt" }
 
+fn Store.file_named(self, name: Str) -> Path { "{@folder}/{name}" }
+
 pub fn Store.load(edit self) -> List<Sentence> {
   claim never uses files except [files.read]
 
@@ -145,8 +147,19 @@ pub fn Store.save_export(self, text: Str) -> Text {
 // Saves the export of the text `source`, under the name of its file. `sentences` are all that are
 // on the desk. Returns the name of the file that it wrote.
 pub fn Store.save_text_export(self, source: Str, text: Str, sentences: [Sentence]) -> Text {
-  name = source.cut_last('/').1 else source
-  file: Path = "{@folder}/{name}"
+  claim never uses files except [files.read, io.save]
+  claim if succeeds { io.save returned _ }
+
+  // It writes only in the desk's folder, and never the work or the whole desk's export.
+  claim before io.save(path, saved, _) {
+    path == @file_named(file_name(source))
+      and saved == text.bytes
+      and file_name(source) != "work.json"
+      and file_name(source) != "interlinear.txt"
+  }
+
+  name = file_name(source)
+  file = @file_named(name)
   if is_own_name(name) {
     fail Failure { message: "{file.display()} is one of the desk's own files" }
   }
@@ -161,6 +174,8 @@ pub fn Store.save_text_export(self, source: Str, text: Str, sentences: [Sentence
   replace_export(file, text)
 }
 
+fn file_name(source: Str) -> Str { source.cut_last('/').1 else source }
+
 // Case is ignored, as it is by some of the disks that a desk may be on.
 fn is_own_name(name: Str) -> Bool {
   lower = name.lower_ascii()
@@ -171,6 +186,13 @@ fn is_own_name(name: Str) -> Bool {
 
 fn replace_export(file: Path, text: Str) -> Text {
   // The desk's folder may be one where the user keeps other files.
+  claim before io.save(path, _, _) {
+    io.read(path, _) failed io.Error { reason: :missing, .. }
+      or any io.read(opened, _) returned found {
+        opened == path and (found.is_empty() or export.is_export(found))
+      }
+  }
+
   earlier = io.read(file) catch io.Error { reason: :missing, .. } { [] }
   if not earlier.is_empty() and not export.is_export(earlier) {
     fail Failure { message: "{file.display()} is in the way, and isn't an export" }
