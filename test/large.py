@@ -67,6 +67,9 @@ with Session("corpus.txt") as session:
     press("undo it", "u", "Undid the correction")
     press("redo it", "U", "Redid the correction")
     press("export", "w", "Exported")
+    press("export the text", "W", "Exported to glossing/corpus.txt")
+    press("move", "g", "corpus.txt 2")
+    press("replace that export", "W", "Exported to glossing/corpus.txt")
     session.quit()
 
 saved = json.loads(read("glossing/work.json"))["sentences"]
@@ -82,6 +85,7 @@ def hyphen_columns(row):
 
 # In the export, every morpheme's hyphen is above its gloss's.
 exported = read("glossing/interlinear.txt")
+assert read("glossing/corpus.txt") == exported  # It's the desk's only text.
 assert "--" not in exported
 lines = [block.split("\n")[-2:] for block in exported.split("\n\nLexicon")[0].split("\n\n")[1:]]
 assert len(lines) > SENTENCES
