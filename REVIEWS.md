@@ -57,3 +57,60 @@ I saw each of these. They follow the written rules or look deliberate, but could
   `ami(ka)` has `ami(ka`, and `ami—su` is one word.
 - **A corrected headword loses its capitals,** so `lAr` becomes `lar`. A suffix's that's typed as
   `-lar` is exported as `--lar`.
+
+## 2027-01-06, again, at 362fa88
+I read the code, and ran the built program in tmux, 80 columns by 24 for the bugs below. I looked
+where the review above didn't.
+
+- Glossing, variants and look-alikes, merging and splitting entries, search, and pasted text.
+- An export's columns for 29,500 letters and marks, against the C library's widths. Only 14 rare
+  signs, such as U+0600, were a column out.
+- UTF-16, Latin-1, control characters and extra tabs in a file, a pipe, and a linked desk's folder.
+- Saving while typing, and Ctrl-Z followed by `fg`, `exit`, `kill` or a closed terminal. No work was
+  lost.
+- 300,000 words from 30,000 stems, where no step took over 5 s. With 50,000 words whose lines were
+  split or joined, the review opened in 6 s at worst, and carried them all. The slowest case was
+  contrived: with an unspaced line of 500 Chinese characters confirmed as one morpheme, exporting 50
+  such lines took 20 s.
+
+### Bugs, worst first
+1. **Typing a suffix's gloss files it under a prefix with the same spelling and gloss.** a.txt has the
+   lines `apele`, `sue` and `mia`. With `b`, cut them as `a-pele`, `su-e` and `mi-a`. Type `3SG` and
+   `go`, `drink` and `3SG`, and `see` and `3SG`, with Enter after each.
+   - Right: the last `a` is a suffix, and the first offer is the suffix `-e` ‘3SG’. NOTES.md: "Typing
+     the gloss of an existing entry of the same kind offers first to make the piece its variant."
+   - Seen: the first offer is the prefix `a-`, for a piece that follows the stem and ends the word.
+     After Enter the text looks right, but the lexicon has `a- ×2` and no `-a`. Correcting the prefix to
+     `3SG.SBJ` changes `mi-a` too, and `sua` is guessed as `???`. Even with `-a` ‘3SG’ in the lexicon
+     and on show as the guess, typing `3SG` picks the prefix if that has more uses.
+2. **Adding a translation takes the work off a line that ended in a space.** a.txt is `ami su` and a
+   space, glossed ‘mother’ and ‘drink’. Quit, add a tab and `Mother drinks.` at the end of that line,
+   and open it again.
+   - Right: it keeps its work, as it does without the space, since the sentence wasn't touched.
+     NOTES.md says that a line that only "gets another translation" doesn't come in anew.
+   - Seen: it's `?mother ?drink`, in `W`'s export too, and the work is on an old line that reads the
+     same. The first screen says that there's an old line, and `R` and Enter bring the work back.
+
+### For the owner to decide
+I saw each of these. They follow the written rules or look deliberate, but could hurt a user.
+
+- **A file that's renamed and edited at once is on the desk twice, for good.** Rename a.txt to b.txt,
+  add one full stop, open it and press `A`. There's no notice, and `R` has nothing to carry. `w` exports
+  both, and each word that's glossed again counts twice.
+- **Writing boundaries into the file cuts a line off from its work.** Revise a glossed
+  `amika apeleka su` to `ami-ka a-pele-ka su`, with the same cuts. The review says `no pair`, and would
+  drop all three words.
+- **A correction can't always part two entries that were merged.** In the sample, correct `-ka` ‘LOC’ to
+  `PST` and quit, which ends undo. Correcting sentence 1 back also makes `apeleka` `3SG-go-LOC`.
+- **A suffix that starts with a vowel sign can't be cut off in Devanagari.** `किताबें` is ‘book’ and a
+  plural, but `b` offers only `कि ता बें`, so the stem's last consonant has to go with the suffix.
+- **Search misses what a user sees or typed.** In the sample, `/` finds nothing for `pele-ka`, `-ka` or
+  `go-PST`. Neither `/` nor `L` finds `go out`, once that gloss has become `go.out`. In `L`, a space
+  after `mother` empties the list.
+- **A pasted line break hides what's in a field.** In `t`, paste `Mother drinks.` with its line's end.
+  The field looks empty, and Ctrl-U doesn't erase it. Typing `Mother drank.` then saves both.
+- **A clitic's `=` ends up in a morpheme.** `ami=ka`, cut in two, is exported as `ami-=ka`, with the
+  headword `-=ka`.
+- **A gloss loses its minus sign,** so `-PST` for non-past becomes `PST`.
+- **A word processor's line break (U+2028 or a vertical tab) doesn't end a sentence.** After a tab, the
+  next sentence becomes part of the translation.
