@@ -1,8 +1,7 @@
 # Notes
 
 ## Open questions about the spec
-- Should `W` use another name where its own is taken by a transcription, as with `--desk .`, or by
-  one of the desk's files, as for a text called interlinear.txt? It refuses, and says why.
+None.
 
 ## Rules that must always hold
 1. My transcription is never changed, in its file or on the desk, which only an old line can leave.
@@ -107,3 +106,4 @@
   and interlinear.txt can't be opened as transcriptions. An export's labels and lexicon aren't wrapped.
 - `W` never writes where a text on the desk has its file, even if that's missing, empty or reads like
   an export. Nor does it write work.json, work.kept-*.json or interlinear.txt, in any case of letters.
+  Where its name is taken, it refuses and says why, and tries no other name.
