@@ -1,5 +1,5 @@
 import /src/driver
-import /src/fixtures { glossed }
+import /src/fixtures { described, glossed }
 
 const escape = "\x1b"
 const down = "\x1b[B"
@@ -43,4 +43,37 @@ test "a stray accent isn't a gloss, and doesn't hide a ?" {
   var user = driver.start("ami")
   expect user.screen("\r\u{301}\r").contains("A gloss can't be blank.")
   expect user.screen("?mother\r").contains("marks a guess")
+}
+
+// Returns the offer that Enter would take after these keys.
+fn first_offer(edit user: driver.Driver, keys: Str) -> Text {
+  shown = user.screen(keys)
+  row = shown.lines().first_where(line => line.starts_with(" ▸")) else panic("there's an offer")
+  row.words().list()[1..].join(" ")
+}
+
+test "a suffix isn't filed under a prefix with its spelling and gloss" {
+  var user = driver.start("apele\nsue\nmia\nsua")
+  user.press("bx \r3SG\rgo\rbxl \rdrink\r3SG\r")
+  expect first_offer(edit user, "bxl \rsee\r3SG") == "-e ‘3SG’ a new variant, beside -e ×1"
+  expect user.screen("\r").contains("?drink-?3SG")
+
+  lexicon = user.app.desk.lexicon
+  affixes = lexicon.all_entries().filter(entry => entry.gloss == "3SG")
+  expect affixes.map(entry => lexicon.describe_variants(entry)) == ["a- ×1", "-a ×1, -e ×1"]
+
+  user.press("gr.SBJ\r\r")
+  expect user.app.desk.sentences.map(one => described(one))
+    == ["a<3SG.SBJ-pele:go", "su:drink-e>3SG", "mi:see-a>3SG", "sua"]
+}
+
+test "a prefix isn't filed under a suffix, but Tab chooses either, and a stem fits anywhere" {
+  var user = driver.start("mia\napele\nsuaka\nni\nnika")
+  user.press("bxl \rsee\r3SG\r")
+  expect first_offer(edit user, "bx \r3SG") == "a- ‘3SG’ a new prefix"
+  user.press("\rgo\r")
+  expect first_offer(edit user, "bxl l \rdrink\r3SG") == "-a ‘3SG’ -a ×1"
+  expect first_offer(edit user, "\t") == "a- ‘3SG’ a- ×1"
+  user.press("\rPST\r\r1SG\r")
+  expect first_offer(edit user, "bxl \r1SG") == "ni ‘1SG’ ni ×1"
 }
