@@ -73,6 +73,11 @@ fn Glosser.new_kind(self) -> Kind {
 // Until a gloss is typed, these are the entries that have had this form. Then they're the entries
 // with that gloss, a new entry, and those whose glosses start that way.
 fn Glosser.offers(self, lexicon: Lexicon) -> List<Entry> {
+  // Typing a gloss and pressing Enter puts no affix in the wrong place, unless Tab chose its kind.
+  claim if not @typed.text().is_blank() and result.first() is some(first) {
+    first.kind == @kind or not is_out_of_place(first.kind, @pieces, @waiting[0])
+  }
+
   alike = lexicon.entries_spelled(@piece().form).map(pair => pair.0)
   var offers = List<Entry>()
   fresh = @new_entry() catch _ {
@@ -96,6 +101,12 @@ fn Glosser.offers(self, lexicon: Lexicon) -> List<Entry> {
 
   offers.push_unique(fresh)
   offers + similar.filter(entry => not offers.has(entry))
+}
+
+spec fn is_out_of_place(kind: Kind, pieces: [Piece], at: Int) -> Bool {
+  is_for_suffix = at == pieces.size - 1
+    or any i, piece in pieces { i < at and piece.entry?.kind != :prefix }
+  pieces.size > 1 and if is_for_suffix { kind == :prefix } else { kind == :suffix }
 }
 
 pub fn Glosser.page(self, take text: Page, lexicon: Lexicon, room: Room) -> Page {

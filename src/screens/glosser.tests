@@ -77,3 +77,47 @@ test "a prefix isn't filed under a suffix, but Tab chooses either, and a stem fi
   user.press("\rPST\r\r1SG\r")
   expect first_offer(edit user, "bxl \r1SG") == "ni ‘1SG’ ni ×1"
 }
+
+type Kinds = List<Kind> where it.size <= 3
+
+// Each is spelled a or e, and is one of three glosses.
+type Known = List<(Bool, Kind, u8)>
+
+test "whatever the lexicon has, an affix that's out of place comes after the new entry" (
+  known: Known,
+  before: Kinds,
+  is_last: Bool,
+) {
+  glosses: List<Text> = ["3SG", "3SG.OBJ", "he"]
+  words = known.map(((is_alike, kind, gloss)) => {
+    "{if is_alike { "a" } else { "e" }}{["<", ":", ">"][Int(kind)]}{glosses[gloss % 3]}-su:drink"
+  })
+
+  lexicon = Lexicon.of(glossed(words.join(" ")))
+  (typed, chosen): (Text, Kind?) = (each("3SG", "he"), each(none, :prefix, :stem, :suffix))
+  var pieces =
+    before.map(kind => Piece { form: "o", entry: Entry { headword: "o", gloss: "O", kind } })
+  pieces.grow_by(if is_last { 1 } else { 2 }, Piece { form: "a" })
+  var glosser = Glosser {
+    ..Glosser.for_unknown(pieces),
+    typed: Editor.with_text(typed, []),
+    kind: chosen,
+  }
+
+  is_for_suffix = is_last or before.has(:stem) or before.has(:suffix)
+  wrong: Kind? = if pieces.size == 1 { none } else if is_for_suffix { :prefix } else { :suffix }
+  offers = glosser.offers(lexicon)
+  new_at = offers.find(glosser.new_entry()) else panic("a new entry is offered")
+  expect offers[..new_at + 1].all(entry => entry.kind != wrong or entry.kind == chosen)
+
+  // Each entry is still there to be chosen, and one that fits and has had this form comes first.
+  for entry in lexicon.all_entries().filter(one => one.gloss.starts_with(typed)) {
+    expect offers.count(offer => offer == entry) == 1
+    if entry.gloss == typed and entry.headword == "a" and entry.kind != wrong and chosen is none {
+      expect offers[0].headword == "a" and lexicon.uses(offers[0]) >= lexicon.uses(entry)
+    }
+  }
+
+  _ = glosser.handle(:key(:enter, :plain), lexicon)
+  expect glosser.pieces[before.size].entry == offers[0]
+}
