@@ -21,6 +21,8 @@ None.
     ticked old line moves to one matching word, or was shown as dropped, and no other work changes.
 11. Each sentence in `W`'s export reads exactly as it would in `w`'s at that moment, guesses included.
 12. `W` changes no work, adds no step to undo, and leaves `w`'s export as it is.
+13. Typing a gloss and pressing Enter never puts a prefix in a suffix's place, or the reverse, unless
+    I chose that.
 
 ## Other rules
 - A transcription is UTF-8 with a sentence on each line, and perhaps a tab and a free translation
@@ -49,6 +51,9 @@ None.
 - In a word of several pieces, a new gloss that's in capitals or starts with a digit makes an affix,
   and any other makes a stem. Tab overrules that.
 - Typing the gloss of an existing entry of the same kind offers first to make the piece its variant.
+- In a word of several pieces, a piece is in a suffix's place if it ends the word, or if any piece
+  before it is a stem or a suffix. Otherwise it's in a prefix's place. Once a gloss is typed, an affix
+  that doesn't fit that place is offered only after the new entry, unless Tab chose its kind.
 - A correction starts with all of its sentences picked, and changes every use in a picked sentence.
   It can't be started from a guess. The other sentences keep the old entry, so correcting only some
   of them splits it in two.

@@ -63,15 +63,26 @@ fn Glosser.new_kind(self) -> Kind {
   gloss = @typed.text()
   is_capitals = gloss == unicode.upper(gloss) and gloss != unicode.lower(gloss)
   is_grammatical = is_capitals or gloss.get(0) is some('0'..='9')
-  if @pieces.size == 1 or not is_grammatical { return :stem }
+  if is_grammatical and @affix_place() is some(affix) { affix } else { :stem }
+}
+
+// Returns the kind of affix whose place the piece is in, or none if it's the whole word.
+fn Glosser.affix_place(self) -> Kind? {
+  if @pieces.size == 1 { return none }
 
   at = @waiting[0]
   follows_stem = @pieces[..at].any(piece => piece.entry?.kind != :prefix)
   if follows_stem or at == @pieces.size - 1 { :suffix } else { :prefix }
 }
 
+// Whether it's the kind that the user chose, or else one that suits the piece's place.
+fn Glosser.fits(self, kind: Kind) -> Bool {
+  if @kind is some(chosen) { return kind == chosen }
+  kind == :stem or @affix_place() is not some(affix) or kind == affix
+}
+
 // Until a gloss is typed, these are the entries that have had this form. Then they're the entries
-// with that gloss, a new entry, and those whose glosses start that way.
+// with that gloss that fit, a new entry, and the others whose glosses start that way.
 fn Glosser.offers(self, lexicon: Lexicon) -> List<Entry> {
   // Typing a gloss and pressing Enter puts no affix in the wrong place, unless Tab chose its kind.
   claim if not @typed.text().is_blank() and result.first() is some(first) {
@@ -90,9 +101,7 @@ fn Glosser.offers(self, lexicon: Lexicon) -> List<Entry> {
   start = spelling.key(fresh.gloss)
   similar = lexicon.all_entries().filter(entry => spelling.key(entry.gloss).starts_with(start))
   for entry in alike {
-    if entry.gloss == fresh.gloss and (@kind is none or entry.kind == fresh.kind) {
-      offers.push(entry)
-    }
+    if entry.gloss == fresh.gloss and @fits(entry.kind) { offers.push(entry) }
   }
 
   for entry in similar {
