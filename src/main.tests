@@ -786,3 +786,31 @@ test "W on a full disk keeps the last export, and works once there's room" with 
     expect entries_in(text_export(process, "glossing/story.txt")) == ["ami ×1"]
   })
 }
+
+fn all_files() -> Map<Text, List<u8>> {
+  var files = Map<Text, List<u8>>()
+  main_host().edit_disk(disk => files = disk.files)
+  files
+}
+
+test "W's export doesn't open as a transcription, though one beside it does" with scenarios {
+  with_story(() => {
+    write_file("day1/a.txt", "ami su")
+    first = start_command("day1/a.txt", has_terminal: true)
+    press(first, "\rmother\r", "1 of 2")
+    exported = text_export(first, "glossing/a.txt")
+    finish(first)
+
+    before = all_files()
+    outcome = run_command("day1/a.txt glossing/a.txt")
+    expect outcome.stderr.contains("glossing/a.txt") and outcome.exit_code == 1
+    expect all_files() == before
+
+    second = start_command("day1/a.txt", has_terminal: true)
+    expect text_export(second, "glossing/a.txt") == exported
+    finish(second)
+
+    write_file("glossing/b.txt", story)
+    finish(open("glossing/b.txt"))
+  })
+}
