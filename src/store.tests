@@ -1,3 +1,4 @@
+import file_details
 import system { FakeDisk }
 import ./desk { Desk }
 import ./fixtures { Corpus, glossed, written }
@@ -47,6 +48,43 @@ test "the desk's own files aren't transcriptions, by any name" {
 
 fn exported(corpus: Corpus, width: u8) -> Text {
   export.aligned_text(Desk.new(glossed(written(corpus))), Int(width) + 2)
+}
+
+test "whatever was exported doesn't open as a transcription, by any path" (
+  corpus: Corpus,
+  width: u8,
+) {
+  store = Store.open("glossing")
+  _ = store.save_text_export("day1/tɔ̃ 1", exported(corpus, width), [])
+  file_details.make_symlink("glossing/tɔ̃ 1", "soft")
+  file_details.make_hard_link("glossing/tɔ̃ 1", "hard")
+  file_details.make_symlink("glossing", "linked")
+
+  paths: List<Path> = [
+    "glossing/tɔ̃ 1",
+    "./glossing/../glossing/tɔ̃ 1",
+    "linked/tɔ̃ 1",
+    "soft",
+    "hard",
+  ]
+  for path in paths { expect store.read_text(path) fails Failure { .. } }
+}
+
+test "a file opens unless it both reads as an export and is directly in the desk's folder" {
+  store = Store.open("glossing")
+  io.make_folders("glossing/day1")
+  like_export = exported([[:bird]], 78)
+  _ = store.save_text_export("a.txt", like_export, [])
+
+  files: List<(Path, Text)> = [
+    ("a.txt", like_export),
+    ("glossing/day1/a.txt", like_export),
+    ("glossing/b.txt", "ami"),
+  ]
+  for (path, contents) in files {
+    io.save(path, contents)
+    expect store.read_text(path)[0].source == path.display()
+  }
 }
 
 test "an export replaces any earlier export, and no other file" (
