@@ -45,7 +45,8 @@ claim before Store.save(_, _) { Store.load returned _ }
 fn open_desk(edit store: Store, texts: [cli.File]) -> App {
   saved = store.load()
   var sentences = saved
-  merged = transcription.merge_all(edit sentences, texts.map(text => store.read_text(text.path())))
+  files = texts.map(text => store.read_text(text.path(), saved))
+  merged = transcription.merge_all(edit sentences, files)
   if sentences.is_empty() {
     fail Failure { message: "this desk has no sentences, so name a TEXT" }
   }

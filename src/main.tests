@@ -814,3 +814,19 @@ test "W's export doesn't open as a transcription, though one beside it does" wit
     finish(open("glossing/b.txt"))
   })
 }
+
+test "an export that's already a text on the desk opens, and W doesn't replace it" with scenarios {
+  with_story(() => {
+    write_file("glossing/story.txt", story)
+    first = open("glossing/story.txt")
+    press(first, "\rmother\r", "1 of 4")
+    exported = export_and_finish(first)
+
+    write_file("glossing/story.txt", exported)
+    path = each("glossing/story.txt", "./glossing/../glossing/story.txt")
+    second = start_command(path, has_terminal: true)
+    press(second, "W", "is a transcription")
+    finish(second)
+    expect read_file("glossing/story.txt") == exported
+  })
+}

@@ -165,8 +165,7 @@ pub fn Store.save_text_export(self, source: Str, text: Str, sentences: [Sentence
   }
 
   // A transcription may be empty or missing by now, or may read like an export.
-  desk = io.real_path(@folder)
-  as_source = text_name(desk, "{desk}/{name}")
+  as_source = @source_named(name)
   if sentences.any(sentence => sentence.source == as_source) {
     fail Failure { message: "{file.display()} is a transcription" }
   }
@@ -202,8 +201,9 @@ fn replace_export(file: Path, text: Str) -> Text {
   file.display()
 }
 
-// Returns the sentences of a transcription, of which there's at least one.
-pub fn Store.read_text(self, file: Path) -> List<Sentence> {
+// Returns the sentences of a transcription, of which there's at least one. `saved` are all that are
+// on the desk.
+pub fn Store.read_text(self, file: Path, saved: [Sentence]) -> List<Sentence> {
   claim never uses files except [files.read]
 
   // A save or an export would write over it.
@@ -213,12 +213,34 @@ pub fn Store.read_text(self, file: Path) -> List<Sentence> {
 
   contents = io.read_text(file)
   name = text_name(io.real_path(@folder), io.real_path(file))
+
+  // A text can't be taken off the desk, so an export that's already there still has to open.
+  if export.is_export(contents) {
+    names = @sources_in_folder(file)
+    if not names.is_empty() and not saved.any(one => one.source == name or names.has(one.source)) {
+      fail Failure { message: "{file.display()} is one of the desk's own files" }
+    }
+  }
+
   sentences = transcription.parse(name, contents)
   if sentences.is_empty() {
     fail Failure { message: "{file.display()} has no sentences" }
   }
 
   sentences
+}
+
+// Returns what the file would be called as a text, for each name that it has directly in the desk's
+// folder. Its path can't tell, since that may be a hard link.
+fn Store.sources_in_folder(self, file: Path) -> List<Text> {
+  stat = io.stat(file) else fail io.error(file, :missing)
+  io.list(@folder).filter(one => one.stat.is_same_file(stat)).map(one => @source_named(one.name))
+}
+
+// Returns what a file of the desk's folder would be called as a text.
+fn Store.source_named(self, name: Str) -> Text {
+  desk = io.real_path(@folder)
+  text_name(desk, "{desk}/{name}")
 }
 
 // A text is named by the way to it from the folder that the desk is in. That doesn't depend on

@@ -42,7 +42,8 @@ test "the desk's own files aren't transcriptions, by any name" {
   store.save(glossed("ami:mother"))
   _ = store.save_export("ami")
   expect store.read_text(
-    each("glossing/work.json", "./glossing/../glossing/interlinear.txt")
+    each("glossing/work.json", "./glossing/../glossing/interlinear.txt"),
+    [],
   ) fails Failure { .. }
 }
 
@@ -67,7 +68,7 @@ test "whatever was exported doesn't open as a transcription, by any path" (
     "soft",
     "hard",
   ]
-  for path in paths { expect store.read_text(path) fails Failure { .. } }
+  for path in paths { expect store.read_text(path, []) fails Failure { .. } }
 }
 
 test "a file opens unless it both reads as an export and is directly in the desk's folder" {
@@ -83,7 +84,7 @@ test "a file opens unless it both reads as an export and is directly in the desk
   ]
   for (path, contents) in files {
     io.save(path, contents)
-    expect store.read_text(path)[0].source == path.display()
+    expect store.read_text(path, [])[0].source == path.display()
   }
 }
 
@@ -138,7 +139,7 @@ test "a text's export doesn't take any transcription's place, whatever is there 
   store = Store.open("glossing")
   file: Path = "glossing/river.txt"
   io.save(file, "ami")
-  sentences = transcription.parse("river.txt", "su") + store.read_text(file)
+  sentences = transcription.parse("river.txt", "su") + store.read_text(file, [])
 
   now: Text? = each(none, "", export.aligned_text(Desk.new(sentences), 80))
   if now is some(contents) { io.save(file, contents) } else { io.remove(file) }
