@@ -830,3 +830,35 @@ test "an export that's already a text on the desk opens, and W doesn't replace i
     expect read_file("glossing/story.txt") == exported
   })
 }
+
+test "a word keeps its gloss and its spelling when its i becomes İ" with scenarios {
+  with_story(() => {
+    write_file("a.txt", "inek geldi")
+    first = start_command("a.txt", has_terminal: true)
+    press(first, "\rcow\r\rcame\r", "2 of 2")
+    finish(first)
+
+    write_file("a.txt", "İnek geldi.")
+    second = start_command("a.txt", has_terminal: true)
+    press(second, "", "?cow")
+    press(second, "R", "2 words carried, 0 dropped")
+    press(second, "\r", "inek ×1")
+    finish(second)
+    expect saved_lines() == ["İnek:cow geldi:came."] and read_file("a.txt") == "İnek geldi."
+  })
+}
+
+// An earlier release saved this with each word as a new stem.
+const dotted_work = `{"stet_version":2,"sentences":[{"source":"a.txt","number":1,"since":0,"line":"İki iki","words":[{"before":"","text":"İki","after":"","morphs":[{"form":"İki","entry":{"headword":"i\u0307ki","gloss":"two","kind":"stem"}}]},{"before":"","text":"iki","after":"","morphs":[{"form":"iki","entry":{"headword":"iki","gloss":"two","kind":"stem"}}]}],"given_translation":""}]}`
+
+test "a saved headword loses its extra dot, and its entry merges with the plain one"
+    with scenarios {
+  with_story(() => {
+    write_file(work, dotted_work)
+    write_file("a.txt", "İki iki")
+    process = start_command(each("", "a.txt"), has_terminal: true)
+    press(process, "", "2 of 2")
+    exported = export_and_finish(process)
+    expect exported == "(a.txt 1)\nİki   iki\nİki   iki\ntwo   two\n\nLexicon\niki  two  iki ×2\n\n"
+  })
+}
