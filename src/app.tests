@@ -178,3 +178,8 @@ test "whatever is typed around a review, the file's lines stay, and undo brings 
   while user.app.desk.undo() is not none {}
   expect user.app.desk.sentences == original
 }
+
+test "I stays the capital of i, and not of ı" {
+  var user = driver.start("ılık:warm ilik Ilık")
+  expect user.screen().contains(" warm   ???    ???\n")
+}

@@ -68,3 +68,37 @@ test "a word is cut after the same letters in any spelling" (
   expect key(word) == key(other) and spells(expected, other)
   expect respell(forms, word, other) == expected and respell(expected, other, word) == forms
 }
+
+test "every capital is the same form as its small letter, however its accents were typed" {
+  for code in 0..=0x1ffff {
+    capital = Char.of(u32(code)) else continue
+    small = unicode.lower_char(capital)
+    if small == capital { continue }
+
+    for accent in ["", "\u{301}", "\u{323}"] {
+      typed = "{capital}{accent}"
+      expected = unicode.nfc("{small}{accent}")
+      expect key(typed) == expected and key(unicode.nfd(typed)) == expected
+    }
+  }
+}
+
+table Accent | mark: Str {
+  acute      | "\u{301}"
+  dot        | "\u{307}"
+  dot_below  | "\u{323}"
+  ogonek     | "\u{328}"
+}
+
+test "each way to write i is one form, whatever accents follow" (accents: List<Accent>) {
+  marks = accents.map(accent => accent.mark).join("")
+  word = "k{each("İ", "I", "I\u{307}", "i\u{307}")}{marks}"
+  expected = key("ki{marks}")
+  expect key(each(word, unicode.nfd(word), unicode.nfc(word), expected)) == expected
+  if not accents.has(:dot) { expect expected == unicode.nfc("ki{marks}") }
+}
+
+test "a dot that isn't an i's own still counts, and so does the lack of one" {
+  word = each("ılık", "ı\u{307}", "iz\u{307}", "j\u{307}", "i\u{301}\u{307}", "i-\u{307}")
+  expect key(word) == unicode.nfc(word)
+}
