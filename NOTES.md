@@ -33,7 +33,9 @@ None.
 - The lexicon holds just the entries that have a confirmed use. Clearing the last use removes one.
 - Forms are compared without regard to case, or to how an accent was typed. An invisible character
   does count. Search also ignores accents and extra spaces, and doesn't look at guesses.
-- Punctuation at a word's edges isn't glossed, in any script. An apostrophe or single quote, a colon
+- The dot of `İ`, or a U+0307 after `I` or `i`, doesn't count even if an accent below the letter was
+  typed between them. After another accent above the letter, it does.
+ edges isn't glossed, in any script. An apostrophe or single quote, a colon
   and a hyphen are part of the word, and so are any `!` and `?` directly before the rest of it. A
   line that's already on the desk keeps the words that it has, even if it isn't glossed.
 - Only `-` marks a boundary. A word processor's hyphens (U+2010 and U+2011) don't.

@@ -1,13 +1,31 @@
 // Comparing and cutting words, however their accents were typed.
 import unicode
 
+const dot_above = "\u{307}"
+
 // Two spellings are the same form if they have the same key. Case doesn't count, and nor does
 // whether an accent was typed with its letter or after it. The accents themselves do.
 pub fn key(spelling: Str) -> Text {
-  if spelling.is_ascii() { spelling.lower_ascii() } else { unicode.nfc(unicode.lower(spelling)) }
+  if spelling.is_ascii() { return spelling.lower_ascii() }
+  unicode.nfc(with_plain_i(unicode.lower(spelling)))
 }
 
 expect key("BE\u{301}") == key("b\u{e9}") and key("bɛ́") != key("bɛ̀")
+
+// Drops a dot that's directly over an i, as in the lowercase of İ. An accent that's below the
+// letter doesn't come between them, since it's the same text whichever of the two was typed first.
+pub fn with_plain_i(text: Str) -> Text {
+  if not text.contains(dot_above) { return text }
+
+  var plain = "", is_over_i = false
+  for char in unicode.nfd(text).chars {
+    if is_over_i and "{char}" == dot_above { continue }
+    is_over_i = char == 'i' or (is_over_i and unicode.nfd("{dot_above}{char}").ends_with(dot_above))
+    plain.push_char(char)
+  }
+
+  unicode.nfc(plain)
+}
 
 // A key for searching, in which accents don't count either.
 pub fn loose_key(text: Str) -> Text {

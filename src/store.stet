@@ -18,10 +18,21 @@ data Work { sentences: List<Sentence> }
 
 Work is Json {
   is_saved = true
+  version = 3
+
+  fn upgrade(take old: WorkV2) -> Work {
+    Work { sentences: upgrade.with_plain_headwords(old.sentences) }
+  }
+}
+
+// In this version, a headword that came from İ had an extra dot.
+data WorkV2 { sentences: List<Sentence> }
+
+WorkV2 is Json {
   version = 2
 
-  fn upgrade(take old: WorkV1) -> Work {
-    Work { sentences: upgrade.without_boundary_hyphens(old.sentences) }
+  fn upgrade(take old: WorkV1) -> WorkV2 {
+    WorkV2 { sentences: upgrade.without_boundary_hyphens(old.sentences) }
   }
 }
 

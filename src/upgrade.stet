@@ -3,6 +3,18 @@ import ./entry { Entry }
 import ./sentence { Morph, Sentence }
 import ./spelling
 
+// İ used to give its headword an i with an extra dot.
+pub fn with_plain_headwords(take sentences: List<Sentence>) -> List<Sentence> {
+  for edit sentence in sentences {
+    revise(edit sentence, morphs => morphs.map(one => Morph {
+      ..one,
+      entry: Entry { ..one.entry, headword: spelling.with_plain_i(one.entry.headword) },
+    }))
+  }
+
+  sentences
+}
+
 // The entries that have had a boundary's hyphen taken from the start or the end of a form.
 type Trimmed { at_start: Set<Entry> = Set(), at_end: Set<Entry> = Set() }
 
