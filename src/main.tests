@@ -862,3 +862,33 @@ test "a saved headword loses its extra dot, and its entry merges with the plain 
     expect exported == "(a.txt 1)\nİki   iki\nİki   iki\ntwo   two\n\nLexicon\niki  two  iki ×2\n\n"
   })
 }
+
+test "a line that ended in a space keeps its work when it gets a translation" with scenarios {
+  with_story(() => {
+    write_file("a.txt", "ami su ")
+    first = start_command("a.txt", has_terminal: true)
+    press(first, "\rmother\r\rdrink\r", "2 of 2")
+    finish(first)
+
+    write_file("a.txt", "ami su \tMother drinks.")
+    second = start_command("a.txt", has_terminal: true)
+    press(second, "", "‘Mother drinks.’")
+    expect screen(second).contains("2 of 2") and not screen(second).contains("old line")
+  })
+}
+
+// An earlier release saved this line with the space before its tab.
+const spaced_work = `{"stet_version":2,"sentences":[{"source":"a.txt","number":1,"since":0,"line":"ami su ","words":[{"before":"","text":"ami","after":"","morphs":[{"form":"ami","entry":{"headword":"ami","gloss":"mother","kind":"stem"}}]},{"before":"","text":"su","after":"","morphs":[{"form":"su","entry":{"headword":"su","gloss":"drink","kind":"stem"}}]}],"given_translation":"Mother drinks."}]}`
+
+test "a line that was saved with a space keeps its work, with or without that" with scenarios {
+  with_story(() => {
+    write_file(work, spaced_work)
+    file = each("ami su \tMother drinks.", "ami su\tMother drinks.", "ami su ")
+    write_file("a.txt", file)
+    process = start_command("a.txt", has_terminal: true)
+    press(process, "", "mother   drink")
+    expect screen(process).contains("2 of 2") and not screen(process).contains("old line")
+    finish(process)
+    expect read_file("a.txt") == file
+  })
+}
