@@ -182,3 +182,46 @@ test "wherever a save fails, other work survives, and the session's own isn't ke
   expect store.kept.size == 1 and io.read_text("glossing/{store.kept[0]}") == "theirs"
   expect store.load() == glossed("ami:niece")
 }
+
+table Spaces | text: Str {
+  nothing    | ""
+  one        | " "
+  several    | "   "
+  no_break   | "\u{a0}"
+  wide       | "\u{3000} "
+}
+
+data Padding { before: Spaces, after: Spaces }
+data Row { is_refrain: Bool, was: Padding, now: Padding }
+type Rows = List<Row> where 1 <= it.size <= 5
+
+fn Padding.around(self, line: Str) -> Text { "{@before.text}{line}{@after.text}" }
+
+test "however the spaces at their ends change, lines keep their own work" (rows: Rows) {
+  lines = List.filled_by(rows.size, at => if rows[at].is_refrain { "hɔ" } else { "ami  su{at}" })
+  (was, now) = (each("", "Mother drinks."), each("", "\t", "\tMother drinks."))
+  is_earlier_release = each(false, true)
+
+  var sentences = List.filled_by(rows.size, at => {
+    line = rows[at].was.around(lines[at])
+    var sentence = if is_earlier_release {
+      Sentence.parse(line) else panic("it isn't blank")
+    } else {
+      transcription.parse("a", "{line}\t{was}")[0]
+    }
+
+    sentence.set_morphs(0, fixtures.morphs("{sentence.words[0].text}:gloss{at}"))
+    sentence.moved_to("a", at + 1, was)
+  })
+
+  var store = Store.open("glossing")
+  if is_earlier_release {
+    io.save("glossing/work.json", `{"stet_version":2,"sentences":` + json.encode(sentences) + "}")
+  } else {
+    store.save(sentences)
+  }
+
+  file = List.filled_by(rows.size, at => rows[at].now.around(lines[at]) + now).join("\n")
+  expect fixtures.revised(store.load(), file, "a").map(one => fixtures.described(one))
+    == sentences.map(one => fixtures.described(one))
+}
