@@ -15,7 +15,8 @@ None.
 5. Each gloss starts in the same column as its morpheme, whatever the accents and the width.
 6. Work that I've done is there next time, and a file that can't be read is never written over.
 7. A save never destroys a work.json that this session didn't read or write.
-8. A desk that an earlier release saved opens with every gloss that I confirmed.
+8. A desk that an earlier release saved opens with every gloss that I confirmed, on the line that
+   had it.
 9. Opening a desk moves no gloss to a line that reads differently.
 10. Enter in the review of old lines does just what the review showed. Each confirmed word of a
     ticked old line moves to one matching word, or was shown as dropped, and no other work changes.
@@ -28,6 +29,8 @@ None.
 - A transcription is UTF-8 with a sentence on each line, and perhaps a tab and a free translation
   after it. A tab at the start of a line is only an indent, so a translation with no sentence before
   it is read as a sentence.
+- Spaces of any kind at either end of a sentence never make it another line, even one that was saved
+  with them. An old line that they made in an earlier release keeps its work until it's reviewed.
 - An entry is its headword, gloss and kind together, so two homonyms need different glosses.
   Correcting one entry to match another merges them, and the preview says so.
 - The lexicon holds just the entries that have a confirmed use. Clearing the last use removes one.

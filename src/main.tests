@@ -892,3 +892,20 @@ test "a line that was saved with a space keeps its work, with or without that" w
     expect read_file("a.txt") == file
   })
 }
+
+test "an old line that a space made keeps its work until it's reviewed" with scenarios {
+  with_story(() => {
+    spaced = Sentence.parse("ami su ") else panic("it isn't blank")
+    sentences: List<Sentence> = [
+      spaced.moved_to("a.txt", 1, "Mother drinks.").dated(1),
+      glossed("ami:mother su:drink")[0].moved_to("a.txt", none, "").dated(1),
+    ]
+    write_file(work, json.encode(Saved { stet_version: 2, sentences }))
+    write_file("a.txt", "ami su \tMother drinks.")
+    process = start_command(each("", "a.txt"), has_terminal: true)
+    press(process, "", "There's 1 old line")
+    press(process, "R\r", "2 words carried, 0 dropped.")
+    finish(process)
+    expect saved_lines() == ["ami:mother su:drink"]
+  })
+}

@@ -56,7 +56,7 @@ pub type Sentence {
   // The edition of the file in which it came in, or for an old line, in which it left. Earlier
   // releases didn't count editions, so all that they saved is in the first.
   pub readonly since: Size = 0,
-  pub readonly line: Text,  // Exactly as it was transcribed.
+  pub readonly line: Text,  // As it was transcribed, without the spaces at its ends.
   pub readonly words: List<Word>,
   pub readonly given_translation: Text = "",   // From the file.
   pub readonly own_translation: Text? = none,  // Typed at the desk.
@@ -87,6 +87,8 @@ pub fn Sentence.moved_to(
 }
 
 pub fn Sentence.dated(take self, since: Size) -> Sentence { Sentence { ..self, since } }
+
+pub fn Sentence.trim_line(edit self) { @line = unicode.trim(@line) }
 
 // Whether it's no longer in its file.
 pub fn Sentence.is_old(self) -> Bool { @number is none }

@@ -21,11 +21,11 @@ Work is Json {
   version = 3
 
   fn upgrade(take old: WorkV2) -> Work {
-    Work { sentences: upgrade.with_plain_headwords(old.sentences) }
+    Work { sentences: upgrade.with_plain_headwords(upgrade.with_trimmed_lines(old.sentences)) }
   }
 }
 
-// In this version, a headword that came from İ had an extra dot.
+// In this version, a headword that came from İ had an extra dot, and a line could end in spaces.
 data WorkV2 { sentences: List<Sentence> }
 
 WorkV2 is Json {

@@ -14,7 +14,7 @@ pub fn parse(source: Str, contents: Str) -> List<Sentence> {
   var sentences = List<Sentence>()
   for row in contents.trim_prefix("\u{feff}").split_in(line_ends) {
     (line, translation) = unicode.trim(row).cut('\t')
-    sentence = Sentence.parse(line) else continue
+    sentence = Sentence.parse(unicode.trim(line)) else continue
     given = unicode.words(translation else "").join(" ")
     sentences.push(sentence.moved_to(source, sentences.size + 1, given))
   }

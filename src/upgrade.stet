@@ -3,6 +3,12 @@ import ./entry { Entry }
 import ./sentence { Morph, Sentence }
 import ./spelling
 
+// A line used to keep the spaces before its translation's tab.
+pub fn with_trimmed_lines(take sentences: List<Sentence>) -> List<Sentence> {
+  for edit sentence in sentences { sentence.trim_line() }
+  sentences
+}
+
 // İ used to give its headword an i with an extra dot.
 pub fn with_plain_headwords(take sentences: List<Sentence>) -> List<Sentence> {
   for edit sentence in sentences {
