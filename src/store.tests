@@ -169,6 +169,14 @@ test "other work takes the first name that's free" {
   expect store.kept == ["work.kept-2.json", "work.kept-4.json"]
 }
 
+test "a kept copy of private work is private" {
+  var store = Store.open("glossing")
+  io.save_private("glossing/work.json", "theirs")
+  store.save(glossed("ami:mother"))
+  expect io.read_text("glossing/work.kept-1.json") == "theirs"
+  expect file_details.metadata("glossing/work.kept-1.json", follow: false)?.mode == 0o600
+}
+
 test "wherever a save fails, other work survives, and the session's own isn't kept" {
   var store = Store.open("glossing")
   io.save("glossing/work.json", "theirs")

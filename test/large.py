@@ -9,6 +9,7 @@ from terminal import Session
 
 SENTENCES, GLOSSED, WORDS = 10_000, 9_000, 10
 random.seed(1)
+os.umask(0o022)
 syllables = [c + v for c in "ptkmnŋsl" for v in ["a", "i", "u", "ɛ́", "ɔ̃", "ə̀"]]
 
 
@@ -55,6 +56,7 @@ with Session("corpus.txt") as session:
     press("start", "", "90000 of 100000")
     with open("glossing/work.json", "a", encoding="utf-8") as file:
         file.write("\n")
+    os.chmod("glossing/work.json", 0o600)
     arrived = read("glossing/work.json")
     press("accept a word", "\r", "90001 of 100000")
     press("undo it", "u", "Undid the glossing")
@@ -76,6 +78,7 @@ saved = json.loads(read("glossing/work.json"))["sentences"]
 assert glosses(saved) == ["PFV" if gloss == "PST" else gloss for gloss in glosses(corpus)]
 assert read("corpus.txt") == transcription
 assert read("glossing/work.kept-1.json") == arrived and not os.path.exists("glossing/work.kept-2.json")
+assert os.stat("glossing/work.kept-1.json").st_mode & 0o777 == 0o600
 
 
 def hyphen_columns(row):
