@@ -177,6 +177,41 @@ test "a kept copy of private work is private" {
   expect file_details.metadata("glossing/work.kept-1.json", follow: false)?.mode == 0o600
 }
 
+// Whether someone who doesn't own the file may read it, if they're in these groups.
+fn may_read(path: Path, groups: [Int]) -> Bool {
+  file = file_details.metadata(path, follow: true) else panic("it's there")
+  (file.mode & if groups.has(file.group) { 0o040 } else { 0o004 }) != 0
+}
+
+test "whatever its mode and group, nobody new can read work once it's kept" {
+  var store = Store.open("glossing")
+  arrival: Path = each("glossing/work.json", "glossing/linked.json")
+  io.save(arrival, "theirs")
+  if not io.exists("glossing/work.json") {
+    file_details.make_symlink("linked.json", "glossing/work.json")
+  }
+
+  (own, other) = (Fs.group, Fs.group + 1)
+  (group, is_writable) = (each(own, other), each(true, false))
+  for_owner = if is_writable { 0o600 } else { 0o400 }
+  file_details.chown(arrival, none, group)
+  file_details.chmod(arrival, for_owner + each(0, 0o040, 0o060) + each(0, 0o004))
+
+  people: List<List<Int>> = [[], [own], [other], [own, other]]
+  before = people.filter(groups => may_read(arrival, groups))
+  if is_writable {
+    store.save(glossed("ami:mother"))
+  } else {
+    expect store.save(glossed("ami:mother")) fails io.Error { reason: :denied, .. }
+  }
+
+  after = people.filter(groups => may_read("glossing/work.kept-1.json", groups))
+  expect after.all(groups => before.has(groups))
+
+  // Those who share a desk can still read what's kept.
+  if group == own { expect after == before }
+}
+
 test "wherever a save fails, other work survives, and the session's own isn't kept" {
   var store = Store.open("glossing")
   io.save("glossing/work.json", "theirs")
