@@ -24,6 +24,7 @@ None.
 12. `W` changes no work, adds no step to undo, and leaves `w`'s export as it is.
 13. Typing a gloss and pressing Enter never puts a prefix in a suffix's place, or the reverse, unless
     I chose that.
+14. A kept file's mode lets nobody else read it whom the original's didn't.
 
 ## Other rules
 - A transcription is UTF-8 with a sentence on each line, and perhaps a tab and a free translation

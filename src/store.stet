@@ -1,5 +1,6 @@
 // The desk's folder, where work is kept between sessions.
 import file_changes { Snapshot }
+import file_details
 import io
 import json { Json }
 import ./export
@@ -98,7 +99,7 @@ pub fn Store.load(edit self) -> List<Sentence> {
 
 // Fails with `changed` if other work arrives in the middle of the save.
 pub fn Store.save(edit self, sentences: [Sentence]) {
-  claim never uses files except [files.read, io.save_new, Snapshot.replace_if_unchanged]
+  claim never uses files except [files.read, file_details.copy_new, Snapshot.replace_if_unchanged]
   claim before Snapshot.replace_if_unchanged(_, path, saved, _) {
     path == (old self).work_file() and json.spells(saved, Work { sentences })
   }
@@ -119,8 +120,8 @@ pub fn Store.save(edit self, sentences: [Sentence]) {
   saved = json.encode(Work { sentences }).into_bytes()
   found = file_changes.snapshot(@work_file())
   if found.bytes is some(contents) and contents != @seen {
-    if contents != @attempted { @keep(contents) }
-    @seen = contents
+    @seen = if contents == @attempted { contents } else { @keep() }
+    if contents != @seen { fail io.error(@work_file(), :changed) }
   }
 
   @attempted = saved
@@ -133,17 +134,29 @@ spec fn Store.knows(self, contents: List<u8>?) -> Bool {
 }
 
 spec fn is_copied(contents: List<u8>?) -> Bool {
-  any io.save_new(_, copied, _) returned _ { contents is some(bytes) and bytes == copied }
+  any file_details.copy_new(_, kept, _) returned _ {
+    any io.read(opened, _) returned copied { opened == kept and contents == copied }
+  }
 }
 
-// Saves a copy of other work, under the first number that's free.
-fn Store.keep(edit self, contents: [u8]) {
+// Copies work.json under the first number that's free, with a mode that lets in no new reader.
+// Returns what the copy holds, since work.json may have changed again.
+fn Store.keep(edit self) -> List<u8> {
   var number = 0
   loop {
     number += 1
     name = "work.kept-{number}.json"
-    io.save_new("{@folder}/{name}", contents) catch io.Error { reason: :exists, .. } { continue }
-    return @kept.push(name)
+    file = @file_named(name)
+    file_details.copy_new(@work_file(), file) catch e {
+      match e.reason {
+        :exists => continue
+        :busy | :missing => fail io.error(@work_file(), :changed)
+        else => fail e
+      }
+    }
+
+    @kept.push(name)
+    return io.read(file)
   }
 }
 
