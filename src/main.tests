@@ -909,3 +909,40 @@ test "an old line that a space made keeps its work until it's reviewed" with sce
     expect saved_lines() == ["ami:mother su:drink"]
   })
 }
+
+// Glosses a word in the last of these texts, and then opens them all from another folder.
+fn open_moved(names: [Text]) -> HostProcess {
+  for at, name in names {
+    write_file(name, "ami{at} su.")
+    write_file("day1/{name}", "ami{at} su.")
+  }
+
+  first = open(names.join(" "))
+  press(first, "\rmother\r", "1 of ")
+  finish(first)
+  open(names.map(name => "day1/{name}").join(" "))
+}
+
+test "the first screen shows every rename whole" with scenarios {
+  with_story(() => {
+    names: List<Text> = ["river.txt", "evening.txt", "hunt.txt"]
+    shown = screen(open_moved(names))
+    for name in names {
+      expect shown.contains("day1/{name} was taken for {name}, renamed.")
+    }
+  })
+}
+
+const long_name = "2026-07-14_speaker-MK_river-story_session-03_take-2.txt"
+
+test "a refused export shows a long name whole, and its reason" with scenarios {
+  with_story(() => {
+    write_file(long_name, story)
+    process = open(long_name)
+    file = "glossing/{long_name}"
+    write_file(file, text_export(process, file) + "Check with MK.\n")
+    press(process, "W", "Not exported:")
+    expect screen(process).contains(file)
+    expect screen(process).contains("is in the way, and isn't an export")
+  })
+}
