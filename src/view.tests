@@ -50,3 +50,40 @@ test "the title names the kept files on every screen, and beside a failed save" 
   user.size = (30, 24)
   expect user.screen().lines()[0] == " Not saved:……work.kept-2.json"
 }
+
+table Said | text: Str {
+  word     | "renamed."
+  accented | "tɔ̃́ga"
+  wide     | "山山山山山山山山山山山山"
+  path     | "day1/2026-07-14_speaker-MK_river-story_session-03_take-2.txt"
+}
+
+type Phrase = List<Said> where 1 <= it.size <= 6
+type Phrases = List<Phrase> where 1 <= it.size <= 12
+
+fn squeezed(text: Str) -> Text { text.replace("─", "").words().list().join("") }
+
+test "on any screen, a notice is whole or shows its cut, and the cursor's word is in view" (
+  phrases: Phrases,
+  columns: u8,
+  rows: u8,
+) {
+  var user = driver.start("ami:mother\n".repeat(9) + "{"su ".repeat(40)}sila:fish")
+  (width, height) = (20 + Int(columns) % 90, 12 + Int(rows) % 30)
+  user.size = (width, height)
+  (keys, word, gloss) = each(("", "ami", "mother"), ("G" + "l".repeat(40), "sila", "fish"))
+  user.press(keys)
+
+  said = phrases.map(phrase => phrase.map(one => one.text).join(" "))
+  user.app.notice = said.join("\n")
+  (shown, whole) = (user.screen(), said.join(" "))
+  expect user.selection() == word and shown.cut_text("─").0.contains(gloss)
+
+  notice = squeezed(shown.lines().filter(line => line.starts_with("─")).join(""))
+  if notice != squeezed(whole) {
+    expect notice.strip_suffix("…") is some(start) and squeezed(whole).starts_with(start)
+
+    // All that's left is the title, the cursor's line, a row of the panel and the keys.
+    expect shown.lines().count(line => line.starts_with("─")) == height - 6
+  }
+}
