@@ -71,6 +71,9 @@ None.
   Ctrl-Z has suspended the program, a save that's due waits.
 - If a save fails, the title says so and it's tried again. `q` then refuses to quit, and Ctrl-C tries
   once more and quits.
+- A notice takes as many rows as it needs, first from the text, down to the three of the cursor's
+  word, and then from the panel, down to its first. If that's too few, it ends in `…`, and starts
+  with the reason for a refusal, or with how many renames and old lines there are.
 - If a session keeps several files, the title and the parting line name them all. Where the title is
   too narrow for that, it shows the latest. The parting line goes to standard error.
 - Only one session can have a desk open.

@@ -3,6 +3,7 @@ import extra/tui { Event, Key }
 import ./carry { Carry, is_carried }
 import ./desk { Desk, Place }
 import ./guess
+import ./notice { Notice }
 import ./page { Page, Room }
 import ./screens/browser { Browser }
 import ./screens/concordance { Concordance }
@@ -23,7 +24,7 @@ pub data App {
   desk: Desk,
   reader: Reader = Reader {},
   screens: List<Screen> = [],  // Opened over the reader. The last is in front.
-  notice: Text = "",           // Shown until the next key.
+  notice: Notice = Notice {},
   request: Request? = none,
   saved_revision: Int? = 0,  // none if opening the desk changed a text that was saved.
   save_problem: Text? = none,
@@ -82,7 +83,7 @@ pub fn App.handle(edit self, event: Event) {
   claim @saved_revision == old @saved_revision
     and (identical(@desk, old @desk) or @desk.revision > old @desk.revision)
 
-  @notice.clear()
+  @notice = Notice {}
   if not @screens.is_empty() {
     if event is :key(:escape, _) { return @screens.truncate(@screens.size - 1) }
     return @carry_out(@screens[@screens.size - 1].handle(event, @desk))
@@ -115,7 +116,7 @@ spec fn may_move_old_lines(event: Event, screens: [Screen]) -> Bool {
 fn App.carry_out(edit self, take outcome: Outcome) {
   match take outcome {
     :stay => {}
-    :refuse(reason) => @notice = reason
+    :refuse(reason) => @say(reason)
     :open(next) => @screens.push(next)
     :confirm(morphs) => @confirm(morphs)
     :jump(hit) => {
@@ -125,7 +126,7 @@ fn App.carry_out(edit self, take outcome: Outcome) {
     :correct(from, to, picked) => {
       @desk.correct(@reader.place, from, to, picked)
       @return_to(@reader.place)
-      @notice = "Corrected {picked.size.with_noun("sentence", "sentences")}. Press u to undo."
+      @say("Corrected {picked.size.with_noun("sentence", "sentences")}. Press u to undo.")
     }
     :carry(carries) => @carry_over(carries)
     :translate(translation) => {
@@ -172,7 +173,7 @@ fn App.accept(edit self, rank: Size) {
 fn App.accept_sentence(edit self) {
   complete = @reader.complete_guesses(@desk)
   @analyze("glossing of a sentence", complete)
-  @notice = "Confirmed {complete.size.with_noun("word", "words")}."
+  @say("Confirmed {complete.size.with_noun("word", "words")}.")
 }
 
 fn App.confirm(edit self, take morphs: List<Morph>) {
@@ -196,13 +197,13 @@ fn App.open_concordance(edit self) {
 
 fn App.open_corrector(edit self) {
   morph = @desk.word(@reader.place).morphs.get(@reader.morph)
-    else return @notice.add("This is only a guess. Press b to gloss it differently.")
+    else return @say("This is only a guess. Press b to gloss it differently.")
 
   @screens.push(:corrector(Corrector.new(morph.entry)))
 }
 
 fn App.open_old_lines(edit self) {
-  review = OldLines.open(@desk) else return @notice.add("There are no old lines.")
+  review = OldLines.open(@desk) else return @say("There are no old lines.")
   @screens.push(:old_lines(review))
 }
 
@@ -211,8 +212,10 @@ fn App.carry_over(edit self, carries: [Carry]) {
 
   // allow(slow-guard): it checks each ticked line once.
   @return_to(@desk.carry(@reader.place, carries))
-  @notice = "{old_lines.describe_counts(carried, dropped)}. Press u to undo."
+  @say("{old_lines.describe_counts(carried, dropped)}. Press u to undo.")
 }
+
+fn App.say(edit self, text: Str) { @notice = Notice(text) }
 
 fn App.next_word(edit self) {
   @reader.go_to(@desk.word_after(@reader.place) else @reader.place)
@@ -230,9 +233,9 @@ fn App.return_to(edit self, place: Place) {
 }
 
 fn App.show_step(edit self, done: Str, verb: Str, step: (Text, Place)?) {
-  (name, place) = step else return @notice.add("There's nothing to {verb}.")
+  (name, place) = step else return @say("There's nothing to {verb}.")
   @reader.go_to(place)
-  @notice = "{done} the {name}."
+  @say("{done} the {name}.")
 }
 
 pub fn App.page(self, room: Room) -> Page { screen.page_of(@screens, @reader, @desk, room) }

@@ -5,6 +5,7 @@ import extra/tui { display_width }
 import ./spelling
 
 const word_gap = 3
+const spaces = ascii_set(" \t")
 
 pub data Pair { form: Text, gloss: Text }
 pub data Stack { word: Text, pairs: List<Pair> }
@@ -70,17 +71,27 @@ fn Line.width(self) -> Size {
   if @cells.last() is some(cell) { max(top, cell.column + cell.width()) } else { top }
 }
 
+// Wraps text at its spaces, so that a path stays in one piece unless it's wider than a line.
+pub fn wrap(text: Str, width: Size) -> List<Text> {
+  fill(text.split_in(spaces).list().flat_map(word => break_up(word, width)), width)
+}
+
+// Puts as many of the parts in each line as fit, with a space between them.
+pub fn fill(parts: [Text], width: Size) -> List<Text> { join_in_lines(parts, " ", width) }
+
 fn break_up(text: Str, width: Size) -> List<Text> {
   if display_width(text) <= width { return [text] }
+  join_in_lines(unicode.graphemes(text).map(letter => copy letter), "", width)
+}
 
-  letters = unicode.graphemes(text).list()
-  var pieces = List<Text>()
-  for at, spot in flow(letters.map(letter => display_width(letter)), 0, width) {
-    pieces.grow_to(spot.line + 1, "")
-    pieces[spot.line].add(letters[at])
+fn join_in_lines(parts: [Text], gap: Str, width: Size) -> List<Text> {
+  var lines = List<Text>()
+  for at, spot in flow(parts.map(part => display_width(part)), display_width(gap), width) {
+    if spot.line < lines.size { lines[spot.line].add(gap) } else { lines.push("") }
+    lines[spot.line].add(parts[at])
   }
 
-  pieces
+  lines
 }
 
 // Places boxes of these widths from left to right, in lines of `limit` columns.

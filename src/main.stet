@@ -10,9 +10,10 @@ import extra/term_ui as ui
 import ./app { App }
 import ./desk { Desk, Place }
 import ./export { Width }
+import ./notice { Notice }
 import ./sentence { Sentence }
-import ./store { Failure, Store }
-import ./transcription
+import ./store { Failure, Refusal, Store }
+import ./transcription { Rename }
 import ./view
 
 // Splits transcribed sentences into glossed morphemes. Press ? in the editor for its keys.
@@ -54,21 +55,29 @@ fn open_desk(edit store: Store, texts: [cli.File]) -> App {
   is_stale = not only_adds_texts(saved, sentences)
   var app = App.new(Desk.new(sentences), Place { sentence: merged.start })
   if is_stale { app.saved_revision = none }
-
-  // A copy can't be told from a rename, so the user has to know.
-  renames = merged.renames.map(one => "{one.to} was taken for {one.from}, renamed.").join(" ")
-  app.notice = [renames, old_lines_notice(app.desk.sentences)]
-    .filter(notice => not notice.is_empty())
-    .join("\n")
+  app.notice = opening_notice(merged.renames, app.desk.sentences.count(one => one.is_old()))
   app
 }
 
-fn old_lines_notice(sentences: [Sentence]) -> Text {
-  match sentences.count(sentence => sentence.is_old()) {
-    0 => ""
-    1 => "There's 1 old line, no longer in its file. R reviews it."
-    count => "There are {count.with_commas()} old lines, no longer in their files. R reviews them."
+// A copy can't be told from a rename, so the user has to know of each.
+fn opening_notice(renames: [Rename], old_lines: Size) -> Notice {
+  var phrases = renames.map(one => "{one.to} was taken for {one.from}, renamed.")
+  var counts = List<Text>()
+  if not renames.is_empty() { counts.push(renames.size.with_noun("rename", "renames")) }
+  if old_lines > 0 {
+    counts.push(old_lines.with_noun("old line", "old lines"))
+    phrases.push(describe_old_lines(old_lines))
   }
+
+  Notice { if_cut: "{counts.join(", ")}. {phrases.join(" ")}", phrases }
+}
+
+fn describe_old_lines(count: Size) -> Text {
+  if count == 1 {
+    return "There's 1 old line, no longer in its file. R reviews it."
+  }
+
+  "There are {count.with_commas()} old lines, no longer in their files. R reviews them."
 }
 
 // A new text waits for the first change to be saved, in case it was opened by mistake.
@@ -106,25 +115,38 @@ fn export_text(store: Store, desk: Desk, source: Str, width: Width) -> Text {
   store.save_text_export(source, export.one_text(desk, source, width), desk.sentences)
 }
 
+// Tries an export, which returns its file's name, and says how that went.
+fn export_notice(write: fn() -> Text fails Refusal | io.Error) -> Notice {
+  Notice("Exported to {write()}") catch e {
+    match e {
+      Refusal(refusal) => {
+        file = "{quoted_line(refusal.file)}"
+        Notice {
+          phrases: ["Not exported:", file, "{refusal.reason}"],
+          if_cut: "Not exported: the file {refusal.reason}: {file}",
+        }
+      }
+      io.Error(error) => Notice {
+        phrases: ["Not exported:", "{error}"],
+        if_cut: "Not exported: {error.reason}: {quoted_line(error.path)}",
+      }
+    }
+  }
+}
+
 // Does the work that needs the disk or the terminal.
 fn attend(edit store: Store, width: Width, edit app: App) {
   if not app.is_saved() and ui.every("save", save_interval) { try_saving(edit store, edit app) }
 
   match app.request.take() else return {
-    :export => {
-      app.notice = "Exported to {store.save_export(export.aligned_text(app.desk, width))}" catch e {
-        "Not exported: {e}"
-      }
-    }
-    :export_text(source) => {
-      app.notice = "Exported to {export_text(store, app.desk, source, width)}" catch e {
-        "Not exported: {e}"
-      }
-    }
+    :export =>
+      app.notice = export_notice(() => store.save_export(export.aligned_text(app.desk, width)))
+    :export_text(source) =>
+      app.notice = export_notice(() => export_text(store, app.desk, source, width))
     :quit => {
       try_saving(edit store, edit app)
       if app.is_saved() { return ui.quit() }
-      app.notice = "Your work isn't saved. Ctrl-C quits anyway."
+      app.notice = Notice("Your work isn't saved. Ctrl-C quits anyway.")
     }
   }
 }

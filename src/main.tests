@@ -946,3 +946,43 @@ test "a refused export shows a long name whole, and its reason" with scenarios {
     expect screen(process).contains("is in the way, and isn't an export")
   })
 }
+
+fn notice_rows(process: HostProcess) -> List<Text> {
+  shown = screen(process)
+  shown.lines().filter(row => row.starts_with("─")).map(row => copy row.replace("─", "").trim())
+}
+
+test "where the renames don't all fit, the notice starts with its counts" with scenarios {
+  with_story(() => {
+    gloss_first_word_of_story()
+    write_file("story.txt", "Ami su.")
+    finish(open("story.txt"))
+
+    process = open_moved(List.filled_by(40, at => "story{at}.txt"))
+    rows = notice_rows(process)
+    expect rows[0].starts_with("40 renames, 1 old line. day1/story0.txt was taken for story0.txt")
+    expect rows[rows.size - 1].ends_with("…") and screen(process).contains(" ami39    su.")
+    press(process, "h", "ami39 is confirmed")
+    expect notice_rows(process) == [""]
+  })
+}
+
+test "where a refusal doesn't fit, the notice starts with its reason" with scenarios {
+  with_story(() => {
+    write_file(long_name, story)
+    process = open(long_name)
+    reason = if each(true, false) {
+      write_file("glossing/{long_name}", "My notes")
+      "the file is in the way, and isn't an export"
+    } else {
+      main_host().edit_disk(disk => disk.free_bytes = 0)
+      "the disk is full"
+    }
+
+    process.resize(70, 4)
+    press(process, "W", "Not exported: {reason}: ")
+    expect notice_rows(process)[0].ends_with("…")
+    process.resize(80, 24)
+    press(process, "", "glossing/{long_name}")
+  })
+}

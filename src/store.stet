@@ -14,6 +14,9 @@ pub Failure is Shown {
   fn text(self) -> LogLine { @message }
 }
 
+// Why an export may not be written to a file.
+pub data Refusal { file: Text, reason: LogLine }
+
 // The lexicon isn't saved, since it follows from the sentences.
 data Work { sentences: List<Sentence> }
 
@@ -185,13 +188,13 @@ pub fn Store.save_text_export(self, source: Str, text: Str, sentences: [Sentence
   name = file_name(source)
   file = @file_named(name)
   if is_own_name(name) {
-    fail Failure { message: "{file.display()} is one of the desk's own files" }
+    fail Refusal { file: file.display(), reason: "is one of the desk's own files" }
   }
 
   // A transcription may be empty or missing by now, or may read like an export.
   as_source = @source_named(name)
   if sentences.any(sentence => sentence.source == as_source) {
-    fail Failure { message: "{file.display()} is a transcription" }
+    fail Refusal { file: file.display(), reason: "is a transcription" }
   }
 
   replace_export(file, text)
@@ -218,7 +221,7 @@ fn replace_export(file: Path, text: Str) -> Text {
 
   earlier = io.read(file) catch io.Error { reason: :missing, .. } { [] }
   if not earlier.is_empty() and not export.is_export(earlier) {
-    fail Failure { message: "{file.display()} is in the way, and isn't an export" }
+    fail Refusal { file: file.display(), reason: "is in the way, and isn't an export" }
   }
 
   io.save(file, text)

@@ -124,14 +124,14 @@ test "a text's export has its file's name, and replaces the last one" (corpus: C
 test "a text's export doesn't take the name of one of the desk's own files" {
   store = Store.open("glossing")
   name = each("work.json", "Work.JSON", "work.kept-1.json", "interlinear.txt")
-  expect store.save_text_export("day1/{name}", "ami", []) fails Failure { .. }
+  expect store.save_text_export("day1/{name}", "ami", []) fails Refusal { .. }
   expect io.list_names("glossing").is_empty()
 }
 
 test "a text's export doesn't replace a file that isn't an export" {
   store = Store.open("glossing")
   io.save("glossing/river.txt", "My notes")
-  expect store.save_text_export("river.txt", "ami", []) fails Failure { .. }
+  expect store.save_text_export("river.txt", "ami", []) fails Refusal { .. }
   expect io.read_text("glossing/river.txt") == "My notes"
 }
 
@@ -144,7 +144,7 @@ test "a text's export doesn't take any transcription's place, whatever is there 
   now: Text? = each(none, "", export.aligned_text(Desk.new(sentences), 80))
   if now is some(contents) { io.save(file, contents) } else { io.remove(file) }
   source = sentences[each(0, 1)].source
-  expect store.save_text_export(source, "the next", sentences) fails Failure { .. }
+  expect store.save_text_export(source, "the next", sentences) fails Refusal { .. }
   expect Fs.files.get("glossing/river.txt").map(bytes => bytes.utf8_lossy()) == now
 }
 

@@ -10,6 +10,12 @@ const margin = 1
 // Enough to say "Not saved".
 const least_title_width = 11
 
+// Enough for the cursor's word, its morphemes and their glosses.
+const least_body_height = 3
+
+// Enough for a gloss that's being typed.
+const least_panel_height = 1
+
 pub fn show(edit app: App) {
   ui.intercept_keys(event => {
     // The library quits at Ctrl-C, redraws at Ctrl-L and suspends at Ctrl-Z.
@@ -24,22 +30,30 @@ pub fn show(edit app: App) {
 // From the top: the title, the body, a rule with any notice on it, the panel and the help.
 fn draw(edit frame: Frame, app: App) {
   width = max(frame.columns - 2 * margin, 1)
-  height = max(frame.rows - panel_height - 3, 0)
+  room = max(frame.rows - 3, 0)
+  usual_height = max(room - panel_height, 0)
+
+  // A notice's further rows come out of the body, and then out of the panel.
+  least_height = min(usual_height, least_body_height)
+  notice = app.notice.rows(width, 1 + max(room - least_height - least_panel_height, 0))
+  further = max(notice.size - 1, 0)
+  height = max(usual_height - further, least_height)
   shown = app.page(Room { width, height })
 
   draw_title(edit frame, shown.title, app)
   put_rows(edit frame, 1, shown.body)
-  frame.put(0, 1 + height, "─".repeat(frame.columns), page.muted)
-  draw_notice(edit frame, 1 + height, app.notice)
-  put_rows(edit frame, 2 + height, shown.panel.first_items(panel_height))
+  draw_notice(edit frame, 1 + height, notice)
+  put_rows(edit frame, 2 + height + further, shown.panel.first_items(room - height - further))
   frame.put(margin, frame.rows - 1, tui.truncate(shown.keys, width), page.muted)
 }
 
-// A notice of several lines ends on the rule, and covers the body above it.
-fn draw_notice(edit frame: Frame, bottom: Int, notice: Str) {
-  for above, line in notice.lines().reversed().first_items(bottom) {
-    frame.put(0, bottom - above, "─".repeat(frame.columns), page.muted)
-    frame.put(margin, bottom - above, " {line} ", Style { color: :magenta, bold: true })
+fn draw_notice(edit frame: Frame, top: Int, rows: [Text]) {
+  for at in 0..max(rows.size, 1) {
+    frame.put(0, top + at, "─".repeat(frame.columns), page.muted)
+  }
+
+  for at, row in rows {
+    frame.put(margin, top + at, " {row} ", Style { color: :magenta, bold: true })
   }
 }
 

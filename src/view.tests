@@ -1,4 +1,5 @@
 import ./driver
+import ./notice { Notice }
 
 test "keys move between words and sentences, and stop at the ends" {
   (keys, selected) = each(
@@ -75,7 +76,7 @@ test "on any screen, a notice is whole or shows its cut, and the cursor's word i
   user.press(keys)
 
   said = phrases.map(phrase => phrase.map(one => one.text).join(" "))
-  user.app.notice = said.join("\n")
+  user.app.notice = Notice { phrases: said }
   (shown, whole) = (user.screen(), said.join(" "))
   expect user.selection() == word and shown.cut_text("─").0.contains(gloss)
 
