@@ -1,7 +1,11 @@
 # Notes
 
 ## Open questions about the spec
-None.
+- Should the rest of a restricted desk be private too? A new export or work.json gets the usual mode,
+  and a save keeps the mode of the work.json that it replaces, even one that has just arrived.
+- Should a guess's unknown piece always be a stem? In `tupa-ka-lu`, typing `1SG` for `tupa` makes it a
+  prefix, which leaves the suffix `-ka` in a prefix's place. Accepting the guess counts as choosing
+  that suffix, so it isn't refiled.
 
 ## Rules that must always hold
 1. My transcription is never changed, in its file or on the desk, which only an old line can leave.
