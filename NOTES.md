@@ -1,11 +1,7 @@
 # Notes
 
 ## Open questions about the spec
-- Should the rest of a restricted desk be private too? A new export or work.json gets the usual mode,
-  and a save keeps the mode of the work.json that it replaces, even one that has just arrived.
-- Should a guess's unknown piece always be a stem? In `tupa-ka-lu`, typing `1SG` for `tupa` makes it a
-  prefix, which leaves the suffix `-ka` in a prefix's place. Accepting the guess counts as choosing
-  that suffix, so it isn't refiled.
+None.
 
 ## Rules that must always hold
 1. My transcription is never changed, in its file or on the desk, which only an old line can leave.
@@ -43,7 +39,7 @@
   does count. Search also ignores accents and extra spaces, and doesn't look at guesses.
 - The dot of `İ`, or a U+0307 after `I` or `i`, doesn't count even if an accent below the letter was
   typed between them. After another accent above the letter, it does.
- edges isn't glossed, in any script. An apostrophe or single quote, a colon
+- Punctuation at a word's edges isn't glossed, in any script. An apostrophe or single quote, a colon
   and a hyphen are part of the word, and so are any `!` and `?` directly before the rest of it. A
   line that's already on the desk keeps the words that it has, even if it isn't glossed.
 - Only `-` marks a boundary. A word processor's hyphens (U+2010 and U+2011) don't.
