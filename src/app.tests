@@ -164,7 +164,7 @@ test "whatever is typed around a review, the file's lines stay, and undo brings 
     glossed("{known}\tTyped.\nsu:drink-ka>PST ɛ́\n山:hill tɔ̃́:river sila"),
     "Nisu nisu.\nNisu amika, Suka\nɛ́",
   )
-  var user = driver.Driver { app: App { desk: Desk.new(original) } }
+  var user = driver.open(original)
   user.size = (1 + columns % 90, 1 + rows % 30)
 
   for (is_review, choice) in choices.first_items(20) {

@@ -2,13 +2,21 @@
 import extra/term_ui as ui
 import extra/tui { Frame }
 import ./app { App }
+import ./desk { Desk }
+import ./export
 import ./fixtures
+import ./sentence { Sentence }
 import ./view
 
 pub data Driver { app: App, size: (Int, Int) = (80, 24) }
 
+// The cursor starts at the first word, even if that's confirmed.
+pub fn open(take sentences: List<Sentence>) -> Driver {
+  Driver { app: App { desk: Desk.new(sentences) } }
+}
+
 // The text is written as for `fixtures.glossed`.
-pub fn start(lines: Str) -> Driver { Driver { app: App { desk: fixtures.desk_with(lines) } } }
+pub fn start(lines: Str) -> Driver { open(fixtures.glossed(lines)) }
 
 pub fn Driver.press(edit self, keys: Str) -> ignorable Frame {
   var session = ui.Session.new(@size)
@@ -24,4 +32,9 @@ pub fn Driver.screen(edit self, keys: Str = "") -> Text {
 
 pub fn Driver.selection(edit self, keys: Str = "") -> Text {
   ui.highlighted_text(@press(keys)).trim()
+}
+
+// Returns what `w` would write.
+pub fn Driver.exported(self, width: export.Width = export.default_width) -> Text {
+  export.aligned_text(@app.desk, width)
 }

@@ -1,6 +1,8 @@
 // Short ways to write glossed text in tests.
 import ./desk { Desk, Place }
 import ./entry { Entry, Kind }
+import ./guess
+import ./lexicon { Lexicon }
 import ./sentence { Morph, Sentence }
 import ./spelling
 import ./transcription
@@ -63,6 +65,13 @@ pub fn described(sentence: Sentence) -> Text {
 pub fn revised(take sentences: List<Sentence>, file: Str, name: Str = "text") -> List<Sentence> {
   _ = transcription.merge_all(edit sentences, [transcription.parse(name, file)])
   sentences
+}
+
+// Returns the guesses at a word, best first, each as in "tupa:? ka:LOC".
+pub fn ranked(evidence: [Sentence], word: Str) -> List<Text> {
+  guess.guesses(Lexicon.of(evidence), word).map(found => {
+    found.pieces.map(piece => "{piece.form}:{piece.entry?.gloss else "?"}").join(" ")
+  })
 }
 
 pub fn desk_with(lines: Str) -> Desk { Desk.new(glossed(lines)) }

@@ -1,41 +1,35 @@
-import ./fixtures { glossed }
-
-fn ranked(confirmed: Str, word: Str) -> List<Text> {
-  guesses(Lexicon.of(glossed(confirmed)), word).map(guess => {
-    guess.pieces.map(piece => "{piece.form}:{piece.entry?.gloss else "?"}").join("-")
-  })
-}
+import ./fixtures { glossed, ranked }
 
 test "with nothing confirmed, a word is one unknown piece" {
-  expect ranked("ami ami", "ami") == ["ami:?"]
+  expect ranked(glossed("ami ami"), "ami") == ["ami:?"]
 }
 
 test "a new word is built from known pieces and their variants, in a possible order" {
-  confirmed = "ni<1SG-su:drink bɛ́:eat-ka>PST tɔ̃:sing-ga/ka>PST"
-  expect ranked(confirmed, "Nibɛ́ga")[0] == "Ni:1SG-bɛ́:eat-ga:PST"
+  confirmed = glossed("ni<1SG-su:drink bɛ́:eat-ka>PST tɔ̃:sing-ga/ka>PST")
+  expect ranked(confirmed, "Nibɛ́ga")[0] == "Ni:1SG bɛ́:eat ga:PST"
   expect ranked(confirmed, "kani") == ["kani:?"]
-  expect ranked(confirmed, "nitupaka")[0] == "ni:1SG-tupa:?-ka:PST"
+  expect ranked(confirmed, "nitupaka")[0] == "ni:1SG tupa:? ka:PST"
 }
 
 test "what was chosen most often for the same word is first" {
   (bird, drink) = ("nisu:bird", "ni<1SG-su:drink")
-  expect ranked("{bird} {drink} {bird}", "nisu")[..2] == ["nisu:bird", "ni:1SG-su:drink"]
-  expect ranked("{drink} {bird} {drink}", "Nisu")[..2] == ["Ni:1SG-su:drink", "Nisu:bird"]
+  expect ranked(glossed("{bird} {drink} {bird}"), "nisu")[..2] == ["nisu:bird", "ni:1SG su:drink"]
+  expect ranked(glossed("{drink} {bird} {drink}"), "Nisu")[..2] == ["Ni:1SG su:drink", "Nisu:bird"]
 }
 
 test "earlier choices after the same stem decide between two suffixes" {
-  confirmed = "a<3SG-su:drink-ka>PST ami:mother-ka>LOC tɔ̃:river-ka>LOC ni<1SG-mi:see"
-  expect ranked(confirmed, "nisuka")[0] == "ni:1SG-su:drink-ka:PST"
-  expect ranked(confirmed, "nimika")[0] == "ni:1SG-mi:see-ka:LOC"
+  confirmed = glossed("a<3SG-su:drink-ka>PST ami:mother-ka>LOC tɔ̃:river-ka>LOC ni<1SG-mi:see")
+  expect ranked(confirmed, "nisuka")[0] == "ni:1SG su:drink ka:PST"
+  expect ranked(confirmed, "nimika")[0] == "ni:1SG mi:see ka:LOC"
 }
 
 test "a guess keeps the word's own bytes, and never cuts off an accent" {
-  expect ranked("b\u{e9}:eat-ka>PST", "Be\u{301}ka")[0] == "Be\u{301}:eat-ka:PST"
-  expect ranked("bɛ:eat-ka>PST", "bɛ́ka")[0] == "bɛ́:?-ka:PST"
+  expect ranked(glossed("b\u{e9}:eat-ka>PST"), "Be\u{301}ka")[0] == "Be\u{301}:eat ka:PST"
+  expect ranked(glossed("bɛ:eat-ka>PST"), "bɛ́ka")[0] == "bɛ́:? ka:PST"
 }
 
 test "a long word that can be cut in countless ways doesn't take long" {
-  expect ranked("a<A-a:b-a>C aa:d", "a".repeat(300)).size == max_guesses
+  expect ranked(glossed("a<A-a:b-a>C aa:d"), "a".repeat(300)).size == max_guesses
 }
 
 table Syllable | text: Str {

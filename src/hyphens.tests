@@ -1,11 +1,6 @@
 // Hyphens in a transcription, followed through the guesses, the screens and the lexicon.
-import ./app { App }
-import ./desk { Desk }
-import ./driver { Driver }
-import ./export
-import ./fixtures { glossed }
-
-fn exported(user: Driver) -> Text { export.aligned_text(user.app.desk, 200) }
+import ./driver
+import ./fixtures { glossed, ranked }
 
 test "a hyphen that was transcribed is a boundary, and is shown once" {
   var user = driver.start("amika ami-ka")
@@ -13,8 +8,8 @@ test "a hyphen that was transcribed is a boundary, and is shown once" {
     .contains(" amika        ami-ka\n ami   -ka    ami    -ka\n mother-LOC   ?mother-?LOC\n")
 
   user.press("\r")
-  expect exported(user).ends_with("Lexicon\nami  mother  ami ×2\n-ka  LOC     -ka ×2\n\n")
-  expect not exported(user).contains("--")
+  expect user.exported().ends_with("Lexicon\nami  mother  ami ×2\n-ka  LOC     -ka ×2\n\n")
+  expect not user.exported().contains("--")
   expect user.screen(".c").contains("-ka ‘LOC’: 2 confirmed uses, as -ka ×2 *\n")
   expect user.screen("r\x15DAT\r\r").contains(" mother-DAT   mother-DAT\n")
 }
@@ -86,18 +81,11 @@ test "however a word is cut, no hyphen is doubled, lost or left on a morpheme's 
   })
 
   for keys in ["h", "c", "r", "s\r", "\rL"] { shown.add(user.screen(keys)) }
-  expect not shown.contains("--") and not exported(user).contains("--")
-}
-
-// Returns each guess at the first word, as the panel would list it.
-fn guessed(user: Driver) -> List<Text> {
-  user.app.reader.guesses(user.app.desk).map(guess => {
-    guess.pieces.map(piece => "{piece.form}:{piece.entry?.gloss else "?"}").join(" ")
-  })
+  expect not shown.contains("--") and not user.exported(200).contains("--")
 }
 
 test "a guess may cut elsewhere too, but doesn't join what a hyphen parts" {
-  found = guessed(driver.start("a-mika\na<3SG-mi:see-ka>PST ami:mother-ka>LOC"))
+  found = ranked(glossed("a<3SG-mi:see-ka>PST ami:mother-ka>LOC"), "a-mika")
   expect found[0] == "a:3SG mi:see ka:PST" and found.all(guess => guess.starts_with("a:"))
 }
 
@@ -109,7 +97,7 @@ test "known pieces are found on either side of a hyphen, however rare they are" 
     ("amika-nisu", "ami:mother ka:LOC ni:1SG su:drink"),
     ("tupa-su-ka", "tupa:? su:drink ka:LOC"),
   )
-  expect guessed(driver.start("{word}\n{known}\n{"hɔ:water ".repeat(300)}"))[0] == best
+  expect ranked(glossed("{known}\n{"hɔ:water ".repeat(300)}"), word)[0] == best
 }
 
 test "a boundary can be removed, and its hyphen then stays inside the morpheme" {
@@ -119,13 +107,10 @@ test "a boundary can be removed, and its hyphen then stays inside the morpheme" 
   expect user.screen("x").contains(" p e l e - p e l e\n")
   expect user.screen("\rwander\r")
     .contains(" pele-pele   pele-pele   ni-\n wander      ?wander     ???\n")
-  expect exported(user).ends_with("Lexicon\npele-pele  wander  pele-pele ×1\n\n")
+  expect user.exported().ends_with("Lexicon\npele-pele  wander  pele-pele ×1\n\n")
 
-  var other = Driver {
-    app: App { desk: Desk.new(glossed("Pele-peleka\n{known}") + user.app.desk.sentences) },
-  }
-
-  expect guessed(other)[0] == "Pele-pele:wander ka:LOC"
+  expect ranked(glossed(known) + user.app.desk.sentences, "Pele-peleka")[0]
+    == "Pele-pele:wander ka:LOC"
 }
 
 test "there's one place to cut at a boundary's hyphen, and a place on each side of any other" {
@@ -148,5 +133,5 @@ test "a floating tone after a hyphen is a morpheme, on a dotted circle" {
   var user = driver.start("ba-\u{300}")
   expect user.screen().contains("1  ba-◌\u{300}  ???-???")
   expect user.screen("\rhouse\rGEN\r").contains(" ba   -◌\u{300}\n house-GEN\n")
-  expect exported(user).contains("-◌\u{300}  GEN")
+  expect user.exported().contains("-◌\u{300}  GEN")
 }

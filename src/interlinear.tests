@@ -1,7 +1,6 @@
 // These read each screen that shows glosses, and an export, as a person would: by rows and columns.
 import extra/tui { Frame }
 import ./driver { Driver }
-import ./export
 import ./fixtures { Token, Tokens, written }
 
 // A terminal's columns, of which two are margins.
@@ -100,7 +99,7 @@ test "so they are in a correction's preview, ticked or not" (tokens: Tokens, col
 
 test "so they are in an export" (tokens: Tokens, columns: Columns) {
   user = start(tokens, columns)
-  exported = export.aligned_text(user.app.desk, columns - 2)
+  exported = user.exported(columns - 2)
   below = exported.cut_text("(text 1)\n").1 else panic("each sentence has its label")
   check_rows(below.lines(), expected_pairs(user), columns - 2)
 }
@@ -165,6 +164,6 @@ test "each accent of a word is shown, and in its own column" (signs: Signs) {
   expect rows[2].count(accent) == line.count(accent) and rows[3].count(accent) == in_words
   expect rows[17].count(accent) == text.count(accent)
 
-  exported = export.aligned_text(user.app.desk, 80)
+  exported = user.exported()
   expect not exported.contains(" {accent}") and not exported.contains("\n{accent}")
 }

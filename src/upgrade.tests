@@ -1,6 +1,4 @@
-import ./app { App }
-import ./desk { Desk }
-import ./driver { Driver }
+import ./driver
 import ./fixtures
 import ./lexicon { Lexicon }
 
@@ -40,7 +38,7 @@ test "any other hyphen stays" {
 test "a hyphen that was glossed by itself keeps its gloss, and isn't guessed again" {
   fresh = Sentence.parse("ami-ka") else panic("it isn't blank")
   sentences = without_boundary_hyphens([earlier("ami:mother-_>LNK-ka>LOC"), fresh])
-  var user = Driver { app: App { desk: Desk.new(sentences) } }
+  var user = driver.open(sentences)
   expect user.screen().contains(" mother-LNK-LOC\n") and user.screen().contains(" ?mother-?LOC\n")
   expect user.screen("b\r\r\r").contains(" ami   -ka\n mother-LOC\n")
 }

@@ -1,22 +1,14 @@
-import /src/app { App }
 import /src/driver { Driver }
-import /src/export
 import /src/fixtures { described, glossed, morphs, revised }
 
-fn open(take sentences: List<Sentence>) -> Driver {
-  Driver { app: App { desk: Desk.new(sentences) } }
-}
-
 // Opens a glossed text after its file was edited.
-fn revise(lines: Str, file: Str) -> Driver { open(revised(glossed(lines), file)) }
+fn revise(lines: Str, file: Str) -> Driver { driver.open(revised(glossed(lines), file)) }
 
 fn desk_of(user: Driver) -> List<Text> { user.app.desk.sentences.map(one => described(one)) }
 
-fn exported(user: Driver) -> Text { export.aligned_text(user.app.desk, 80) }
-
 test "work follows a line whose case and punctuation were revised, and one undo takes it back" {
   var user = revise("Ami:mother nisu a<3SG-mi:see-ka>PST\tMother saw a bird.", "«ami NISU amika.»")
-  before = exported(user)
+  before = user.exported()
   expected = """
      1 of 1 old line ticked: 2 words carried, 0 dropped
      text (no longer in the file)
@@ -34,17 +26,17 @@ test "work follows a line whose case and punctuation were revised, and one undo 
   expect user.screen("R").starts_with(expected)
   expect user.selection() == "[x] 2 words carried, 0 dropped, translation carried"
   user.press("\x1b")
-  expect user.app.screens.is_empty() and user.app.desk.revision == 0 and exported(user) == before
+  expect user.app.screens.is_empty() and user.app.desk.revision == 0 and user.exported() == before
 
   expect user.screen("R\r").contains("2 words carried, 0 dropped. Press u to undo.")
   expect desk_of(user) == ["«ami:mother NISU a<3SG-mi:see-ka>PST.»\tMother saw a bird."]
   expect user.selection() == "NISU"
-  after = exported(user)
+  after = user.exported()
   expect after.contains("ami ×1")
 
-  expect user.screen("u").contains("Undid the review of old lines.") and exported(user) == before
+  expect user.screen("u").contains("Undid the review of old lines.") and user.exported() == before
   user.press("U")
-  expect exported(user) == after
+  expect user.exported() == after
 }
 
 test "a word with another tone gets nothing, and its old gloss is marked as dropped" {
@@ -53,7 +45,7 @@ test "a word with another tone gets nothing, and its old gloss is marked as drop
   expect user.selection() == "[x] 2 words carried, 1 dropped"
   user.press("\r")
   expect desk_of(user) == ["Ami:mother bɛ̀ka hɔ a<3SG-pele:go-ka>PST"]
-  expect not exported(user).contains("eat")
+  expect not user.exported().contains("eat")
   expect user.app.desk.lexicon.uses(fixtures.morph("ka>PST").entry) == 1
 }
 
@@ -91,7 +83,7 @@ test "an unticked line stays, and can be reviewed in a later session" {
   user.press("\r")
   expect desk_of(user) == ["{went}, nisu akɔ̃ga\tMother went.", "old: {sang}\tA bird sang."]
 
-  user = open(revised(user.app.desk.sentences, joined))
+  user = driver.open(revised(user.app.desk.sentences, joined))
   expect user.screen("R").contains("‘A bird sang.’ [dropped]")
   expect user.selection() == "[x] 2 words carried, 0 dropped, translation dropped"
   user.press("\r")
@@ -103,7 +95,7 @@ test "an old line isn't paired with one that was in the file all along" {
   var user = revise("ami:mother nisu:bird amika:saw\n{longer}", "ami nisu amiga\n{longer}")
   expect user.screen("R").contains("→ text 1") and not user.screen().contains("apeleka")
 
-  user = open(revised(user.app.desk.sentences, "ami nisu amiga.\n{longer}"))
+  user = driver.open(revised(user.app.desk.sentences, "ami nisu amiga.\n{longer}"))
   expect user.screen("R").contains("1 of 1 old line ticked: 2 words carried, 1 dropped")
   user.press("\r")
   expect desk_of(user) == ["ami:mother nisu:bird amiga.", longer]
@@ -208,7 +200,7 @@ test "Enter does just what the review showed" (
 ) {
   set_time_limit(120s)
   (gone, fresh) = (drawn(earlier, "old"), drawn(later, "new"))
-  var user = open(fresh + gone.map(one => one.moved_to("text", none, "")))
+  var user = driver.open(fresh + gone.map(one => one.moved_to("text", none, "")))
   user.size = (100, 40)
   before = copy user.app.desk.sentences
   user.press("R{presses.first_items(6).map(press => press.keys).join("")}g")
