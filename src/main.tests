@@ -1,44 +1,41 @@
 // These tests run the real main on a simulated machine.
-import json { Json }
+import json
 import sim
-import extra/tui
 import server/scenarios {
-  HostProcess, becomes_true, main_host, read_file, run_command, start_command, write_file,
+  HostProcess, becomes_true, main_host, read_file, remove_file, run_command, write_file,
 }
 import ./fixtures { glossed }
+import ./sessions/session {
+  Saved, export_and_finish, fill_disk, finish, gloss_first_word_of_story, make_room, notice_rows,
+  open, press, saved_lines, screen, text_export, work,
+}
 
-const story = "ami su.\tMother drinks.\nnisu bɛ́.\n"
+pub const story = "ami su.\tMother drinks.\nnisu bɛ́.\n"
 
-const sample_work: [u8] = embed "../sample/glossing/work.json"
+pub const sample_work: [u8] = embed "../sample/glossing/work.json"
 const sample_river: [u8] = embed "../sample/river.txt"
 const sample_evening: [u8] = embed "../sample/evening.txt"
 
-fn with_story(scene: fn()) {
-  scenarios.run(main, autostart: false, files: [("story.txt", story), ("empty.txt", "\n")], scene)
+pub fn with_files(files: [(Str, [u8])], scene: fn()) {
+  scenarios.run(main, autostart: false, files: files, scene)
 }
 
-fn screen(process: HostProcess) -> Text {
-  var pane = tui.Pane.new(80, 24, 0)
-  _ = pane.push(process.terminal_output().bytes)
-  pane.frame(0).text()
+pub fn with_story(scene: fn()) {
+  with_files([("story.txt", story), ("empty.txt", "\n")], scene)
 }
 
-// Types the keys, and waits for the screen to show the text.
-fn press(process: HostProcess, keys: Str, expected: Str) {
-  process.type_text(keys)
-  expect becomes_true(2s, () => screen(process).contains(expected))
-}
-
-fn open(arguments: Str) -> HostProcess {
-  process = start_command(arguments, has_terminal: true)
-  press(process, "", "su.")
-  process
+pub fn with_sample(scene: fn()) {
+  with_files(
+    [(work, sample_work), ("river.txt", sample_river), ("evening.txt", sample_evening)],
+    scene,
+  )
 }
 
 test "q quits, and Ctrl-C isn't a success" with scenarios {
   with_story(() => {
     (keys, code) = each(("q", 0), ("\x03", 130))
     process = open("story.txt")
+    expect screen(process).contains("su.")
     process.type_text(keys)
     expect process.wait_for_exit(1s) == code
   })
@@ -55,11 +52,6 @@ test "it says why it can't start" with scenarios {
     outcome = run_command(arguments)
     expect outcome.exit_code == 1 and outcome.stderr.contains(reason)
   })
-}
-
-fn finish(process: HostProcess) {
-  process.type_text("q")
-  expect process.wait_for_exit(2s) == 0
 }
 
 test "work is there next time, however the session ended" with scenarios {
@@ -80,14 +72,6 @@ test "work is there next time, however the session ended" with scenarios {
     press(open(each("", "./story.txt")), "", "su isn't confirmed")
     expect read_file("story.txt") == story
   })
-}
-
-data Saved is Json { stet_version: Int, sentences: List<Sentence> }
-
-fn export_and_finish(process: HostProcess) -> Text {
-  press(process, "w", "Exported")
-  finish(process)
-  read_file("glossing/interlinear.txt") else ""
 }
 
 test "every kind of work comes back, and follows an edit to its file" with scenarios {
@@ -119,7 +103,7 @@ test "every kind of work comes back, and follows an edit to its file" with scena
 
     expected[0].set_translation("I drink.")
     expected[1].set_translation("")
-    expect json.decode<Saved>(read_file("glossing/work.json") else "").sentences == expected
+    expect json.decode<Saved>(read_file(work) else "").sentences == expected
   })
 }
 
@@ -129,11 +113,11 @@ test "an undo is saved too, and a session that changes nothing saves nothing" wi
     press(looking, "l\tjx/su\r", "2 matches")
     press(looking, "\r", "0 of 4")
     finish(looking)
-    expect read_file("glossing/work.json") is none
+    expect read_file(work) is none
 
     process = open("story.txt")
     press(process, "\rmother\r", "1 of 4")
-    expect becomes_true(2s, () => read_file("glossing/work.json") is not none)
+    expect becomes_true(2s, () => read_file(work) is not none)
     press(process, "u", "0 of 4")
     finish(process)
     press(open(""), "", "0 of 4")
@@ -143,7 +127,7 @@ test "an undo is saved too, and a session that changes nothing saves nothing" wi
 test "Ctrl-C on a full disk says that the latest changes weren't saved" with scenarios {
   with_story(() => {
     process = open("story.txt")
-    main_host().edit_disk(disk => disk.free_bytes = 0)
+    fill_disk()
     press(process, "\rmother\r", "Not saved")
     process.type_text("\x03")
     expect process.wait_for_exit(2s) == 1
@@ -175,41 +159,35 @@ test "a second session is kept out while the first goes on" with scenarios {
 
 test "damaged work is reported and left alone" with scenarios {
   with_story(() => {
-    first = open("story.txt")
-    press(first, "\rmother\r", "1 of 4")
-    finish(first)
-
-    saved = read_file("glossing/work.json") else ""
+    gloss_first_word_of_story()
+    saved = read_file(work) else ""
     damaged = each(
       saved[..20],
       saved.replace(`"form":"ami"`, `"form":"amu"`),
       saved.replace("gloss", "new"),
     )
-    write_file("glossing/work.json", damaged)
+    write_file(work, damaged)
     outcome = run_command("story.txt")
     expect outcome.exit_code == 1 and outcome.stderr.contains("damaged")
-    expect read_file("glossing/work.json") == damaged
+    expect read_file(work) == damaged
   })
 }
 
 test "on a full disk q doesn't quit, and the work is saved once there's room" with scenarios {
   with_story(() => {
     process = open("story.txt")
-    main_host().edit_disk(disk => disk.free_bytes = 0)
+    fill_disk()
     press(process, "\rmother\r", "Not saved")
     press(process, "q", "Your work isn't saved")
-    main_host().edit_disk(disk => disk.free_bytes = 1 << 20)
+    make_room()
     press(process, "", "1 of 4")
-    expect read_file("glossing/work.json") is some(saved) and saved.contains("mother")
+    expect read_file(work) is some(saved) and saved.contains("mother")
   })
 }
 
 test "whatever fails during a save, earlier work survives" with scenarios {
   with_story(() => {
-    first = open("story.txt")
-    press(first, "\rmother\r", "1 of 4")
-    finish(first)
-
+    gloss_first_word_of_story()
     second = open("story.txt")
     simulate(() => {
       second.type_text("\rdrink\rq")
@@ -240,23 +218,14 @@ test "w exports the desk, and an export can't be opened as a transcription" with
 test "an export that fails says so" with scenarios {
   with_story(() => {
     process = open("story.txt")
-    main_host().edit_disk(disk => disk.free_bytes = 0)
+    fill_disk()
     press(process, "w", "Not exported")
   })
 }
 
-fn with_sample(scene: fn()) {
-  files: List<(Str, [u8])> = [
-    ("glossing/work.json", sample_work),
-    ("river.txt", sample_river),
-    ("evening.txt", sample_evening),
-  ]
-  scenarios.run(main, autostart: false, files: files, scene)
-}
-
 test "the README's tour of the sample" with scenarios {
   with_sample(() => {
-    process = start_command("evening.txt river.txt", has_terminal: true)
+    process = open("evening.txt river.txt")
     press(process, "", "Nisulu isn't confirmed")
     press(process, "A", "Confirmed 4 words.")
     press(process, "jl", "?3SG-?see-?PST")
@@ -288,12 +257,6 @@ fn first_glosses(process: HostProcess) -> List<Text> {
     rows = block.lines()
     "{rows[0]} {rows[3].cut(' ').0}"
   })
-}
-
-fn gloss_first_word_of_story() {
-  process = open("story.txt")
-  press(process, "\rmother\r", "1 of 4")
-  finish(process)
 }
 
 test "a file with the same sentences and other translations is another text" with scenarios {
@@ -371,8 +334,6 @@ test "an export doesn't replace a transcription that has its name" with scenario
   })
 }
 
-const work = "glossing/work.json"
-
 fn kept(number: Int) -> Text? { read_file("glossing/work.kept-{number}.json") }
 
 // Returns what has been printed since the full screen was given back.
@@ -428,7 +389,7 @@ test "nothing is kept or said unless a save would destroy something" with scenar
     process = open("story.txt")
     arrival = each("deleted", "same", "other")
     match arrival {
-      "deleted" => main_host().edit_disk(disk => _ = disk.files.swap_remove(work))
+      "deleted" => remove_file(work)
       "same" => write_file(work, read_file(work) else panic("it was saved"))
       else => write_file(work, other)
     }
@@ -467,7 +428,7 @@ test "whatever arrives, it's kept once if a save replaces it, and nothing else i
         :arrives(:empty) => write_file(work, "")
         :arrives(:conflict) => write_file(work, "<<<<<<< {at}")
         :arrives(:other_work) => write_file(work, sample_work)
-        :deleted => main_host().edit_disk(disk => _ = disk.files.swap_remove(work))
+        :deleted => remove_file(work)
         :name_taken => {
           expected.push("mine")
           write_file("glossing/work.kept-{expected.size}.json", "mine")
@@ -478,15 +439,13 @@ test "whatever arrives, it's kept once if a save replaces it, and nothing else i
             names.push("work.kept-{expected.size}.json")
           }
 
-          if happening == :changed_on_full_disk {
-            main_host().edit_disk(disk => disk.free_bytes = 0)
-          }
+          if happening == :changed_on_full_disk { fill_disk() }
 
           press(process, "t\x15take {at}\r", "‘take {at}’")
           if at == happenings.size { break }  // The last change is saved on the way out.
 
           scenarios.wait(2500ms)
-          main_host().edit_disk(disk => disk.free_bytes = 1 << 20)
+          make_room()
           scenarios.wait(1500ms)
           own = read_file(work)
           expect own is some(saved) and saved.contains("take {at}")
@@ -563,10 +522,6 @@ test "a line on an earlier desk keeps its words and their glosses" with scenario
   })
 }
 
-fn saved_lines() -> List<Text> {
-  json.decode<Saved>(read_file(work) else "").sentences.map(one => fixtures.described(one))
-}
-
 test "opening a revised file moves no gloss, and says that R reviews its old lines" with scenarios {
   with_story(() => {
     first = open("story.txt")
@@ -633,12 +588,6 @@ test "an old line that an earlier release saved pairs with any line in its file"
 
 const guess_note = "A gloss that begins with ? is an unconfirmed guess, and ??? is unknown.\n\n"
 
-// Presses W, and returns what it wrote.
-fn text_export(process: HostProcess, file: Str) -> Text {
-  press(process, "W", " Exported to {file} ")
-  read_file(file) else panic("the notice named it")
-}
-
 fn labels_in(exported: Str) -> List<Text> {
   exported.lines().filter(line => line.starts_with("(")).map(line => copy line)
 }
@@ -655,7 +604,7 @@ fn entries_in(exported: Str) -> List<Text> {
 
 test "W exports just the cursor's text of the sample, and leaves w and undo alone" with scenarios {
   with_sample(() => {
-    process = start_command("evening.txt river.txt", has_terminal: true)
+    process = open("evening.txt river.txt")
     press(process, "", "Nisulu isn't confirmed")
     river = text_export(process, "glossing/river.txt")
     expect river.starts_with(guess_note) and labels_in(river) == labels_of("river.txt", 10)
@@ -698,7 +647,7 @@ test "W replaces its text's export in a later session, and leaves out old lines"
       + "\n\n"
 
     (texts, to_a, to_b) = each(("a.txt b.txt", "g", "G"), ("b.txt a.txt", "G", "g"))
-    first = start_command(texts, has_terminal: true)
+    first = open(texts)
     press(first, "", "0 of 5")
     press(first, "{to_a}\rmother\r\rdrink\r{to_b}\r\rgo\r{to_a}", "4 of 5")
     expect text_export(first, "glossing/a.txt") == confirmed
@@ -731,7 +680,7 @@ test "texts whose files have the same name share an export, in any desk's folder
     write_file("july/story.txt", "hɔ wasuka")
     write_file("june/story.txt", "ami nisu amika apeleka")
     arguments = "--desk notes --width 20 july/story.txt june/story.txt"
-    process = start_command(arguments, has_terminal: true)
+    process = open(arguments)
     press(process, "", "0 of 6")
     june = text_export(process, "notes/story.txt")
     expect labels_in(june) == ["(june/story.txt 1)"]
@@ -779,10 +728,10 @@ test "W on a full disk keeps the last export, and works once there's room" with 
   with_story(() => {
     process = open("story.txt")
     earlier = text_export(process, "glossing/story.txt")
-    main_host().edit_disk(disk => disk.free_bytes = 0)
+    fill_disk()
     press(process, "\rmother\rW", "Not exported: ")
     expect read_file("glossing/story.txt") == earlier
-    main_host().edit_disk(disk => disk.free_bytes = 1 << 20)
+    make_room()
     expect entries_in(text_export(process, "glossing/story.txt")) == ["ami ×1"]
   })
 }
@@ -796,7 +745,7 @@ fn all_files() -> Map<Text, List<u8>> {
 test "W's export doesn't open as a transcription, though one beside it does" with scenarios {
   with_story(() => {
     write_file("day1/a.txt", "ami su")
-    first = start_command("day1/a.txt", has_terminal: true)
+    first = open("day1/a.txt")
     press(first, "\rmother\r", "1 of 2")
     exported = text_export(first, "glossing/a.txt")
     finish(first)
@@ -806,7 +755,7 @@ test "W's export doesn't open as a transcription, though one beside it does" wit
     expect outcome.stderr.contains("glossing/a.txt") and outcome.exit_code == 1
     expect all_files() == before
 
-    second = start_command("day1/a.txt", has_terminal: true)
+    second = open("day1/a.txt")
     expect text_export(second, "glossing/a.txt") == exported
     finish(second)
 
@@ -824,7 +773,7 @@ test "an export that's already a text on the desk opens, and W doesn't replace i
 
     write_file("glossing/story.txt", exported)
     path = each("glossing/story.txt", "./glossing/../glossing/story.txt")
-    second = start_command(path, has_terminal: true)
+    second = open(path)
     press(second, "W", "is a transcription")
     finish(second)
     expect read_file("glossing/story.txt") == exported
@@ -832,14 +781,13 @@ test "an export that's already a text on the desk opens, and W doesn't replace i
 }
 
 test "a word keeps its gloss and its spelling when its i becomes İ" with scenarios {
-  with_story(() => {
-    write_file("a.txt", "inek geldi")
-    first = start_command("a.txt", has_terminal: true)
+  with_files([("a.txt", "inek geldi")], () => {
+    first = open("a.txt")
     press(first, "\rcow\r\rcame\r", "2 of 2")
     finish(first)
 
     write_file("a.txt", "İnek geldi.")
-    second = start_command("a.txt", has_terminal: true)
+    second = open("a.txt")
     press(second, "", "?cow")
     press(second, "R", "2 words carried, 0 dropped")
     press(second, "\r", "inek ×1")
@@ -856,7 +804,7 @@ test "a saved headword loses its extra dot, and its entry merges with the plain 
   with_story(() => {
     write_file(work, dotted_work)
     write_file("a.txt", "İki iki")
-    process = start_command(each("", "a.txt"), has_terminal: true)
+    process = open(each("", "a.txt"))
     press(process, "", "2 of 2")
     exported = export_and_finish(process)
     expect exported == "(a.txt 1)\nİki   iki\nİki   iki\ntwo   two\n\nLexicon\niki  two  iki ×2\n\n"
@@ -864,14 +812,13 @@ test "a saved headword loses its extra dot, and its entry merges with the plain 
 }
 
 test "a line that ended in a space keeps its work when it gets a translation" with scenarios {
-  with_story(() => {
-    write_file("a.txt", "ami su ")
-    first = start_command("a.txt", has_terminal: true)
+  with_files([("a.txt", "ami su ")], () => {
+    first = open("a.txt")
     press(first, "\rmother\r\rdrink\r", "2 of 2")
     finish(first)
 
     write_file("a.txt", "ami su \tMother drinks.")
-    second = start_command("a.txt", has_terminal: true)
+    second = open("a.txt")
     press(second, "", "‘Mother drinks.’")
     expect screen(second).contains("2 of 2") and not screen(second).contains("old line")
   })
@@ -885,7 +832,7 @@ test "a line that was saved with a space keeps its work, with or without that" w
     write_file(work, spaced_work)
     file = each("ami su \tMother drinks.", "ami su\tMother drinks.", "ami su ")
     write_file("a.txt", file)
-    process = start_command("a.txt", has_terminal: true)
+    process = open("a.txt")
     press(process, "", "mother   drink")
     expect screen(process).contains("2 of 2") and not screen(process).contains("old line")
     finish(process)
@@ -902,7 +849,7 @@ test "an old line that a space made keeps its work until it's reviewed" with sce
     ]
     write_file(work, json.encode(Saved { stet_version: 2, sentences }))
     write_file("a.txt", "ami su \tMother drinks.")
-    process = start_command(each("", "a.txt"), has_terminal: true)
+    process = open(each("", "a.txt"))
     press(process, "", "There's 1 old line")
     press(process, "R\r", "2 words carried, 0 dropped.")
     finish(process)
@@ -947,11 +894,6 @@ test "a refused export shows a long name whole, and its reason" with scenarios {
   })
 }
 
-fn notice_rows(process: HostProcess) -> List<Text> {
-  shown = screen(process)
-  shown.lines().filter(row => row.starts_with("─")).map(row => copy row.replace("─", "").trim())
-}
-
 test "where the renames don't all fit, the notice starts with its counts" with scenarios {
   with_story(() => {
     gloss_first_word_of_story()
@@ -975,7 +917,7 @@ test "where a refusal doesn't fit, the notice starts with its reason" with scena
       write_file("glossing/{long_name}", "My notes")
       "the file is in the way, and isn't an export"
     } else {
-      main_host().edit_disk(disk => disk.free_bytes = 0)
+      fill_disk()
       "the disk is full"
     }
 
