@@ -1,6 +1,7 @@
 // These tests run the real main on a simulated machine. Those in sessions/ do too, by subject.
+import io
 import server/scenarios { read_file, run_command, write_file }
-import ./sessions/session { finish, open, press, screen, work }
+import ./sessions/session { finish, gloss_first_word_of_story, open, press, screen, work }
 
 pub const story = "ami su.\tMother drinks.\nnisu bɛ́.\n"
 
@@ -50,6 +51,25 @@ test "a missing text doesn't leave an empty desk behind" with scenarios {
   with_story(() => {
     expect run_command(each("", "missing.txt")).exit_code == 1
     expect run_command("").stderr.contains("there's no desk here yet")
+  })
+}
+
+test "a width that's out of range is refused before a desk is made" with scenarios {
+  with_story(() => {
+    outcome = run_command("--width {each(1, 65536)} story.txt")
+    expect outcome.exit_code == 2 and outcome.stderr.contains("must be from 2 to 65535")
+    expect not io.exists("glossing") and io.exists("story.txt")
+  })
+}
+
+test "a text that isn't UTF-8 is refused, and the work is left as it was" with scenarios {
+  with_story(() => {
+    gloss_first_word_of_story()
+    saved = read_file(work) else panic("it was saved")
+    write_file("b.txt", ['m', 0xe9, 'k', 'a'])
+    outcome = run_command("b.txt")
+    expect outcome.exit_code == 1 and outcome.stderr.contains(`"b.txt": it isn't UTF-8 text`)
+    expect read_file(work) == saved
   })
 }
 

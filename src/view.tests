@@ -17,6 +17,14 @@ test "keys move between words and sentences, and stop at the ends" {
   expect user.selection(keys) == selected
 }
 
+test "PgDn and PgUp move ten sentences, and Home and End go to the ends" {
+  (page_down, page_up, home, end) = ("\x1b[6~", "\x1b[5~", "\x1b[H", "\x1b[F")
+  var user = driver.start(List.filled_by(25, at => "w{at + 1}").join("\n"))
+  expect user.selection(page_down) == "w11" and user.selection(page_down) == "w21"
+  expect user.selection(page_down) == "w25" and user.selection(page_up) == "w15"
+  expect user.selection(home) == "w1" and user.selection(end) == "w25"
+}
+
 test "words are stacked over morphemes and glosses, and wrap together" {
   var user = driver.start("tɔ̃́:river-ga>LOC ni<1SG-bɛ́:eat sila")
   user.size = (25, 20)

@@ -26,3 +26,10 @@ test "a search lists what it finds, even if that's nothing" {
   user.press("\x15river\r\r")
   expect user.app.reader.place == place(1, 1) and user.app.screens.is_empty()
 }
+
+test "the keys that choose a morpheme go round at the word's ends" {
+  var user = driver.start("a<3SG-pele:go-ka>PST")
+  expect user.screen(",c").contains("-ka ‘PST’: 1 confirmed use")
+  user.press("\x1b")
+  expect user.screen(".c").contains("a- ‘3SG’: 1 confirmed use")
+}

@@ -78,6 +78,16 @@ test "a prefix isn't filed under a suffix, but Tab chooses either, and a stem fi
   expect first_offer(edit user, "bxl \r1SG") == "ni ‘1SG’ ni ×1"
 }
 
+test "a guess's unknown piece gets its kind from its gloss, and Tab overrules that" {
+  var user = driver.start("amika\nnisulu\ntupa-ka-lu")
+  user.press("bll \rmother\rLOC\rbxlll \rbird\rPL\r")
+  expect first_offer(edit user, "\r1SG") == "tupa- ‘1SG’ a new prefix"
+  expect first_offer(edit user, "\t") == "tupa ‘1SG’ a new stem"
+  expect user.screen("\r").contains(" 1SG -LOC-PL\n")
+  expect described(user.app.desk.sentences[2]) == "tupa:1SG-ka>LOC-lu>PL"
+  expect user.exported().contains("-ka ×2\n") and user.exported().contains("-lu ×2\n")
+}
+
 type Kinds = List<Kind> where it.size <= 3
 
 // Each is spelled a or e, and is one of three glosses.

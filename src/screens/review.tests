@@ -26,6 +26,15 @@ test "a headword and a kind can be corrected, from a concordance too" {
     == glossed(text.replace("ga/ka>PST", "ga<PST").replace("ka>PST", "ka/ga<PST"))
 }
 
+test "a new headword is previewed beside its gloss, and leaves the morphemes as they were" {
+  var user = driver.start("a<3SG-pele:go-ka>PST")
+  expect user.screen(",r\t{erase}ga\r").contains("\n 3SG-go  -PST→-ga ‘PST’\n")
+  user.press("\r")
+  expect user.app.desk.sentences == glossed("a<3SG-pele:go-ka/ga>PST")
+  expect user.exported().contains("\n-ga   PST  -ka ×1\n")
+  expect user.screen("U").contains("There's nothing to redo.")
+}
+
 test "nothing changes if no sentence is picked, or the review is left" {
   var user = driver.start(text)
   expect user.screen(".r\r").contains("Nothing has been changed yet.")

@@ -2,7 +2,7 @@
 import json
 import server/scenarios { read_file, write_file }
 import /src/fixtures { glossed }
-import /src/main { with_story }
+import /src/main { with_files, with_story }
 import /src/sentence { Sentence }
 import ./session { Saved, export_and_finish, finish, open, press, saved_lines, screen, work }
 
@@ -88,5 +88,17 @@ test "an old line that a space made keeps its work until it's reviewed" with sce
     press(process, "R\r", "2 words carried, 0 dropped.")
     finish(process)
     expect saved_lines() == ["ami:mother su:drink"]
+  })
+}
+
+// The first release saved this, with a hyphen, a dot and a space that later ones leave out.
+const first_work = `{"sentences":[{"source":"a.txt","number":1,"line":"İki-ka su ","words":[{"before":"","text":"İki-ka","after":"","morphs":[{"form":"İki","entry":{"headword":"i\u0307ki","gloss":"two","kind":"stem"}},{"form":"-ka","entry":{"headword":"-ka","gloss":"LOC","kind":"suffix"}}]},{"before":"","text":"su","after":"","morphs":[]}],"given_translation":""}]}`
+
+test "the first release's desk goes through every upgrade" with scenarios {
+  with_files([(work, first_work), ("a.txt", "İki-ka su \tTwo.")], () => {
+    process = open("a.txt")
+    expect screen(process).contains("1 of 2 words confirmed")
+    expect not screen(process).contains("old line")
+    expect export_and_finish(process).ends_with("Lexicon\niki  two  iki ×1\n-ka  LOC  -ka ×1\n\n")
   })
 }

@@ -49,6 +49,23 @@ test "a later session still knows which lines were in the file all along" with s
   })
 }
 
+test "an old line can be found and corrected, and its correction is carried" with scenarios {
+  with_files([("a.txt", "ami su")], () => {
+    first = open("a.txt")
+    press(first, "\rmother\r", "1 of 2")
+    finish(first)
+
+    write_file("a.txt", "ami su.")
+    second = open("a.txt")
+    press(second, "c", "ami ‘mother’: 1 confirmed use")
+    press(second, "\r", "ami is confirmed")
+    press(second, "r.in.law\r", "[x] a.txt (no longer in the file)")
+    press(second, "\rR\r", "1 word carried, 0 dropped.")
+    finish(second)
+    expect saved_lines() == ["ami:mother.in.law su."]
+  })
+}
+
 test "a word keeps its gloss and its spelling when its i becomes İ" with scenarios {
   with_files([("a.txt", "inek geldi")], () => {
     first = open("a.txt")

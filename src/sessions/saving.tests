@@ -1,4 +1,6 @@
 // Work is there next time, however a session ends and whatever goes wrong with the disk.
+import file_details
+import io
 import json
 import server/scenarios { becomes_true, read_file, run_command, write_file }
 import /src/fixtures { glossed }
@@ -142,5 +144,22 @@ test "whatever fails during a save, earlier work survives" with scenarios {
     _ = second.wait_for_exit(5s)
     shown = screen(open(""))
     expect shown.contains("2 of 4") or (shown.contains("1 of 4") and not is_acknowledged)
+  })
+}
+
+fn mode_of(file: Path) -> Int? { file_details.metadata(file, follow: false)?.mode }
+
+test "a new work.json or export has the usual mode, and a later one keeps its own" with scenarios {
+  with_story(() => {
+    files: List<Path> = ["glossing/work.json", "glossing/interlinear.txt", "glossing/story.txt"]
+    for (gloss, mode) in [("mother", 0o644), ("drink", 0o600)] {
+      process = open("story.txt")
+      press(process, "\r{gloss}\rwW", "Exported to glossing/story.txt")
+      finish(process)
+      for file in files {
+        expect io.read_text(file).contains(gloss) and mode_of(file) == mode
+        file_details.chmod(file, 0o600)
+      }
+    }
   })
 }
