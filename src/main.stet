@@ -9,10 +9,11 @@ import terminal
 import extra/term_ui as ui
 import ./app { App }
 import ./desk { Desk, Place }
+import ./disk/store { Refusal, Store }
 import ./export { Width }
+import ./failure { Failure }
 import ./notice { Notice }
 import ./sentence { Sentence }
-import ./store { Failure, Refusal, Store }
 import ./transcription { Rename }
 import ./view
 

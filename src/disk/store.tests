@@ -1,7 +1,7 @@
 import file_details
 import system { FakeDisk }
-import ./desk { Desk }
-import ./fixtures { Corpus, glossed, written }
+import /src/desk { Desk }
+import /src/fixtures { Corpus, glossed, written }
 
 with Fs, Disk, FileInfo, FileControl = FakeDisk.new()
 

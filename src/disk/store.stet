@@ -2,48 +2,15 @@
 import file_changes { Snapshot }
 import file_details
 import io
-import json { Json }
-import ./export
-import ./sentence { Sentence }
-import ./transcription
-import ./upgrade
-
-pub data Failure { message: LogLine }
-
-pub Failure is Shown {
-  fn text(self) -> LogLine { @message }
-}
+import json
+import /src/export
+import /src/failure { Failure }
+import /src/saved_work { Work }
+import /src/sentence { Sentence }
+import /src/transcription
 
 // Why an export may not be written to a file.
 pub data Refusal { file: Text, reason: LogLine }
-
-// The lexicon isn't saved, since it follows from the sentences.
-data Work { sentences: List<Sentence> }
-
-Work is Json {
-  is_saved = true
-  version = 3
-
-  fn upgrade(take old: WorkV2) -> Work {
-    Work { sentences: upgrade.with_plain_headwords(upgrade.with_trimmed_lines(old.sentences)) }
-  }
-}
-
-// In this version, a headword that came from İ had an extra dot, and a line could end in spaces.
-data WorkV2 { sentences: List<Sentence> }
-
-WorkV2 is Json {
-  version = 2
-
-  fn upgrade(take old: WorkV1) -> WorkV2 {
-    WorkV2 { sentences: upgrade.without_boundary_hyphens(old.sentences) }
-  }
-}
-
-// In this version, every hyphen of a word was in one of its morphemes.
-data WorkV1 { sentences: List<Sentence> }
-
-WorkV1 is Json
 
 pub type Store {
   folder: Path,
