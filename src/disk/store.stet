@@ -1,4 +1,4 @@
-// The desk's folder, where work is kept between sessions.
+// Keeps the work between sessions.
 import file_changes { Snapshot }
 import file_details
 import io
@@ -8,34 +8,23 @@ import /src/failure { Failure }
 import /src/saved_work { Work }
 import /src/sentence { Sentence }
 import /src/transcription
+import ./folder { DeskFolder }
 
 // Why an export may not be written to a file.
 pub data Refusal { file: Text, reason: LogLine }
 
 pub type Store {
-  folder: Path,
-  lock: io.Lock,  // Keeps out a second session, but not a sync.
+  pub readonly folder: DeskFolder,
   seen: List<u8>? = none,  // What was last loaded, saved or kept.
   attempted: List<u8>? = none,  // A save that failed, perhaps after it had replaced the file.
   pub readonly kept: List<Text> = [],  // The names under which this session has kept other work.
 }
 
-pub fn Store.open(folder: Path) -> Store {
+pub fn Store.open(path: Path) -> Store {
   claim if succeeds { result.seen is none and result.attempted is none }
 
-  io.make_folders(folder)
-  lock = io.lock("{folder}/", 0s) catch io.Error { reason: :busy, .. } {
-    fail Failure { message: "this desk is open in another session" }
-  }
-
-  Store { folder, lock }
+  Store { folder: DeskFolder.open(path) }
 }
-
-fn Store.work_file(self) -> Path { "{@folder}/work.json" }
-
-fn Store.export_file(self) -> Path { "{@folder}/interlinear.txt" }
-
-fn Store.file_named(self, name: Str) -> Path { "{@folder}/{name}" }
 
 pub fn Store.load(edit self) -> List<Sentence> {
   claim never uses files except [files.read]
@@ -58,7 +47,7 @@ pub fn Store.load(edit self) -> List<Sentence> {
   claim @seen == old @seen or any io.read(_, _) returned saved { @seen == saved }
   claim @attempted == old @attempted
 
-  saved = io.read(@work_file()) catch io.Error { reason: :missing, .. } { return [] }
+  saved = io.read(@folder.work_file()) catch io.Error { reason: :missing, .. } { return [] }
   work = json.decode_saved<Work>(saved) catch e {
     fail Failure { message: "the desk's work.json is damaged, and was left as it is: {e}" }
   }
@@ -71,7 +60,7 @@ pub fn Store.load(edit self) -> List<Sentence> {
 pub fn Store.save(edit self, sentences: [Sentence]) {
   claim never uses files except [files.read, file_details.copy_new, Snapshot.replace_if_unchanged]
   claim before Snapshot.replace_if_unchanged(_, path, saved, _) {
-    path == (old self).work_file() and json.spells(saved, Work { sentences })
+    path == (old self).folder.work_file() and json.spells(saved, Work { sentences })
   }
 
   // It only replaces what this session has read or written, or has made a copy of.
@@ -88,14 +77,14 @@ pub fn Store.save(edit self, sentences: [Sentence]) {
   claim if succeeds { Snapshot.replace_if_unchanged returned _ }
 
   saved = json.encode(Work { sentences }).into_bytes()
-  found = file_changes.snapshot(@work_file())
+  found = file_changes.snapshot(@folder.work_file())
   if found.bytes is some(contents) and contents != @seen {
     @seen = if contents == @attempted { contents } else { @keep() }
-    if contents != @seen { fail io.error(@work_file(), :changed) }
+    if contents != @seen { fail io.error(@folder.work_file(), :changed) }
   }
 
   @attempted = saved
-  found.replace_if_unchanged(@work_file(), saved)
+  found.replace_if_unchanged(@folder.work_file(), saved)
   @seen = @attempted.take()
 }
 
@@ -115,12 +104,12 @@ fn Store.keep(edit self) -> List<u8> {
   var number = 0
   loop {
     number += 1
-    name = "work.kept-{number}.json"
-    file = @file_named(name)
-    file_details.copy_new(@work_file(), file) catch e {
+    name = folder.kept_name(number)
+    file = @folder.file(name)
+    file_details.copy_new(@folder.work_file(), file) catch e {
       match e.reason {
         :exists => continue
-        :busy | :missing => fail io.error(@work_file(), :changed)
+        :busy | :missing => fail io.error(@folder.work_file(), :changed)
         else => fail e
       }
     }
@@ -133,9 +122,9 @@ fn Store.keep(edit self) -> List<u8> {
 // Returns the name of the file that it wrote.
 pub fn Store.save_export(self, text: Str) -> Text {
   claim never uses files except [files.read, io.save]
-  claim before io.save(path, _, _) { path == @export_file() }
+  claim before io.save(path, _, _) { path == @folder.desk_export_file() }
 
-  replace_export(@export_file(), text)
+  replace_export(@folder.desk_export_file(), text)
 }
 
 // Saves the export of the text `source`, under the name of its file. `sentences` are all that are
@@ -146,15 +135,15 @@ pub fn Store.save_text_export(self, source: Str, text: Str, sentences: [Sentence
 
   // It writes only in the desk's folder, and never the work or the whole desk's export.
   claim before io.save(path, saved, _) {
-    path == @file_named(file_name(source))
+    path == @folder.file(file_name(source))
       and saved == text.bytes
       and file_name(source) != "work.json"
       and file_name(source) != "interlinear.txt"
   }
 
   name = file_name(source)
-  file = @file_named(name)
-  if is_own_name(name) {
+  file = @folder.file(name)
+  if folder.is_reserved(name) {
     fail Refusal { file: file.display(), reason: "is one of the desk's own files" }
   }
 
@@ -168,14 +157,6 @@ pub fn Store.save_text_export(self, source: Str, text: Str, sentences: [Sentence
 }
 
 fn file_name(source: Str) -> Str { source.cut_last('/').1 else source }
-
-// Case is ignored, as it is by some of the disks that a desk may be on.
-fn is_own_name(name: Str) -> Bool {
-  lower = name.lower_ascii()
-  lower == "work.json"
-    or lower == "interlinear.txt"
-    or (lower.starts_with("work.kept-") and lower.ends_with(".json"))
-}
 
 fn replace_export(file: Path, text: Str) -> Text {
   // The desk's folder may be one where the user keeps other files.
@@ -200,20 +181,17 @@ fn replace_export(file: Path, text: Str) -> Text {
 pub fn Store.read_text(self, file: Path, saved: [Sentence]) -> List<Sentence> {
   claim never uses files except [files.read]
 
-  // A save or an export would write over it.
-  if io.is_same_file(file, @work_file()) or io.is_same_file(file, @export_file()) {
+  if @folder.is_rewritten(file) {
     fail Failure { message: "{file.display()} is one of the desk's own files" }
   }
 
   contents = io.read_text(file)
-  name = text_name(io.real_path(@folder), io.real_path(file))
+  name = text_name(io.real_path(@folder.path), io.real_path(file))
 
   // A text can't be taken off the desk, so an export that's already there still has to open.
-  if export.is_export(contents) {
-    names = @sources_in_folder(file)
-    if not names.is_empty() and not saved.any(one => one.source == name or names.has(one.source)) {
-      fail Failure { message: "{file.display()} is one of the desk's own files" }
-    }
+  names = @folder.names_as_export(file, contents).map(one => @source_named(one))
+  if not names.is_empty() and not saved.any(one => one.source == name or names.has(one.source)) {
+    fail Failure { message: "{file.display()} is one of the desk's own files" }
   }
 
   sentences = transcription.parse(name, contents)
@@ -224,16 +202,9 @@ pub fn Store.read_text(self, file: Path, saved: [Sentence]) -> List<Sentence> {
   sentences
 }
 
-// Returns what the file would be called as a text, for each name that it has directly in the desk's
-// folder. Its path can't tell, since that may be a hard link.
-fn Store.sources_in_folder(self, file: Path) -> List<Text> {
-  stat = io.stat(file) else fail io.error(file, :missing)
-  io.list(@folder).filter(one => one.stat.is_same_file(stat)).map(one => @source_named(one.name))
-}
-
 // Returns what a file of the desk's folder would be called as a text.
 fn Store.source_named(self, name: Str) -> Text {
-  desk = io.real_path(@folder)
+  desk = io.real_path(@folder.path)
   text_name(desk, "{desk}/{name}")
 }
 
