@@ -9,7 +9,9 @@ import terminal
 import extra/term_ui as ui
 import ./app { App }
 import ./desk { Desk, Place }
-import ./disk/store { Refusal, Store }
+import ./disk/exports { Refusal }
+import ./disk/store { Store }
+import ./disk/texts
 import ./export { Width }
 import ./failure { Failure }
 import ./notice { Notice }
@@ -32,22 +34,22 @@ Options is cli.Cli {
 const time_to_stop = 5s
 const save_interval = 1s
 
-// Only the store writes, and it saves nothing until the earlier work has been read.
+// Only the store and the exports write, and no work is saved until the earlier work has been read.
 claim never uses files except [
   files.read,
   Store.open,
   Store.save,
-  Store.save_export,
-  Store.save_text_export,
+  exports.save_desk,
+  exports.save_text,
 ]
 
 claim before Store.save(_, _) { Store.load returned _ }
 
 // Starts at the first unconfirmed word of the last text that's named.
-fn open_desk(edit store: Store, texts: [cli.File]) -> App {
+fn open_desk(edit store: Store, named: [cli.File]) -> App {
   saved = store.load()
   var sentences = saved
-  files = texts.map(text => store.read_text(text.path(), saved))
+  files = named.map(text => texts.read_text(store.folder, text.path(), saved))
   merged = transcription.merge_all(edit sentences, files)
   if sentences.is_empty() {
     fail Failure { message: "this desk has no sentences, so name a TEXT" }
@@ -113,7 +115,7 @@ fn try_saving(edit store: Store, edit app: App) {
 
 // Returns the name of the file that it wrote.
 fn export_text(store: Store, desk: Desk, source: Str, width: Width) -> Text {
-  store.save_text_export(source, export.one_text(desk, source, width), desk.sentences)
+  exports.save_text(store.folder, source, export.one_text(desk, source, width), desk.sentences)
 }
 
 // Tries an export, which returns its file's name, and says how that went.
@@ -140,8 +142,8 @@ fn attend(edit store: Store, width: Width, edit app: App) {
   if not app.is_saved() and ui.every("save", save_interval) { try_saving(edit store, edit app) }
 
   match app.request.take() else return {
-    :export =>
-      app.notice = export_notice(() => store.save_export(export.aligned_text(app.desk, width)))
+    :export => app.notice =
+      export_notice(() => exports.save_desk(store.folder, export.aligned_text(app.desk, width)))
     :export_text(source) =>
       app.notice = export_notice(() => export_text(store, app.desk, source, width))
     :quit => {

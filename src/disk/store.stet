@@ -3,15 +3,10 @@ import file_changes { Snapshot }
 import file_details
 import io
 import json
-import /src/export
 import /src/failure { Failure }
 import /src/saved_work { Work }
 import /src/sentence { Sentence }
-import /src/transcription
 import ./folder { DeskFolder }
-
-// Why an export may not be written to a file.
-pub data Refusal { file: Text, reason: LogLine }
 
 pub type Store {
   pub readonly folder: DeskFolder,
@@ -118,106 +113,3 @@ fn Store.keep(edit self) -> List<u8> {
     return io.read(file)
   }
 }
-
-// Returns the name of the file that it wrote.
-pub fn Store.save_export(self, text: Str) -> Text {
-  claim never uses files except [files.read, io.save]
-  claim before io.save(path, _, _) { path == @folder.desk_export_file() }
-
-  replace_export(@folder.desk_export_file(), text)
-}
-
-// Saves the export of the text `source`, under the name of its file. `sentences` are all that are
-// on the desk. Returns the name of the file that it wrote.
-pub fn Store.save_text_export(self, source: Str, text: Str, sentences: [Sentence]) -> Text {
-  claim never uses files except [files.read, io.save]
-  claim if succeeds { io.save returned _ }
-
-  // It writes only in the desk's folder, and never the work or the whole desk's export.
-  claim before io.save(path, saved, _) {
-    path == @folder.file(file_name(source))
-      and saved == text.bytes
-      and file_name(source) != "work.json"
-      and file_name(source) != "interlinear.txt"
-  }
-
-  name = file_name(source)
-  file = @folder.file(name)
-  if folder.is_reserved(name) {
-    fail Refusal { file: file.display(), reason: "is one of the desk's own files" }
-  }
-
-  // A transcription may be empty or missing by now, or may read like an export.
-  as_source = @source_named(name)
-  if sentences.any(sentence => sentence.source == as_source) {
-    fail Refusal { file: file.display(), reason: "is a transcription" }
-  }
-
-  replace_export(file, text)
-}
-
-fn file_name(source: Str) -> Str { source.cut_last('/').1 else source }
-
-fn replace_export(file: Path, text: Str) -> Text {
-  // The desk's folder may be one where the user keeps other files.
-  claim before io.save(path, _, _) {
-    io.read(path, _) failed io.Error { reason: :missing, .. }
-      or any io.read(opened, _) returned found {
-        opened == path and (found.is_empty() or export.is_export(found))
-      }
-  }
-
-  earlier = io.read(file) catch io.Error { reason: :missing, .. } { [] }
-  if not earlier.is_empty() and not export.is_export(earlier) {
-    fail Refusal { file: file.display(), reason: "is in the way, and isn't an export" }
-  }
-
-  io.save(file, text)
-  file.display()
-}
-
-// Returns the sentences of a transcription, of which there's at least one. `saved` are all that are
-// on the desk.
-pub fn Store.read_text(self, file: Path, saved: [Sentence]) -> List<Sentence> {
-  claim never uses files except [files.read]
-
-  if @folder.is_rewritten(file) {
-    fail Failure { message: "{file.display()} is one of the desk's own files" }
-  }
-
-  contents = io.read_text(file)
-  name = text_name(io.real_path(@folder.path), io.real_path(file))
-
-  // A text can't be taken off the desk, so an export that's already there still has to open.
-  names = @folder.names_as_export(file, contents).map(one => @source_named(one))
-  if not names.is_empty() and not saved.any(one => one.source == name or names.has(one.source)) {
-    fail Failure { message: "{file.display()} is one of the desk's own files" }
-  }
-
-  sentences = transcription.parse(name, contents)
-  if sentences.is_empty() {
-    fail Failure { message: "{file.display()} has no sentences" }
-  }
-
-  sentences
-}
-
-// Returns what a file of the desk's folder would be called as a text.
-fn Store.source_named(self, name: Str) -> Text {
-  desk = io.real_path(@folder.path)
-  text_name(desk, "{desk}/{name}")
-}
-
-// A text is named by the way to it from the folder that the desk is in. That doesn't depend on
-// where the program was started, and stays the same if the desk and its texts are moved together.
-fn text_name(desk: Str, file: Str) -> Text {
-  home = desk.cut_last('/').0.split('/').list()
-  steps = file.split('/').list()
-  var shared = 0
-  while shared < min(home.size, steps.size - 1) and home[shared] == steps[shared] { shared += 1 }
-  "../".repeat(home.size - shared) + steps[shared..].join("/")
-}
-
-expect text_name("/field/glossing", "/field/day1/a.txt") == "day1/a.txt"
-expect text_name("/field/work/glossing", "/field/a.txt") == "../a.txt"
-expect text_name("/glossing", "/a.txt") == "a.txt"

@@ -2,6 +2,7 @@ import file_details
 import system { FakeDisk }
 import /src/desk { Desk }
 import /src/fixtures { Corpus, glossed, written }
+import /src/transcription
 
 with Fs, Disk, FileInfo, FileControl = FakeDisk.new()
 
@@ -35,117 +36,6 @@ test "work that can't be read isn't taken for an empty desk" {
   store.save(glossed("ami:mother"))
   Fs.denied = ["glossing/work.json"]
   expect store.load() fails io.Error { reason: :denied, .. }
-}
-
-test "the desk's own files aren't transcriptions, by any name" {
-  var store = Store.open("glossing")
-  store.save(glossed("ami:mother"))
-  _ = store.save_export("ami")
-  expect store.read_text(
-    each("glossing/work.json", "./glossing/../glossing/interlinear.txt"),
-    [],
-  ) fails Failure { .. }
-}
-
-fn exported(corpus: Corpus, width: u8) -> Text {
-  export.aligned_text(Desk.new(glossed(written(corpus))), Int(width) + 2)
-}
-
-test "whatever was exported doesn't open as a transcription, by any path" (
-  corpus: Corpus,
-  width: u8,
-) {
-  store = Store.open("glossing")
-  _ = store.save_text_export("day1/tɔ̃ 1", exported(corpus, width), [])
-  file_details.make_symlink("glossing/tɔ̃ 1", "soft")
-  file_details.make_hard_link("glossing/tɔ̃ 1", "hard")
-  file_details.make_symlink("glossing", "linked")
-
-  paths: List<Path> = [
-    "glossing/tɔ̃ 1",
-    "./glossing/../glossing/tɔ̃ 1",
-    "linked/tɔ̃ 1",
-    "soft",
-    "hard",
-  ]
-  for path in paths { expect store.read_text(path, []) fails Failure { .. } }
-}
-
-test "a file opens unless it both reads as an export and is directly in the desk's folder" {
-  store = Store.open("glossing")
-  io.make_folders("glossing/day1")
-  like_export = exported([[:bird]], 78)
-  _ = store.save_text_export("a.txt", like_export, [])
-
-  files: List<(Path, Text)> = [
-    ("a.txt", like_export),
-    ("glossing/day1/a.txt", like_export),
-    ("glossing/b.txt", "ami"),
-  ]
-  for (path, contents) in files {
-    io.save(path, contents)
-    expect store.read_text(path, [])[0].source == path.display()
-  }
-}
-
-test "an export replaces any earlier export, and no other file" (
-  corpus: Corpus,
-  width: u8,
-  other: List<u8>,
-) {
-  store = Store.open("glossing")
-  _ = store.save_export(exported(corpus, width))
-  _ = store.save_export("the next")
-  expect io.read_text("glossing/interlinear.txt") == "the next"
-
-  own = concat([each("", "Lexicon\n", "(story 1)\n"), written(corpus), other])
-  io.save("glossing/interlinear.txt", own)
-  is_refused = {
-    _ = store.save_export(exported(corpus, width))
-    false
-  } catch _ {
-    true
-  }
-
-  expect io.read("glossing/interlinear.txt") == own and is_refused
-}
-
-test "a text's export has its file's name, and replaces the last one" (corpus: Corpus, width: u8) {
-  store = Store.open("glossing")
-  name = each("river.txt", "tɔ̃ 1", "work.txt")
-  for (folders, text) in [("", exported(corpus, width)), ("../day1/", "the next")] {
-    source = "{folders}{name}"
-    sentences = transcription.parse(source, "ami")
-    expect store.save_text_export(source, text, sentences) == "glossing/{name}"
-    expect io.read_text("glossing/{name}") == text
-  }
-}
-
-test "a text's export doesn't take the name of one of the desk's own files" {
-  store = Store.open("glossing")
-  name = each("work.json", "Work.JSON", "work.kept-1.json", "interlinear.txt")
-  expect store.save_text_export("day1/{name}", "ami", []) fails Refusal { .. }
-  expect io.list_names("glossing").is_empty()
-}
-
-test "a text's export doesn't replace a file that isn't an export" {
-  store = Store.open("glossing")
-  io.save("glossing/river.txt", "My notes")
-  expect store.save_text_export("river.txt", "ami", []) fails Refusal { .. }
-  expect io.read_text("glossing/river.txt") == "My notes"
-}
-
-test "a text's export doesn't take any transcription's place, whatever is there now" {
-  store = Store.open("glossing")
-  file: Path = "glossing/river.txt"
-  io.save(file, "ami")
-  sentences = transcription.parse("river.txt", "su") + store.read_text(file, [])
-
-  now: Text? = each(none, "", export.aligned_text(Desk.new(sentences), 80))
-  if now is some(contents) { io.save(file, contents) } else { io.remove(file) }
-  source = sentences[each(0, 1)].source
-  expect store.save_text_export(source, "the next", sentences) fails Refusal { .. }
-  expect Fs.files.get("glossing/river.txt").map(bytes => bytes.utf8_lossy()) == now
 }
 
 test "other work that can't be read or kept is left alone" {
