@@ -10,13 +10,15 @@ import ./folder { DeskFolder }
 
 pub type Store {
   pub readonly folder: DeskFolder,
-  seen: List<u8>? = none,  // What was last loaded, saved or kept.
-  attempted: List<u8>? = none,  // A save that failed, perhaps after it had replaced the file.
+  // The work.json that a save may replace, since this session loaded it, saved it or kept a copy.
+  replaceable: List<u8>? = none,
+  // What the last save tried to write, if that failed. It may have replaced work.json all the same.
+  failed_save: List<u8>? = none,
   pub readonly kept: List<Text> = [],  // The names under which this session has kept other work.
 }
 
 pub fn Store.open(path: Path) -> Store {
-  claim if succeeds { result.seen is none and result.attempted is none }
+  claim if succeeds { result.replaceable is none and result.failed_save is none }
 
   Store { folder: DeskFolder.open(path) }
 }
@@ -39,15 +41,16 @@ pub fn Store.load(edit self) -> List<Sentence> {
   claim if succeeds { json.decode_saved<Work> never failed }
 
   // It only takes what it read for the session's own.
-  claim @seen == old @seen or any io.read(_, _) returned saved { @seen == saved }
-  claim @attempted == old @attempted
+  claim @replaceable == old @replaceable
+    or any io.read(_, _) returned saved { @replaceable == saved }
+  claim @failed_save == old @failed_save
 
   saved = io.read(@folder.work_file()) catch io.Error { reason: :missing, .. } { return [] }
   work = json.decode_saved<Work>(saved) catch e {
     fail Failure { message: "the desk's work.json is damaged, and was left as it is: {e}" }
   }
 
-  @seen = saved
+  @replaceable = saved
   work.sentences
 }
 
@@ -63,6 +66,7 @@ pub fn Store.save(edit self, sentences: [Sentence]) {
     replaced.bytes is none or (old self).knows(replaced.bytes) or is_copied(replaced.bytes)
   }
 
+  // Nothing else becomes replaceable by a later save.
   claim every contents: List<u8> {
     if @knows(contents) {
       (old self).knows(contents) or is_copied(contents) or json.spells(contents, Work { sentences })
@@ -73,18 +77,30 @@ pub fn Store.save(edit self, sentences: [Sentence]) {
 
   saved = json.encode(Work { sentences }).into_bytes()
   found = file_changes.snapshot(@folder.work_file())
-  if found.bytes is some(contents) and contents != @seen {
-    @seen = if contents == @attempted { contents } else { @keep() }
-    if contents != @seen { fail io.error(@folder.work_file(), :changed) }
+  if found.bytes is some(contents) { @make_replaceable(contents) }
+
+  // It counts as failed until it has succeeded.
+  @failed_save = saved
+  found.replace_if_unchanged(@folder.work_file(), saved)
+  @replaceable = @failed_save.take()
+}
+
+// Makes sure that no work is lost by replacing a work.json that holds this.
+fn Store.make_replaceable(edit self, contents: List<u8>) {
+  if contents == @replaceable { return }
+
+  if contents == @failed_save {
+    @replaceable = contents  // That save got through after all.
+    return
   }
 
-  @attempted = saved
-  found.replace_if_unchanged(@folder.work_file(), saved)
-  @seen = @attempted.take()
+  // It's someone else's. The copy differs from it if yet more work has arrived since.
+  @replaceable = @keep()
+  if contents != @replaceable { fail io.error(@folder.work_file(), :changed) }
 }
 
 spec fn Store.knows(self, contents: List<u8>?) -> Bool {
-  contents == @seen or contents == @attempted
+  contents == @replaceable or contents == @failed_save
 }
 
 spec fn is_copied(contents: List<u8>?) -> Bool {
