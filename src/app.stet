@@ -49,8 +49,8 @@ pub fn App.is_saved(self) -> Bool { @saved_revision == @desk.revision }
 
 pub fn App.handle(edit self, event: Event) {
   // Enter in a preview corrects the sentences that are ticked, and no others.
-  claim if old @screens.last() is some(:review(review)) and event is :key(:enter, :plain) {
-    review.is_applied(old @desk.sentences, @desk.sentences)
+  claim if old @screens.last() is some(:preview(preview)) and event is :key(:enter, :plain) {
+    preview.is_applied(old @desk.sentences, @desk.sentences)
   }
 
   // Enter in the review of old lines removes those that are ticked, and carries just their work.
@@ -99,7 +99,7 @@ pub fn App.handle(edit self, event: Event) {
 spec fn may_change_work(event: Event, screens: [Screen]) -> Bool {
   match screens.last() {
     none => event is :key(:enter | :char(' ' | '1'..='9' | 'A' | 'x' | 'u' | 'U'), :plain)
-    some(:glosser(_) | :review(_) | :old_lines(_)) => event is :key(:enter, :plain)
+    some(:glosser(_) | :preview(_) | :old_lines(_)) => event is :key(:enter, :plain)
     some(:prompt(prompt)) => event is :key(:enter, :plain) and prompt.question == :translation
     else => false
   }

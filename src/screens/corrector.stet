@@ -1,9 +1,9 @@
-// Edits an entry. Nothing changes until the review that follows.
+// Edits an entry. Nothing changes until the preview that follows.
 import extra/tui { Editor, Event, Style }
 import /src/desk { Desk }
 import /src/entry { Entry, Kind }
 import /src/page { Page, Room, Row, span }
-import ./review { Review }
+import ./preview { Preview }
 import ./screen { Outcome }
 
 type Field = gloss | headword | kind
@@ -50,7 +50,7 @@ fn Corrector.submit(self, desk: Desk) -> Outcome {
   }
 
   if to == @from { return :refuse("Nothing has been changed yet.") }
-  :open(:review(Review.new(@from, to, desk)))
+  :open(:preview(Preview.new(@from, to, desk)))
 }
 
 pub fn Corrector.page(self, take behind: Page, room: Room) -> Page {

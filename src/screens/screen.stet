@@ -13,9 +13,9 @@ import ./corrector { Corrector }
 import ./glosser { Glosser }
 import ./help { Help }
 import ./old_lines { OldLines }
+import ./preview { Preview }
 import ./prompt { Prompt }
 import ./reader { Reader }
-import ./review { Review }
 import ./splitter { Splitter }
 
 pub type Screen =
@@ -25,7 +25,7 @@ pub type Screen =
   | concordance(Concordance)
   | browser(Browser)
   | corrector(Corrector)
-  | review(Review)
+  | preview(Preview)
   | old_lines(OldLines)
   | help(Help)
 
@@ -47,7 +47,7 @@ pub fn Screen.handle(edit self, event: Event, desk: Desk) -> Outcome {
     :concordance(state) => state.handle(event)
     :browser(state) => state.handle(event, desk)
     :corrector(state) => state.handle(event, desk)
-    :review(state) => state.handle(event, desk)
+    :preview(state) => state.handle(event, desk)
     :old_lines(state) => state.handle(event, desk)
     :help(state) => state.handle(event)
   }
@@ -65,7 +65,7 @@ pub fn page_of(screens: [Screen], reader: Reader, desk: Desk, room: Room) -> Pag
     :corrector(state) => state.page(page_of(behind, reader, desk, room), room)
     :concordance(state) => state.page(desk, room)
     :browser(state) => state.page(desk.lexicon, room)
-    :review(state) => state.page(desk, room)
+    :preview(state) => state.page(desk, room)
     :old_lines(state) => state.page(desk, room)
     :help(state) => state.page(room)
   }

@@ -35,7 +35,7 @@ test "a new headword is previewed beside its gloss, and leaves the morphemes as 
   expect user.screen("U").contains("There's nothing to redo.")
 }
 
-test "nothing changes if no sentence is picked, or the review is left" {
+test "nothing changes if no sentence is picked, or the preview is left" {
   var user = driver.start(text)
   expect user.screen(".r\r").contains("Nothing has been changed yet.")
   expect user.screen("{erase}LOC\r").contains("is already in the lexicon")

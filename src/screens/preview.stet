@@ -16,24 +16,24 @@ const staying_style = Style { underline: true }
 data Item { sentence: Size, is_picked: Bool = true }
 
 // `use` is the one to keep in view, if the selected sentence is taller than the screen.
-pub type Review { from: Entry, to: Entry, items: List<Item>, selected: Size = 0, use: Size = 0 }
+pub type Preview { from: Entry, to: Entry, items: List<Item>, selected: Size = 0, use: Size = 0 }
   // Each sentence has one box.
   claim every at, item in @items {
     every earlier in @items[..at] { earlier.sentence < item.sentence }
   }
 
-pub spec fn Review.is_ticked(self, sentence: Int) -> Bool {
+pub spec fn Preview.is_ticked(self, sentence: Int) -> Bool {
   any item in @items { item.sentence == sentence and item.is_picked }
 }
 
 // Whether `after` is `before` with the correction made in just the ticked sentences.
-pub spec fn Review.is_applied(self, before: [Sentence], after: [Sentence]) -> Bool {
+pub spec fn Preview.is_applied(self, before: [Sentence], after: [Sentence]) -> Bool {
   after.size == before.size and every at, was in before {
     if @is_ticked(at) { is_corrected(was, after[at], @from, @to) } else { after[at] == was }
   }
 }
 
-pub fn Review.new(from: Entry, to: Entry, desk: Desk) -> Review {
+pub fn Preview.new(from: Entry, to: Entry, desk: Desk) -> Preview {
   // The preview has every sentence that uses the entry, and no other.
   claim every at, sentence in desk.sentences {
     sentence.uses(from) == any item in result.items { item.sentence == at }
@@ -46,10 +46,10 @@ pub fn Review.new(from: Entry, to: Entry, desk: Desk) -> Review {
     if sentence.uses(from) { items.push(Item { sentence: at }) }
   }
 
-  Review { from, to, items }
+  Preview { from, to, items }
 }
 
-pub fn Review.handle(edit self, event: Event, desk: Desk) -> Outcome {
+pub fn Preview.handle(edit self, event: Event, desk: Desk) -> Outcome {
   claim @from == old @from and @to == old @to and @items.size == old @items.size
 
   // Space changes the selected box, a and n change them all, and no other key changes any.
@@ -90,11 +90,11 @@ pub fn Review.handle(edit self, event: Event, desk: Desk) -> Outcome {
   :stay
 }
 
-fn Review.picked(self) -> List<Size> {
+fn Preview.picked(self) -> List<Size> {
   @items.filter(item => item.is_picked).map(item => item.sentence)
 }
 
-pub fn Review.page(self, desk: Desk, room: Room) -> Page {
+pub fn Preview.page(self, desk: Desk, room: Room) -> Page {
   picked = @picked().size
   var summary =
     "{picked.with_commas()} of {@items.size.with_noun("sentence", "sentences")} will change."
@@ -116,7 +116,7 @@ pub fn Review.page(self, desk: Desk, room: Room) -> Page {
   }
 }
 
-fn Review.block(self, at: Size, desk: Desk, width: Size) -> Block {
+fn Preview.block(self, at: Size, desk: Desk, width: Size) -> Block {
   item = @items[at]
   sentence = desk.sentences[item.sentence]
 
@@ -141,7 +141,7 @@ fn Review.block(self, at: Size, desk: Desk, width: Size) -> Block {
   Block { rows, focus: 2 + line * interlinear.rows_per_line }
 }
 
-fn Review.stack(self, word: Word, is_picked: Bool, lexicon: Lexicon) -> Stack {
+fn Preview.stack(self, word: Word, is_picked: Bool, lexicon: Lexicon) -> Stack {
   // A guess stays marked, even if it's a guess at the entry that's being corrected.
   claim word.is_confirmed() or every pair in result.pairs { pair.gloss.starts_with("?") }
 
@@ -168,15 +168,15 @@ fn heading(item: Item, desk: Desk) -> Text {
 }
 
 // Returns the entry's uses in the selected sentence.
-fn Review.uses(self, desk: Desk) -> List<Hit> {
+fn Preview.uses(self, desk: Desk) -> List<Hit> {
   at = @items[@selected].sentence
   search.uses_of(@from, desk.sentences[at..=at])
 }
 
-fn Review.affects(self, sentence: Sentence, word: Size, morph: Size) -> Bool {
+fn Preview.affects(self, sentence: Sentence, word: Size, morph: Size) -> Bool {
   sentence.words[word].morphs.get(morph)?.entry == @from
 }
 
-fn Review.describe_change(self) -> Text {
+fn Preview.describe_change(self) -> Text {
   if @from.gloss == @to.gloss { "{@from.gloss}→{@to.label()}" } else { "{@from.gloss}→{@to.gloss}" }
 }
