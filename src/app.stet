@@ -10,9 +10,9 @@ import ./screens/concordance { Concordance }
 import ./screens/corrector { Corrector }
 import ./screens/glosser { Glosser }
 import ./screens/help { Help }
-import ./screens/old_lines { OldLines }
 import ./screens/prompt { Prompt }
 import ./screens/reader { Reader }
+import ./screens/review { Review, describe_counts }
 import ./screens/screen { Outcome, Screen }
 import ./screens/splitter
 import ./sentence { Morph, same_files, same_transcription }
@@ -54,7 +54,7 @@ pub fn App.handle(edit self, event: Event) {
   }
 
   // Enter in the review of old lines removes those that are ticked, and carries just their work.
-  claim if old @screens.last() is some(:old_lines(review)) and event is :key(:enter, :plain) {
+  claim if old @screens.last() is some(:review(review)) and event is :key(:enter, :plain) {
     is_carried(old @desk.sentences, @desk.sentences, review.ticked())
   }
 
@@ -99,7 +99,7 @@ pub fn App.handle(edit self, event: Event) {
 spec fn may_change_work(event: Event, screens: [Screen]) -> Bool {
   match screens.last() {
     none => event is :key(:enter | :char(' ' | '1'..='9' | 'A' | 'x' | 'u' | 'U'), :plain)
-    some(:glosser(_) | :preview(_) | :old_lines(_)) => event is :key(:enter, :plain)
+    some(:glosser(_) | :preview(_) | :review(_)) => event is :key(:enter, :plain)
     some(:prompt(prompt)) => event is :key(:enter, :plain) and prompt.question == :translation
     else => false
   }
@@ -108,7 +108,7 @@ spec fn may_change_work(event: Event, screens: [Screen]) -> Bool {
 spec fn may_move_old_lines(event: Event, screens: [Screen]) -> Bool {
   match screens.last() {
     none => event is :key(:char('u' | 'U'), :plain)
-    some(:old_lines(_)) => event is :key(:enter, :plain)
+    some(:review(_)) => event is :key(:enter, :plain)
     else => false
   }
 }
@@ -147,7 +147,7 @@ fn App.command(edit self, key: Key) {
     :char('t') => @ask_translation()
     :char('c') => @open_concordance()
     :char('r') => @open_corrector()
-    :char('R') => @open_old_lines()
+    :char('R') => @open_review()
     :char('/') => @screens.push(:prompt(Prompt.new(:search)))
     :char('L') => @screens.push(:browser(Browser.new(@desk.lexicon)))
     :char('u') => @show_step("Undid", "undo", @desk.undo())
@@ -202,9 +202,9 @@ fn App.open_corrector(edit self) {
   @screens.push(:corrector(Corrector.new(morph.entry)))
 }
 
-fn App.open_old_lines(edit self) {
-  review = OldLines.open(@desk) else return @say("There are no old lines.")
-  @screens.push(:old_lines(review))
+fn App.open_review(edit self) {
+  review = Review.open(@desk) else return @say("There are no old lines.")
+  @screens.push(:review(review))
 }
 
 fn App.carry_over(edit self, carries: [Carry]) {
@@ -212,7 +212,7 @@ fn App.carry_over(edit self, carries: [Carry]) {
 
   // allow(slow-guard): it checks each ticked line once.
   @return_to(@desk.carry(@reader.place, carries))
-  @say("{old_lines.describe_counts(carried, dropped)}. Press u to undo.")
+  @say("{describe_counts(carried, dropped)}. Press u to undo.")
 }
 
 fn App.say(edit self, text: Str) { @notice = Notice(text) }

@@ -12,10 +12,10 @@ import ./concordance { Concordance }
 import ./corrector { Corrector }
 import ./glosser { Glosser }
 import ./help { Help }
-import ./old_lines { OldLines }
 import ./preview { Preview }
 import ./prompt { Prompt }
 import ./reader { Reader }
+import ./review { Review }
 import ./splitter { Splitter }
 
 pub type Screen =
@@ -26,7 +26,7 @@ pub type Screen =
   | browser(Browser)
   | corrector(Corrector)
   | preview(Preview)
-  | old_lines(OldLines)
+  | review(Review)
   | help(Help)
 
 pub type Outcome =
@@ -48,7 +48,7 @@ pub fn Screen.handle(edit self, event: Event, desk: Desk) -> Outcome {
     :browser(state) => state.handle(event, desk)
     :corrector(state) => state.handle(event, desk)
     :preview(state) => state.handle(event, desk)
-    :old_lines(state) => state.handle(event, desk)
+    :review(state) => state.handle(event, desk)
     :help(state) => state.handle(event)
   }
 }
@@ -66,7 +66,7 @@ pub fn page_of(screens: [Screen], reader: Reader, desk: Desk, room: Room) -> Pag
     :concordance(state) => state.page(desk, room)
     :browser(state) => state.page(desk.lexicon, room)
     :preview(state) => state.page(desk, room)
-    :old_lines(state) => state.page(desk, room)
+    :review(state) => state.page(desk, room)
     :help(state) => state.page(room)
   }
 }

@@ -25,17 +25,17 @@ fn Item.carry(self) -> Carry {
 
 // `focus` is the word to keep in view, if the preview is taller than the screen. It counts through
 // the selected old line, and then the lines that it's paired with.
-pub type OldLines { items: List<Item>, selected: Size = 0, focus: Size = 0 }
+pub type Review { items: List<Item>, selected: Size = 0, focus: Size = 0 }
 
 // What each ticked line would carry.
-pub spec fn OldLines.ticked(self) -> [Carry] {
+pub spec fn Review.ticked(self) -> [Carry] {
   @items
     .filter(item => item.is_picked)
     .map(item => if item.is_set_aside { Carry { line: item.planned.line } } else { item.planned })
 }
 
 // Returns none if the desk has no old lines.
-pub fn OldLines.open(desk: Desk) -> OldLines? {
+pub fn Review.open(desk: Desk) -> Review? {
   // The review has every old line, and no other.
   claim every at, sentence in desk.sentences {
     (sentence.number is none)
@@ -51,10 +51,10 @@ pub fn OldLines.open(desk: Desk) -> OldLines? {
 
   items =
     carry.plan(desk.sentences).map(planned => Item { is_picked: planned.moves_work(), planned })
-  if items.is_empty() { none } else { OldLines { items } }
+  if items.is_empty() { none } else { Review { items } }
 }
 
-pub fn OldLines.handle(edit self, event: Event, desk: Desk) -> Outcome {
+pub fn Review.handle(edit self, event: Event, desk: Desk) -> Outcome {
   // Only Space, a and n change a tick. Only x sets pairs aside, and just the selected line's.
   claim @items.size == old @items.size and every at, was in old @items {
     @items[at].planned == was.planned
@@ -96,18 +96,18 @@ pub fn OldLines.handle(edit self, event: Event, desk: Desk) -> Outcome {
   :stay
 }
 
-fn OldLines.picked(self) -> List<Carry> {
+fn Review.picked(self) -> List<Carry> {
   @items.filter(item => item.is_picked).map(item => item.carry())
 }
 
 // Returns the selected old line, and then those that it's paired with.
-fn OldLines.lines_shown(self) -> List<Size> {
+fn Review.lines_shown(self) -> List<Size> {
   selected = @items[@selected].carry()
   [selected.line] + selected.partners
 }
 
 // Here a place's sentence is its position among the lines that are shown.
-fn OldLines.words_shown(self, desk: Desk) -> List<Place> {
+fn Review.words_shown(self, desk: Desk) -> List<Place> {
   var places = List<Place>()
   for sentence, at in @lines_shown() {
     places.append(List.filled_by(desk.sentences[at].words.size, word => Place { sentence, word }))
@@ -116,7 +116,7 @@ fn OldLines.words_shown(self, desk: Desk) -> List<Place> {
   places
 }
 
-pub fn OldLines.page(self, desk: Desk, room: Room) -> Page {
+pub fn Review.page(self, desk: Desk, room: Room) -> Page {
   (picked, shown, focus) = (@picked(), @lines_shown(), @words_shown(desk)[@focus])
   (carried, dropped) = carry.count_words(desk.sentences, picked)
   ticked = "{picked.size.with_commas()} of {@items.size.with_noun("old line", "old lines")} ticked"
