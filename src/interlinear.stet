@@ -3,7 +3,7 @@ import extra/tui { Style }
 import ./guess
 import ./layout { Line, Pair, Stack }
 import ./lexicon { Lexicon }
-import ./page { Row, Span }
+import ./page { Block, Row, Span }
 import ./sentence { Sentence, Word }
 
 pub const gloss_style = Style { color: :cyan }
@@ -47,7 +47,10 @@ pub fn usual_style(word: Word, part: Part) -> Style {
 }
 
 // Each line takes four rows, of which the last is blank or starts the translation.
-pub const rows_per_line = 4
+const rows_per_line = 4
+
+// In a line, the morphemes are below the words.
+const morpheme_row = 1
 
 // `style` is given a word's position in the sentence, and a part of that word.
 pub fn rows(
@@ -57,12 +60,12 @@ pub fn rows(
   style: fn(Size, Part) -> Style,
 ) -> List<Row> {
   // On every screen and in an export, a gloss is in the row below its morpheme, and in its column.
-  claim every at, line in lines { shows(result, at * rows_per_line + 1, line) }
+  claim every at, line in lines { shows(result, at * rows_per_line + morpheme_row, line) }
 
   var out = List<Row>()
   for done, line in lines {
     invariant out.size == max(done * rows_per_line - 1, 0)
-    invariant every at in 0..done { shows(out, at * rows_per_line + 1, lines[at]) }
+    invariant every at in 0..done { shows(out, at * rows_per_line + morpheme_row, lines[at]) }
 
     if not out.is_empty() { out.push([]) }
     out.push(line.headings.map(heading => {
@@ -97,4 +100,30 @@ spec fn shows(rows: [Row], row: Int, line: Line) -> Bool {
         and form.column == cell.column
         and gloss.column == cell.column
     }
+}
+
+// A word's position in its sentence, and a morpheme's in that word.
+pub data Focus { word: Size, morph: Size = 0 }
+
+// Lays out a sentence as an item of a list: a heading, the sentence, any `footer` and a blank row.
+// If that's too tall for the screen, the morpheme in `focus` stays in view.
+pub fn block(
+  take heading: Span,
+  sentence: Sentence,
+  stacks: [Stack],
+  focus: Focus?,
+  width: Size,
+  footer: [Row] = [],
+  style: fn(Size, Part) -> Style,
+) -> Block {
+  lines = layout.lay_out(stacks, width)
+  var out: List<Row> = [[heading]]
+  top = out.size
+  out.append(rows(sentence, lines, width, style))
+  out.extend(footer)
+  out.push([])
+
+  wanted = focus else return Block { rows: out }
+  line = layout.line_of(lines, wanted.word, wanted.morph) else panic("each word is laid out")
+  Block { rows: out, focus: top + line * rows_per_line + morpheme_row }
 }

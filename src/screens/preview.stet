@@ -2,10 +2,10 @@
 import extra/tui { Event, Style }
 import /src/desk { Desk }
 import /src/entry { Entry }
-import /src/interlinear
+import /src/interlinear { Focus }
 import /src/layout { Stack }
 import /src/lexicon { Lexicon }
-import /src/page { Block, Page, Room, Row, span }
+import /src/page { Block, Page, Room, span }
 import /src/search { Hit }
 import /src/sentence { Sentence, Word, is_corrected }
 import ./screen { Outcome }
@@ -121,24 +121,20 @@ fn Preview.block(self, at: Size, desk: Desk, width: Size) -> Block {
   sentence = desk.sentences[item.sentence]
 
   stacks = sentence.words.map(word => @stack(word, item.is_picked, desk.lexicon))
-  lines = layout.lay_out(stacks, width)
-  var rows: List<Row> = [
-    [span(heading(item, desk), Style { bold: true, reverse: at == @selected })],
-  ]
-  rows.append(interlinear.rows(sentence, lines, width, (word, part) => {
+  top = span(heading(item, desk), Style { bold: true, reverse: at == @selected })
+  focus = if at == @selected { @focus(desk) } else { none }
+  interlinear.block(top, sentence, stacks, focus, width, (word, part) => {
     if part is :form(morph) | :gloss(morph) and @affects(sentence, word, morph) {
       return if item.is_picked { changing_style } else { staying_style }
     }
 
     interlinear.usual_style(sentence.words[word], part)
-  }))
+  })
+}
 
-  rows.push([])
-  if at != @selected { return Block { rows } }
-
+fn Preview.focus(self, desk: Desk) -> Focus {
   use = @uses(desk)[@use]
-  line = layout.line_of(lines, use.place.word, use.morph else 0) else panic("each word is laid out")
-  Block { rows, focus: 2 + line * interlinear.rows_per_line }
+  Focus { word: use.place.word, morph: use.morph else 0 }
 }
 
 fn Preview.stack(self, word: Word, is_picked: Bool, lexicon: Lexicon) -> Stack {

@@ -2,8 +2,7 @@
 import extra/tui { Key, Style }
 import /src/desk { Desk, Place }
 import /src/guess { Guess, Piece }
-import /src/interlinear { Part }
-import /src/layout
+import /src/interlinear { Focus, Part }
 import /src/page { Block, Page, Room, Row, Span, span }
 import /src/sentence { Morph, Word }
 import /src/spelling
@@ -86,17 +85,11 @@ fn Reader.block(self, desk: Desk, at: Size, width: Size) -> Block {
     interlinear.stack(sentence.words[word], desk.lexicon, @choice_at(Place { sentence: at, word }))
   })
 
-  lines = layout.lay_out(stacks, width)
-
-  var rows: List<Row> = [page.row([span(sentence.label(), page.muted)])]
-  rows.append(interlinear.rows(sentence, lines, width, (word, part) => {
+  heading = span(sentence.label(), page.muted)
+  focus = if at == @place.sentence { Focus { word: @place.word, morph: @morph } } else { none }
+  interlinear.block(heading, sentence, stacks, focus, width, (word, part) => {
     @style(sentence.words[word], Place { sentence: at, word }, part)
-  }))
-
-  rows.push([])
-
-  line = layout.line_of(lines, @place.word, @morph)
-  Block { rows, focus: if line is some(found) { 2 + found * interlinear.rows_per_line } else { 0 } }
+  })
 }
 
 fn Reader.style(self, word: Word, place: Place, part: Part) -> Style {

@@ -3,10 +3,10 @@ import unicode
 import extra/tui { Event, Style }
 import /src/carry { Carry, moves_match }
 import /src/desk { Desk, Place }
-import /src/interlinear
+import /src/interlinear { Focus, Part }
 import /src/layout { Stack }
 import /src/lexicon { Lexicon }
-import /src/page { Block, Page, Room, Row, Span, span }
+import /src/page { Block, Page, Room, Row, span }
 import /src/sentence { Sentence, Word }
 import ./screen { Outcome }
 
@@ -123,7 +123,7 @@ pub fn Review.page(self, desk: Desk, room: Room) -> Page {
   Page {
     title: "{ticked}: {describe_counts(carried, dropped)}",
     body: page.window(shown.size, focus.sentence, room.height, at => {
-      word = if at == focus.sentence { focus.word } else { none }
+      word = if at == focus.sentence { Focus { word: focus.word } } else { none }
       if at == 0 {
         old_block(@items[@selected], word, desk, room.width)
       } else {
@@ -156,14 +156,14 @@ fn list_row(item: Item, is_selected: Bool, desk: Desk, width: Size) -> Row {
 }
 
 // The old line, with a mark on whatever would be dropped.
-fn old_block(item: Item, focus: Size?, desk: Desk, width: Size) -> Block {
+fn old_block(item: Item, focus: Focus?, desk: Desk, width: Size) -> Block {
   one = item.carry()
-  var sentence = desk.sentences[one.line], heading = sentence.label()
+  var sentence = desk.sentences[one.line], label = sentence.label()
   if one.partners.is_empty() {
-    heading.add(if item.planned.partners.is_empty() { ", no pair" } else { ", pairs set aside" })
+    label.add(if item.planned.partners.is_empty() { ", no pair" } else { ", pairs set aside" })
   }
 
-  if not item.is_picked { heading.add(", stays unless ticked") }
+  if not item.is_picked { label.add(", stays unless ticked") }
 
   var below = List<Row>()
   if one.drops_translation(desk.sentences) {
@@ -176,12 +176,11 @@ fn old_block(item: Item, focus: Size?, desk: Desk, width: Size) -> Block {
     marked_stack(sentence.words[word], dropped[word], desk.lexicon)
   })
 
-  var block = block_of(heading, sentence, stacks, focus, width, word => {
-    if dropped[word] { dropped_style } else { none }
+  heading = span(label, page.muted)
+  interlinear.block(heading, sentence, stacks, focus, width, below, (word, part) => {
+    for_gloss = if dropped[word] { dropped_style } else { none }
+    style(sentence.words[word], part, word == focus?.word, for_gloss)
   })
-
-  block.rows.append(below + [[]])
-  block
 }
 
 fn marked_stack(word: Word, is_dropped: Bool, lexicon: Lexicon) -> Stack {
@@ -201,40 +200,24 @@ fn marked_stack(word: Word, is_dropped: Bool, lexicon: Lexicon) -> Stack {
 }
 
 // A paired line as Enter would leave it, with the work of every old line that's ticked.
-fn new_block(at: Size, picked: [Carry], focus: Size?, desk: Desk, width: Size) -> Block {
+fn new_block(at: Size, picked: [Carry], focus: Focus?, desk: Desk, width: Size) -> Block {
   was = desk.sentences[at]
   versions = carry.versions(desk.sentences, picked.filter(one => one.partners.has(at)))
   sentence = versions.get(at) else was
   stacks = sentence.words.map(word => interlinear.stack(word, desk.lexicon))
-  var block = block_of("→ {sentence.label()}", sentence, stacks, focus, width, word => {
-    if sentence.words[word] != was.words[word] { carried_style } else { none }
+  heading = span("→ {sentence.label()}", page.muted)
+  interlinear.block(heading, sentence, stacks, focus, width, (word, part) => {
+    for_gloss = if sentence.words[word] != was.words[word] { carried_style } else { none }
+    style(sentence.words[word], part, word == focus?.word, for_gloss)
   })
-
-  block.rows.push([])
-  block
 }
 
-// `gloss_style` is given a word's position, and returns none for the usual style.
-fn block_of(
-  heading: Str,
-  sentence: Sentence,
-  stacks: [Stack],
-  focus: Size?,
-  width: Size,
-  gloss_style: fn(Size) -> Style?,
-) -> Block {
-  lines = layout.lay_out(stacks, width)
-  var rows: List<Row> = [[span(heading, page.muted)]]
-  rows.append(interlinear.rows(sentence, lines, width, (word, part) => {
-    usual = interlinear.usual_style(sentence.words[word], part)
-    match part {
-      :word => Style { ..usual, underline: word == focus }
-      :form(_) => usual
-      :gloss(_) => gloss_style(word) else usual
-    }
-  }))
-
-  word = focus else return Block { rows }
-  line = layout.line_of(lines, word, 0) else panic("each word is laid out")
-  Block { rows, focus: 2 + line * interlinear.rows_per_line }
+// `for_gloss` is none if the word's glosses have their usual style.
+fn style(word: Word, part: Part, is_in_focus: Bool, for_gloss: Style?) -> Style {
+  usual = interlinear.usual_style(word, part)
+  match part {
+    :word => Style { ..usual, underline: is_in_focus }
+    :form(_) => usual
+    :gloss(_) => for_gloss else usual
+  }
 }
