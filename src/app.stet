@@ -123,10 +123,10 @@ fn App.carry_out(edit self, take outcome: Outcome) {
       @return_to(hit.place)
       @reader.morph = hit.morph else 0
     }
-    :correct(from, to, picked) => {
-      @desk.correct(@reader.place, from, to, picked)
+    :correct(from, to, ticked) => {
+      @desk.correct(@reader.place, from, to, ticked)
       @return_to(@reader.place)
-      @say("Corrected {picked.size.with_noun("sentence", "sentences")}. Press u to undo.")
+      @say("Corrected {ticked.size.with_noun("sentence", "sentences")}. Press u to undo.")
     }
     :carry(carries) => @carry_over(carries)
     :translate(translation) => {

@@ -120,19 +120,19 @@ pub fn Desk.translate(edit self, place: Place, translation: Str) {
   @revise("translation", place, version)
 }
 
-// Puts `to` in place of `from` in the picked sentences. The others keep `from`, which stays in the
+// Puts `to` in place of `from` in the ticked sentences. The others keep `from`, which stays in the
 // lexicon for as long as any of them uses it.
-pub fn Desk.correct(edit self, place: Place, from: Entry, to: Entry, picked: [Size]) {
-  require picked.all(at => at < @sentences.size)
+pub fn Desk.correct(edit self, place: Place, from: Entry, to: Entry, ticked: [Size]) {
+  require ticked.all(at => at < @sentences.size)
   claim every at, before in old @sentences {
-    if picked.has(at) {
+    if ticked.has(at) {
       is_corrected(before, @sentences[at], from, to)
     } else {
       @sentences[at] == before
     }
   }
 
-  // Whatever was picked, no other entry is touched, even one that's spelled the same.
+  // Whatever was ticked, no other entry is touched, even one that's spelled the same.
   claim every at, before in old @sentences {
     every w, word in before.words {
       every m, morph in word.morphs {
@@ -144,10 +144,10 @@ pub fn Desk.correct(edit self, place: Place, from: Entry, to: Entry, picked: [Si
   claim @is_step_after(old self)
 
   var versions = Map<Size, Sentence>()
-  for done, at in picked {
-    invariant every i in picked[..done] { versions.has(i) }
+  for done, at in ticked {
+    invariant every i in ticked[..done] { versions.has(i) }
     invariant every i, version in versions {
-      picked.has(i) and i < @sentences.size and is_corrected(@sentences[i], version, from, to)
+      ticked.has(i) and i < @sentences.size and is_corrected(@sentences[i], version, from, to)
     }
 
     versions[at] = @sentences[at].corrected(from, to)

@@ -37,7 +37,7 @@ test "the lexicon follows each change and each undo" {
 
 const mixed = "a:x-ka>PST b:y-ka>LOC\nka:PST c:z-ga/ka>PST d:w-ka>PST\ne:v-ka>PST aka"
 
-test "a correction reaches its entry's variants in the picked sentences, and undoes in one step" {
+test "a correction reaches its entry's variants in the ticked sentences, and undoes in one step" {
   var desk = desk_with(mixed)
   desk.correct(place(0), morph("ka>PST").entry, morph("ka>PFV").entry, [0, 1])
   expect desk.sentences

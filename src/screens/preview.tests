@@ -4,7 +4,7 @@ import /src/fixtures { Corpus, glossed, written }
 const text = "su:drink-ka>PST ami:mother-ka>LOC\nami:mother-ka>LOC suka\nkɔ̃:sing-ga/ka>PST"
 const erase = "\x15"
 
-test "a correction previews its sentences, changes the picked ones, and undoes in one step" {
+test "a correction previews its sentences, changes the ticked ones, and undoes in one step" {
   var user = driver.start(text)
   user.size = (80, 40)
   preview = user.screen(".r{erase}PFV\r")
@@ -35,7 +35,7 @@ test "a new headword is previewed beside its gloss, and leaves the morphemes as 
   expect user.screen("U").contains("There's nothing to redo.")
 }
 
-test "nothing changes if no sentence is picked, or the preview is left" {
+test "nothing changes if no sentence is ticked, or the preview is left" {
   var user = driver.start(text)
   expect user.screen(".r\r").contains("Nothing has been changed yet.")
   expect user.screen("{erase}LOC\r").contains("is already in the lexicon")

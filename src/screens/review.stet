@@ -1,4 +1,4 @@
-// Lists the old lines, and previews where their work would go, for the user to pick among them.
+// Lists the old lines, and previews where their work would go, for the user to tick those to carry.
 import unicode
 import extra/tui { Event, Style }
 import /src/carry { Carry, moves_match }
@@ -8,6 +8,7 @@ import /src/layout { Stack }
 import /src/lexicon { Lexicon }
 import /src/page { Block, Page, Room, Row, span }
 import /src/sentence { Sentence, Word }
+import ./checklist { Checklist, Item }
 import ./screen { Outcome }
 
 const carried_style = Style { color: :magenta, bold: true }
@@ -16,22 +17,26 @@ const dropped_style = Style { color: :red, bold: true }
 // This is in the text itself, so it shows without colors. A gloss has no spaces, so can't be it.
 const dropped_mark = " [dropped]"
 
-data Item { planned: Carry, is_picked: Bool, is_set_aside: Bool = false }
+data OldLine { planned: Carry, is_set_aside: Bool = false }
 
 // All that's shown of an old line comes from this, and so does what Enter does with it.
-fn Item.carry(self) -> Carry {
+fn OldLine.carry(self) -> Carry {
   if @is_set_aside { Carry { line: @planned.line } } else { @planned }
 }
 
 // `focus` is the word to keep in view, if the preview is taller than the screen. It counts through
 // the selected old line, and then the lines that it's paired with.
-pub type Review { items: List<Item>, selected: Size = 0, focus: Size = 0 }
+pub type Review { list: Checklist<OldLine>, focus: Size = 0 }
 
 // What each ticked line would carry.
 pub spec fn Review.ticked(self) -> [Carry] {
-  @items
-    .filter(item => item.is_picked)
-    .map(item => if item.is_set_aside { Carry { line: item.planned.line } } else { item.planned })
+  @list.items.filter(item => item.is_ticked).map(item => {
+    if item.value.is_set_aside {
+      Carry { line: item.value.planned.line }
+    } else {
+      item.value.planned
+    }
+  })
 }
 
 // Returns none if the desk has no old lines.
@@ -39,33 +44,32 @@ pub fn Review.open(desk: Desk) -> Review? {
   // The review has every old line, and no other.
   claim every at, sentence in desk.sentences {
     (sentence.number is none)
-      == (result is some(review) and any item in review.items { item.planned.line == at })
+      == (result is some(review)
+        and any item in review.list.items { item.value.planned.line == at })
   }
 
   // It only offers to move a word's analysis to a word of the same form.
   claim if result is some(review) {
-    every item in review.items {
-      moves_match(item.planned.moves, item.planned.line, desk.sentences)
+    every item in review.list.items {
+      moves_match(item.value.planned.moves, item.value.planned.line, desk.sentences)
     }
   }
 
-  items =
-    carry.plan(desk.sentences).map(planned => Item { is_picked: planned.moves_work(), planned })
-  if items.is_empty() { none } else { Review { items } }
+  items = carry.plan(desk.sentences).map(planned => {
+    Item { is_ticked: planned.moves_work(), value: OldLine { planned } }
+  })
+
+  if items.is_empty() { none } else { Review { list: Checklist { items } } }
 }
 
 pub fn Review.handle(edit self, event: Event, desk: Desk) -> Outcome {
   // Only Space, a and n change a tick. Only x sets pairs aside, and just the selected line's.
-  claim @items.size == old @items.size and every at, was in old @items {
-    @items[at].planned == was.planned
-      and @items[at].is_set_aside
-        == (was.is_set_aside != (event is :key(:char('x'), :plain) and at == old @selected))
-      and @items[at].is_picked == match event {
-        :key(:char(' '), :plain) if at == old @selected => not was.is_picked
-        :key(:char('a'), :plain) => true
-        :key(:char('n'), :plain) => false
-        else => was.is_picked
-      }
+  claim @list.items.size == old @list.items.size and every at, was in old @list.items {
+    now = @list.items[at]
+    is_switched = event is :key(:char('x'), :plain) and at == old @list.selected
+    now.value.planned == was.value.planned
+      and now.value.is_set_aside == (was.value.is_set_aside != is_switched)
+      and now.is_ticked == (old @list).is_ticked_after(event, at)
   }
 
   // Enter asks for just the ticked lines to be carried, if there are any.
@@ -77,32 +81,26 @@ pub fn Review.handle(edit self, event: Event, desk: Desk) -> Outcome {
 
   :key(key, :plain) = event else return :stay
   match key {
-    :char(' ') => @items[@selected].is_picked = not @items[@selected].is_picked
-    :char('a') => for edit item in @items { item.is_picked = true }
-    :char('n') => for edit item in @items { item.is_picked = false }
     :char('x') => {
-      @items[@selected].is_set_aside = not @items[@selected].is_set_aside
+      edit line = @list.items[@list.selected].value
+      line.is_set_aside = not line.is_set_aside
       @focus = 0
     }
-    :enter if @picked().is_empty() => return :refuse("No old line is ticked.")
-    :enter => return :carry(@picked())
+    :enter if @carries().is_empty() => return :refuse("No old line is ticked.")
+    :enter => return :carry(@carries())
     :left | :char('h') => @focus = max(@focus - 1, 0)
     :right | :char('l') => if @focus + 1 < @words_shown(desk).size { @focus += 1 }
-    else => if page.move_in_list(key, @selected, @items.size) is some(at) {
-      (@selected, @focus) = (at, 0)
-    }
+    else => if @list.move(key) { @focus = 0 } else { @list.tick(key) }
   }
 
   :stay
 }
 
-fn Review.picked(self) -> List<Carry> {
-  @items.filter(item => item.is_picked).map(item => item.carry())
-}
+fn Review.carries(self) -> List<Carry> { @list.ticked().map(line => line.carry()) }
 
 // Returns the selected old line, and then those that it's paired with.
 fn Review.lines_shown(self) -> List<Size> {
-  selected = @items[@selected].carry()
+  selected = @list.current().value.carry()
   [selected.line] + selected.partners
 }
 
@@ -117,21 +115,22 @@ fn Review.words_shown(self, desk: Desk) -> List<Place> {
 }
 
 pub fn Review.page(self, desk: Desk, room: Room) -> Page {
-  (picked, shown, focus) = (@picked(), @lines_shown(), @words_shown(desk)[@focus])
-  (carried, dropped) = carry.count_words(desk.sentences, picked)
-  ticked = "{picked.size.with_commas()} of {@items.size.with_noun("old line", "old lines")} ticked"
+  (carries, shown, focus) = (@carries(), @lines_shown(), @words_shown(desk)[@focus])
+  (carried, dropped) = carry.count_words(desk.sentences, carries)
+  ticked =
+    "{carries.size.with_commas()} of {@list.items.size.with_noun("old line", "old lines")} ticked"
   Page {
     title: "{ticked}: {describe_counts(carried, dropped)}",
     body: page.window(shown.size, focus.sentence, room.height, at => {
       word = if at == focus.sentence { Focus { word: focus.word } } else { none }
       if at == 0 {
-        old_block(@items[@selected], word, desk, room.width)
+        old_block(@list.current(), word, desk, room.width)
       } else {
-        new_block(shown[at], picked, word, desk, room.width)
+        new_block(shown[at], carries, word, desk, room.width)
       }
     }),
-    panel: page.window(@items.size, @selected, page.panel_height, at => {
-      Block { rows: [list_row(@items[at], at == @selected, desk, room.width)] }
+    panel: @list.window(page.panel_height, at => {
+      Block { rows: [list_row(@list.items[at], at == @list.selected, desk, room.width)] }
     }),
     keys: "↑↓ line  ←→ word  Space tick  a all  n none  x pairs  Enter apply  Esc back",
   }
@@ -141,9 +140,9 @@ pub fn describe_counts(carried: Int, dropped: Int) -> Text {
   "{carried.with_noun("word", "words")} carried, {dropped.with_commas()} dropped"
 }
 
-fn list_row(item: Item, is_selected: Bool, desk: Desk, width: Size) -> Row {
-  (one, sentence) = (item.carry(), desk.sentences[item.planned.line])
-  var summary = "[{if item.is_picked { "x" } else { " " }}] "
+fn list_row(item: Item<OldLine>, is_selected: Bool, desk: Desk, width: Size) -> Row {
+  (one, sentence) = (item.value.carry(), desk.sentences[item.value.planned.line])
+  var summary = "{item.box()} "
   summary.add(describe_counts(one.moves.size, one.words_dropped(desk.sentences)))
   if one.translation_to is not none { summary.add(", translation carried") }
   if one.drops_translation(desk.sentences) { summary.add(", translation dropped") }
@@ -156,14 +155,15 @@ fn list_row(item: Item, is_selected: Bool, desk: Desk, width: Size) -> Row {
 }
 
 // The old line, with a mark on whatever would be dropped.
-fn old_block(item: Item, focus: Focus?, desk: Desk, width: Size) -> Block {
-  one = item.carry()
+fn old_block(item: Item<OldLine>, focus: Focus?, desk: Desk, width: Size) -> Block {
+  one = item.value.carry()
   var sentence = desk.sentences[one.line], label = sentence.label()
   if one.partners.is_empty() {
-    label.add(if item.planned.partners.is_empty() { ", no pair" } else { ", pairs set aside" })
+    has_pairs = not item.value.planned.partners.is_empty()
+    label.add(if has_pairs { ", pairs set aside" } else { ", no pair" })
   }
 
-  if not item.is_picked { label.add(", stays unless ticked") }
+  if not item.is_ticked { label.add(", stays unless ticked") }
 
   var below = List<Row>()
   if one.drops_translation(desk.sentences) {
@@ -200,9 +200,9 @@ fn marked_stack(word: Word, is_dropped: Bool, lexicon: Lexicon) -> Stack {
 }
 
 // A paired line as Enter would leave it, with the work of every old line that's ticked.
-fn new_block(at: Size, picked: [Carry], focus: Focus?, desk: Desk, width: Size) -> Block {
+fn new_block(at: Size, carries: [Carry], focus: Focus?, desk: Desk, width: Size) -> Block {
   was = desk.sentences[at]
-  versions = carry.versions(desk.sentences, picked.filter(one => one.partners.has(at)))
+  versions = carry.versions(desk.sentences, carries.filter(one => one.partners.has(at)))
   sentence = versions.get(at) else was
   stacks = sentence.words.map(word => interlinear.stack(word, desk.lexicon))
   heading = span("→ {sentence.label()}", page.muted)

@@ -36,7 +36,7 @@ pub type Outcome =
   | confirm(List<Morph>)
   | translate(Text)
   | jump(Hit)
-  | correct(from: Entry, to: Entry, picked: List<Size>)
+  | correct(from: Entry, to: Entry, ticked: List<Size>)
   | carry(List<Carry>)
 
 pub fn Screen.handle(edit self, event: Event, desk: Desk) -> Outcome {
