@@ -1,7 +1,7 @@
 // Reads files of transcribed sentences, and brings them onto the desk.
 import unicode
-import ./pairing { copies, copies_among, pair_lines }
 import ./sentence { Sentence, is_worked_on, same_work }
+import ./unchanged { copies, copies_among }
 
 const line_ends = ascii_set("\r\n")
 
@@ -96,7 +96,7 @@ fn has_its_file(text: [Sentence], files: [List<Sentence>]) -> Bool {
 }
 
 fn lines_in_file(text: [Sentence]) -> List<(Text, Text)> {
-  text.filter(one => one.number is not none).map(one => (one.line, one.given_translation))
+  text.filter(one => not one.is_old()).map(one => (one.line, one.given_translation))
 }
 
 // Adds a file's sentences to those on the desk, and returns where they start. If the file is
@@ -163,18 +163,18 @@ fn follow(take earlier: List<Sentence>, fresh: [Sentence]) -> List<Sentence> {
   }
 
   edition = next_edition(earlier)
-  (paired, unpaired) = pair_lines(earlier, fresh)
+  (placed, unplaced) = unchanged.place_earlier(earlier, fresh)
   var followed = List<Sentence>()
   for at, sentence in fresh {
     invariant followed.size == at and every i in 0..at {
-      is_from(followed[i], fresh[i]) and if paired[i] is some(kept) { same_work(followed[i], kept) }
+      is_from(followed[i], fresh[i]) and if placed[i] is some(kept) { same_work(followed[i], kept) }
     }
 
     invariant every work: Sentence {
-      if is_worked_on(work) { copies(followed, work) == copies_among(paired[..at], work) }
+      if is_worked_on(work) { copies(followed, work) == copies_among(placed[..at], work) }
     }
 
-    followed.push(match paired[at] {
+    followed.push(match placed[at] {
       some(kept) => kept.moved_to(sentence.source, sentence.number, sentence.given_translation)
         .dated(if kept.is_old() { edition } else { kept.since })
       none => sentence.dated(edition)
@@ -182,20 +182,20 @@ fn follow(take earlier: List<Sentence>, fresh: [Sentence]) -> List<Sentence> {
   }
 
   spec in_file = followed
-  for done, left in unpaired {
+  for done, left in unplaced {
     invariant in_file.is_prefix_of(followed)
     invariant every gone in followed[fresh.size..] {
       gone.number is none
         and gone.source == fresh[0].source
         and is_worked_on(gone)
         and every at, sentence in fresh {
-          if sentence.line == gone.line { paired[at] is not none }
+          if sentence.line == gone.line { placed[at] is not none }
         }
     }
 
     invariant every work: Sentence {
       if is_worked_on(work) {
-        copies(followed, work) == copies(in_file, work) + copies_among(unpaired[..done], work)
+        copies(followed, work) == copies(in_file, work) + copies_among(unplaced[..done], work)
       }
     }
 

@@ -1,8 +1,9 @@
-// Matches the lines of an edited file with the sentences that it had before.
+// Finds the lines of an edited file that are unchanged, and puts each earlier sentence in the place
+// of its line. A line that reads differently is for the review to pair.
 import ./sentence { Sentence, same_work }
 
 // Returns the earlier sentence for each of the file's lines, and those that are left over.
-pub fn pair_lines(
+pub fn place_earlier(
   take earlier: List<Sentence>,
   fresh: [Sentence],
 ) -> (List<Sentence?>, List<Sentence?>) {
@@ -22,33 +23,33 @@ pub fn pair_lines(
 
   (before, after) = (contexts(earlier), contexts(fresh))
   (was, now) = (without_conflicts(before, after), without_conflicts(after, before))
-  var unpaired = List<Sentence?>(), paired: List<Sentence?> = List.filled(fresh.size, none)
+  var unplaced = List<Sentence?>(), placed: List<Sentence?> = List.filled(fresh.size, none)
   for done, sentence in take earlier {
-    invariant unpaired.size == done and every at in 0..done { unpaired[at] == (old earlier)[at] }
+    invariant unplaced.size == done and every at in 0..done { unplaced[at] == (old earlier)[at] }
     invariant every work: Sentence {
-      copies_among(unpaired, work) == copies((old earlier)[..done], work)
+      copies_among(unplaced, work) == copies((old earlier)[..done], work)
     }
 
-    unpaired.push(sentence)
+    unplaced.push(sentence)
   }
 
-  // A line can occur more than once and be glossed differently, so the surest pairs come first.
+  // A line can occur more than once and be glossed differently, so the surest signs come first.
   for likeness in [Likeness.alone_after, :alone_before, :as_many, :in_place, :translated] {
-    invariant fits(unpaired, was) and fits(paired, now)
-    invariant every place in paired {
+    invariant fits(unplaced, was) and fits(placed, now)
+    invariant every place in placed {
       if place is some(kept) { (old earlier).has(kept) }
     }
 
-    invariant every at, place in unpaired { place is none or place == (old earlier)[at] }
+    invariant every at, place in unplaced { place is none or place == (old earlier)[at] }
     invariant every work: Sentence {
-      copies_among(paired, work) + copies_among(unpaired, work) == copies(old earlier, work)
+      copies_among(placed, work) + copies_among(unplaced, work) == copies(old earlier, work)
     }
 
-    pair_up(edit unpaired, edit paired, was, now, likeness)
+    place_alike(edit unplaced, edit placed, was, now, likeness)
   }
 
-  pair_up(edit unpaired, edit paired, was, now, :line)
-  (paired, unpaired)
+  place_alike(edit unplaced, edit placed, was, now, :line)
+  (placed, unplaced)
 }
 
 // A line, and what tells it from other copies of itself.
@@ -62,7 +63,7 @@ data Context {
   is_alone_before: Bool = false,
 }
 
-// How much of two lines' contexts has to match.
+// How much of two lines' contexts has to be the same.
 type Likeness =
   | alone_after   // the line, its translation, and a line above that only this copy has
   | alone_before  // the same, with the line below
@@ -78,7 +79,7 @@ fn contexts(text: [Sentence]) -> List<Context> {
   var repeats = Map<(Text, Text), Int>()
   var after = Map<(Text, Text, Text), Int>(), before = Map<(Text, Text, Text), Int>()
   for at, sentence in text {
-    if sentence.number is none { continue }
+    if sentence.is_old() { continue }
     repeats.increment((sentence.line, sentence.given_translation))
     after.increment((sentence.line, sentence.given_translation, neighbor(text, at, -1)))
     before.increment((sentence.line, sentence.given_translation, neighbor(text, at, 1)))
@@ -102,7 +103,7 @@ fn contexts(text: [Sentence]) -> List<Context> {
 // This is empty at the file's ends, and for a line that's no longer in the file.
 fn neighbor(text: [Sentence], at: Size, step: Int) -> Text {
   next = text.get(at + step) else return ""
-  if text[at].number is none or next.number is none { "" } else { next.line }
+  if text[at].is_old() or next.is_old() { "" } else { next.line }
 }
 
 // Neither neighbor counts if the two of them point to different copies in the other version.
@@ -143,27 +144,27 @@ fn Context.key(self, likeness: Likeness) -> Context? {
 }
 
 // Moves earlier sentences to the empty places of the file's lines that are like them, in order.
-// `was` has the contexts of `unpaired`, and `now` those of `paired`.
-fn pair_up(
-  edit unpaired: List<Sentence?>,
-  edit paired: List<Sentence?>,
+// `was` has the contexts of `unplaced`, and `now` those of `placed`.
+fn place_alike(
+  edit unplaced: List<Sentence?>,
+  edit placed: List<Sentence?>,
   was: [Context],
   now: [Context],
   likeness: Likeness,
 ) {
-  proved require fits(unpaired, was), fits(paired, now)
-  claim fits(unpaired, was) and fits(paired, now)
+  proved require fits(unplaced, was), fits(placed, now)
+  claim fits(unplaced, was) and fits(placed, now)
   claim every work: Sentence {
-    copies_among(unpaired, work) + copies_among(paired, work)
-      == copies_among(old unpaired, work) + copies_among(old paired, work)
+    copies_among(unplaced, work) + copies_among(placed, work)
+      == copies_among(old unplaced, work) + copies_among(old placed, work)
   }
 
-  claim every at, place in paired { place == (old paired)[at] or (old unpaired).has(place) }
-  claim every at, place in unpaired { place is none or place == (old unpaired)[at] }
+  claim every at, place in placed { place == (old placed)[at] or (old unplaced).has(place) }
+  claim every at, place in unplaced { place is none or place == (old unplaced)[at] }
 
   // No two that are alike are left apart.
-  claim every at, place in paired {
-    every from, left in unpaired {
+  claim every at, place in placed {
+    every from, left in unplaced {
       if place is none and left is not none and now[at].key(likeness) is some(key) {
         was[from].key(likeness) != key
       }
@@ -172,62 +173,62 @@ fn pair_up(
 
   var waiting = Map<Context, List<Size>>()
   for at in reverse 0..was.size {
-    invariant holds_only(waiting, unpaired, was, likeness, at)
-    invariant holds_all(waiting, unpaired, was, likeness, at)
+    invariant holds_only(waiting, unplaced, was, likeness, at)
+    invariant holds_all(waiting, unplaced, was, likeness, at)
 
-    if unpaired[at] is not none and was[at].key(likeness) is some(key) {
+    if unplaced[at] is not none and was[at].key(likeness) is some(key) {
       waiting.get_or_insert(key, []).push(at)
     }
   }
 
   for at, context in now {
-    invariant fits(unpaired, was) and fits(paired, now)
-    invariant holds_only(waiting, unpaired, was, likeness, 0)
-    invariant holds_all(waiting, unpaired, was, likeness, 0)
+    invariant fits(unplaced, was) and fits(placed, now)
+    invariant holds_only(waiting, unplaced, was, likeness, 0)
+    invariant holds_all(waiting, unplaced, was, likeness, 0)
 
     // A line is only left empty once nothing like it is waiting.
     invariant every i in 0..at {
-      if paired[i] is none
+      if placed[i] is none
           and now[i].key(likeness) is some(key)
           and waiting.get(key) is some(alike) {
         alike.size == 0
       }
     }
 
-    if paired[at] is not none { continue }
+    if placed[at] is not none { continue }
     key = context.key(likeness) else continue
     edit alike = waiting.get(key) else continue
-    if alike.pop() is some(from) { paired[at] = unpaired[from].take() }
+    if alike.pop() is some(from) { placed[at] = unplaced[from].take() }
   }
 }
 
-// Whether what waits under each key is unpaired, has that key, and comes from `first` on, once.
+// Whether what waits under each key is unplaced, has that key, and comes from `first` on, once.
 spec fn holds_only(
   waiting: Map<Context, List<Size>>,
-  unpaired: [Sentence?],
+  unplaced: [Sentence?],
   was: [Context],
   likeness: Likeness,
   first: Int,
 ) -> Bool {
-  unpaired.size == was.size and every key, alike in waiting {
+  unplaced.size == was.size and every key, alike in waiting {
     every i, from in alike {
       first <= from < was.size
-        and unpaired[from] is not none
+        and unplaced[from] is not none
         and was[from].key(likeness) == key
         and every j in 0..i { alike[j] > from }
     }
   }
 }
 
-// Whether each unpaired sentence from `first` on is waiting under its key.
+// Whether each unplaced sentence from `first` on is waiting under its key.
 spec fn holds_all(
   waiting: Map<Context, List<Size>>,
-  unpaired: [Sentence?],
+  unplaced: [Sentence?],
   was: [Context],
   likeness: Likeness,
   first: Int,
 ) -> Bool {
-  unpaired.size == was.size and every from, left in unpaired {
+  unplaced.size == was.size and every from, left in unplaced {
     if from >= first and left is not none and was[from].key(likeness) is some(key) {
       waiting.get(key) is some(alike) and alike.has(from)
     }
