@@ -1,6 +1,6 @@
 // Works out where the work on old lines would go.
 import ./desk { Place }
-import ./matching { Pair }
+import ./pairing { Pair }
 import ./sentence { Sentence, Word, same_entries, same_form, same_transcription }
 
 // A confirmed word of an old line, and the word that gets its analysis.
@@ -74,7 +74,7 @@ fn pairs_by_old_line(sentences: [Sentence]) -> Map<Size, List<Pair>> {
   var found = Map<Size, List<Pair>>(), start = 0
   for text in sentences.chunks_by(sentence => sentence.source[..]) {
     if text.any(sentence => sentence.is_old()) {
-      for pair in take matching.pairs(text) {
+      for pair in take pairing.pairs(text) {
         (from, to) = (start + pair.from, start + pair.to)
         found.get_or_insert(from, []).push(Pair { ..pair, from, to })
       }

@@ -1,7 +1,7 @@
 // Turns a sentence into rows: each word over its morphemes and their glosses.
 import extra/tui { Style }
 import ./guess
-import ./layout { Line, Pair, Stack }
+import ./layout { GlossedForm, Line, Stack }
 import ./lexicon { Lexicon }
 import ./page { Block, Row, Span }
 import ./sentence { Sentence, Word }
@@ -15,26 +15,26 @@ pub type Part = word | form(Size) | gloss(Size)
 // from 0.
 pub fn stack(word: Word, lexicon: Lexicon, choice: Size = 0) -> Stack {
   // A guess is marked in the text itself, so it shows without colors and in an export.
-  claim word.is_confirmed() or every pair in result.pairs { pair.gloss.starts_with("?") }
+  claim word.is_confirmed() or every shown in result.morphs { shown.gloss.starts_with("?") }
 
-  // Each morpheme is shown, and a confirmed one is paired with its own gloss.
+  // Each morpheme is shown, and a confirmed one has its own gloss.
   claim if word.is_confirmed() {
-    result.pairs.size == word.morphs.size and every at, morph in word.morphs {
-      result.pairs[at].form == morph.form and result.pairs[at].gloss == morph.entry.gloss
+    result.morphs.size == word.morphs.size and every at, morph in word.morphs {
+      result.morphs[at].form == morph.form and result.morphs[at].gloss == morph.entry.gloss
     }
   } else {
-    result.pairs.size == guess.guesses(lexicon, word.text)[choice].pieces.size
+    result.morphs.size == guess.guesses(lexicon, word.text)[choice].pieces.size
   }
 
-  pairs = if word.is_confirmed() {
-    word.morphs.map(morph => Pair { form: morph.form, gloss: morph.entry.gloss })
+  morphs = if word.is_confirmed() {
+    word.morphs.map(morph => GlossedForm { form: morph.form, gloss: morph.entry.gloss })
   } else {
     guess.guesses(lexicon, word.text)[choice].pieces.map(piece => {
-      Pair { form: piece.form, gloss: "?{piece.entry?.gloss else "??"}" }
+      GlossedForm { form: piece.form, gloss: "?{piece.entry?.gloss else "??"}" }
     })
   }
 
-  Stack { word: word.with_punctuation(), pairs }
+  Stack { word: word.with_punctuation(), morphs }
 }
 
 pub fn usual_style(word: Word, part: Part) -> Style {

@@ -35,18 +35,18 @@ fn parts_of(row: Str) -> Map<Int, Text> {
 }
 
 // Returns what should be shown for the first sentence, with `past` as the gloss of -ka ‘PST’.
-fn expected_pairs(user: Driver, past: Str = "PST") -> List<Pair> {
+fn expected_morphs(user: Driver, past: Str = "PST") -> List<GlossedForm> {
   desk = user.app.desk
-  var pairs = List<Pair>()
+  var morphs = List<GlossedForm>()
   for word in desk.sentences[0].words {
     for at, morph in word.morphs {
       is_past = morph.entry == fixtures.morph("ka>PST").entry
-      pairs.push(hyphenated(at, morph.form, if is_past { past } else { morph.entry.gloss }))
+      morphs.push(hyphenated(at, morph.form, if is_past { past } else { morph.entry.gloss }))
     }
 
     if not word.morphs.is_empty() { continue }
     for at, piece in guess.guesses(desk.lexicon, word.text)[0].pieces {
-      pairs.push(
+      morphs.push(
         hyphenated(
           at,
           piece.form,
@@ -56,17 +56,21 @@ fn expected_pairs(user: Driver, past: Str = "PST") -> List<Pair> {
     }
   }
 
-  pairs
+  morphs
 }
 
-fn hyphenated(at: Int, form: Str, gloss: Str) -> Pair {
-  if at == 0 { Pair { form, gloss } } else { Pair { form: "-{form}", gloss: "-{gloss}" } }
+fn hyphenated(at: Int, form: Str, gloss: Str) -> GlossedForm {
+  if at == 0 {
+    GlossedForm { form, gloss }
+  } else {
+    GlossedForm { form: "-{form}", gloss: "-{gloss}" }
+  }
 }
 
 // The rows start with the sentence's first words. A morpheme and its gloss have to start in the
 // same column, and one that's too wide for a line goes on in the next.
-fn check_rows(rows: [Str], expected: [Pair], width: Int) {
-  var done = 0, seen = Pair { form: "", gloss: "" }, top = 0
+fn check_rows(rows: [Str], expected: [GlossedForm], width: Int) {
+  var done = 0, seen = GlossedForm { form: "", gloss: "" }, top = 0
   while done < expected.size {
     expect rows[top..top + 3].all(row => row.char_list().sum(char => width_of(char)) <= width)
     (forms, glosses) = (parts_of(rows[top + 1]), parts_of(rows[top + 2]))
@@ -76,7 +80,9 @@ fn check_rows(rows: [Str], expected: [Pair], width: Int) {
       seen.gloss.add(glosses.get(column) else "")
       expect expected[done].form.starts_with(seen.form)
       expect expected[done].gloss.starts_with(seen.gloss)
-      if seen == expected[done] { (done, seen) = (done + 1, Pair { form: "", gloss: "" }) }
+      if seen == expected[done] {
+        (done, seen) = (done + 1, GlossedForm { form: "", gloss: "" })
+      }
     }
 
     top += 4
@@ -88,20 +94,20 @@ test "in the text, guesses are marked and glosses are under their morphemes" (
   columns: Columns,
 ) {
   var user = start(tokens, columns)
-  check_rows(user.screen().lines()[2..], expected_pairs(user), columns - 1)
+  check_rows(user.screen().lines()[2..], expected_morphs(user), columns - 1)
 }
 
 test "so they are in a correction's preview, ticked or not" (tokens: Tokens, columns: Columns) {
   var user = start(tokens, columns)
-  check_rows(user.screen(".r\x15PFV\r").lines()[2..], expected_pairs(user, "PST→PFV"), columns - 1)
-  check_rows(user.screen(" ").lines()[2..], expected_pairs(user), columns - 1)
+  check_rows(user.screen(".r\x15PFV\r").lines()[2..], expected_morphs(user, "PST→PFV"), columns - 1)
+  check_rows(user.screen(" ").lines()[2..], expected_morphs(user), columns - 1)
 }
 
 test "so they are in an export" (tokens: Tokens, columns: Columns) {
   user = start(tokens, columns)
   exported = user.exported(columns - 2)
   below = exported.cut_text("(text 1)\n").1 else panic("each sentence has its label")
-  check_rows(below.lines(), expected_pairs(user), columns - 2)
+  check_rows(below.lines(), expected_morphs(user), columns - 2)
 }
 
 // Returns the column and the text of what's underlined in a row.
@@ -118,7 +124,7 @@ test "a concordance's panel has the text's own line, and points at the use in it
 ) {
   var user = start(tokens, columns)
   text = user.screen()
-  uses = expected_pairs(user, "here").filter(pair => pair.gloss == "-here")
+  uses = expected_morphs(user, "here").filter(shown => shown.gloss == "-here")
   chosen = Int(choice) % uses.size
 
   frame = user.press(".c{"j".repeat(chosen)}")

@@ -7,8 +7,8 @@ import ./spelling
 const word_gap = 3
 const spaces = ascii_set(" \t")
 
-pub data Pair { form: Text, gloss: Text }
-pub data Stack { word: Text, pairs: List<Pair> }
+pub data GlossedForm { form: Text, gloss: Text }
+pub data Stack { word: Text, morphs: List<GlossedForm> }
 
 // A morpheme and its gloss are placed as one cell, so nothing can move one without the other.
 pub data Cell { column: Size, word: Size, morph: Size, form: Text, gloss: Text }
@@ -44,10 +44,10 @@ pub fn line_of(lines: [Line], word: Size, morph: Size) -> Size? {
 // Lays out one word by itself, which usually takes one line.
 fn word_parts(word: Size, stack: Stack, width: Size) -> List<Line> {
   var cells = List<Cell>()
-  for morph, pair in stack.pairs {
+  for morph, shown in stack.morphs {
     hyphen = if morph == 0 { "" } else { "-" }
-    forms = break_up("{hyphen}{spelling.visible(pair.form)}", width)
-    glosses = break_up("{hyphen}{pair.gloss}", width)
+    forms = break_up("{hyphen}{spelling.visible(shown.form)}", width)
+    glosses = break_up("{hyphen}{shown.gloss}", width)
     for at in 0..max(forms.size, glosses.size) {
       form = forms.get(at) else ""
       cells.push(Cell { column: 0, word, morph, form, gloss: glosses.get(at) else "" })

@@ -9,7 +9,7 @@ table Letter | text: Str         | columns: Int {
 }
 
 type Letters = List<Letter> where 1 <= it.size <= 12
-type Pairs = List<(Letters, Letters)> where 1 <= it.size <= 4
+type Morphs = List<(Letters, Letters)> where 1 <= it.size <= 4
 
 fn spell(letters: [Letter]) -> Text { letters.map(letter => letter.text).join("") }
 
@@ -17,10 +17,10 @@ fn columns(text: Str) -> Int {
   text.count("-") + Letter.all.sum(letter => text.count(letter.text) * letter.columns)
 }
 
-fn stack(pairs: [(Str, Str)]) -> Stack {
+fn stack(morphs: [(Str, Str)]) -> Stack {
   Stack {
-    word: pairs.map(pair => pair.0).join(""),
-    pairs: pairs.map(((form, gloss)) => Pair { form, gloss }),
+    word: morphs.map(shown => shown.0).join(""),
+    morphs: morphs.map(((form, gloss)) => GlossedForm { form, gloss }),
   }
 }
 
@@ -36,11 +36,11 @@ test "accents take no room, and a word wraps whole if it can" {
 }
 
 test "at any width, nothing is lost, overlaps or passes the edge" (
-  words: List<Pairs>,
+  words: List<Morphs>,
   width: Width,
 ) {
-  spelled = words.map(pairs => pairs.map(((form, gloss)) => (spell(form), spell(gloss))))
-  stacks = spelled.map(pairs => stack(pairs.map(pair => (pair.0[..], pair.1[..]))))
+  spelled = words.map(morphs => morphs.map(((form, gloss)) => (spell(form), spell(gloss))))
+  stacks = spelled.map(morphs => stack(morphs.map(shown => (shown.0[..], shown.1[..]))))
   lines = lay_out(stacks, width)
 
   for line in lines {
@@ -66,11 +66,11 @@ test "at any width, nothing is lost, overlaps or passes the edge" (
   headings = lines.flat_map(line => line.headings)
   for word, whole in stacks {
     expect headings.filter(one => one.word == word).map(one => one.text).join("") == whole.word
-    for morph, pair in whole.pairs {
+    for morph, shown in whole.morphs {
       own = cells.filter(cell => cell.word == word and cell.morph == morph)
       expect not own[0].form.is_empty() and not own[0].gloss.is_empty()
-      expect own.map(cell => cell.form).join("").trim_prefix("-") == pair.form
-      expect own.map(cell => cell.gloss).join("").trim_prefix("-") == pair.gloss
+      expect own.map(cell => cell.form).join("").trim_prefix("-") == shown.form
+      expect own.map(cell => cell.gloss).join("").trim_prefix("-") == shown.gloss
     }
   }
 }

@@ -128,21 +128,21 @@ fn Preview.focus(self, desk: Desk) -> Focus {
 
 fn Preview.stack(self, word: Word, is_ticked: Bool, lexicon: Lexicon) -> Stack {
   // A guess stays marked, even if it's a guess at the entry that's being corrected.
-  claim word.is_confirmed() or every pair in result.pairs { pair.gloss.starts_with("?") }
+  claim word.is_confirmed() or every shown in result.morphs { shown.gloss.starts_with("?") }
 
   // The change is shown under just the morphemes that it will reach.
   claim if word.is_confirmed() {
-    result.pairs.size == word.morphs.size and every at, morph in word.morphs {
+    result.morphs.size == word.morphs.size and every at, morph in word.morphs {
       will_change = is_ticked and morph.entry == @from
-      result.pairs[at].form == morph.form
-        and result.pairs[at].gloss
+      result.morphs[at].form == morph.form
+        and result.morphs[at].gloss
           == if will_change { @describe_change() } else { morph.entry.gloss }
     }
   }
 
   var stack = interlinear.stack(word, lexicon)
   for at, morph in word.morphs {
-    if is_ticked and morph.entry == @from { stack.pairs[at].gloss = @describe_change() }
+    if is_ticked and morph.entry == @from { stack.morphs[at].gloss = @describe_change() }
   }
 
   stack

@@ -184,18 +184,18 @@ fn old_block(item: Item<OldLine>, focus: Focus?, desk: Desk, width: Size) -> Blo
 }
 
 fn marked_stack(word: Word, is_dropped: Bool, lexicon: Lexicon) -> Stack {
-  claim word.is_confirmed() or every pair in result.pairs { pair.gloss.starts_with("?") }
+  claim word.is_confirmed() or every shown in result.morphs { shown.gloss.starts_with("?") }
   claim if word.is_confirmed() {
-    result.pairs.size == word.morphs.size and every at, morph in word.morphs {
+    result.morphs.size == word.morphs.size and every at, morph in word.morphs {
       is_marked = is_dropped and at == word.morphs.size - 1
-      result.pairs[at].form == morph.form
-        and result.pairs[at].gloss
+      result.morphs[at].form == morph.form
+        and result.morphs[at].gloss
           == if is_marked { morph.entry.gloss + dropped_mark } else { morph.entry.gloss }
     }
   }
 
   var stack = interlinear.stack(word, lexicon)
-  if is_dropped { stack.pairs[stack.pairs.size - 1].gloss.add(dropped_mark) }
+  if is_dropped { stack.morphs[stack.morphs.size - 1].gloss.add(dropped_mark) }
   stack
 }
 

@@ -24,22 +24,22 @@ fn can_pair(was: Line, now: Line, matched: Int) -> Bool {
 }
 
 // For each form, `holders` has the lines in the file where it's still free, and how often.
-type Matcher { lines: List<Line> = [], holders: List<Map<Size, Int>> = [] }
+type Pairer { lines: List<Line> = [], holders: List<Map<Size, Int>> = [] }
 
 // Returns the pairs in the order that they were taken, which is the best first.
 pub fn pairs(text: [Sentence]) -> List<Pair> {
-  var matcher = Matcher.new(text), waiting = Heap<Candidate>(), taken = List<Pair>()
+  var pairer = Pairer.new(text), waiting = Heap<Candidate>(), taken = List<Pair>()
   for from, sentence in text {
-    if sentence.is_old() and matcher.best_for(from) is some(best) { waiting.push(best, is_better) }
+    if sentence.is_old() and pairer.best_for(from) is some(best) { waiting.push(best, is_better) }
   }
 
   // Each old line waits with the best candidate that it had. Taking a pair never makes another
   // better, so if the first in line still has that candidate, it's the best of all.
   while waiting.pop(is_better) is some(first) {
-    var best = matcher.best_for(first.from)
+    var best = pairer.best_for(first.from)
     if best == first {
-      taken.push(matcher.pair(first.from, first.to))
-      best = matcher.best_for(first.from)
+      taken.push(pairer.pair(first.from, first.to))
+      best = pairer.best_for(first.from)
     }
 
     if best is some(next) { waiting.push(next, is_better) }
@@ -48,28 +48,28 @@ pub fn pairs(text: [Sentence]) -> List<Pair> {
   taken
 }
 
-fn Matcher.new(text: [Sentence]) -> Matcher {
-  var matcher = Matcher {}, numbers = Map<Text, Size>()
+fn Pairer.new(text: [Sentence]) -> Pairer {
+  var pairer = Pairer {}, numbers = Map<Text, Size>()
   for at, sentence in text {
     var forms: Forms = []
     for word in sentence.words {
-      form = numbers.get_or_insert(spelling.key(word.text), matcher.holders.size)
-      matcher.holders.grow_to(form + 1, Map())
-      if not sentence.is_old() { matcher.holders[form].increment(at) }
+      form = numbers.get_or_insert(spelling.key(word.text), pairer.holders.size)
+      pairer.holders.grow_to(form + 1, Map())
+      if not sentence.is_old() { pairer.holders[form].increment(at) }
       forms.push(form)
     }
 
-    matcher.lines.push(Line {
+    pairer.lines.push(Line {
       forms,
       since: sentence.since,
       translation: sentence.given_translation,
     })
   }
 
-  matcher
+  pairer
 }
 
-fn Matcher.best_for(self, from: Size) -> Candidate? {
+fn Pairer.best_for(self, from: Size) -> Candidate? {
   was = @lines[from]
   var counts = Map<Size, Int>()
   for free in was.forms {
@@ -96,7 +96,7 @@ fn Matcher.best_for(self, from: Size) -> Candidate? {
   best
 }
 
-fn Matcher.pair(edit self, from: Size, to: Size) -> Pair {
+fn Pairer.pair(edit self, from: Size, to: Size) -> Pair {
   forms = copy @lines[to].forms
   var matches = List<Match>()
   @lines.edit_two(from, to, (was, now) => {
