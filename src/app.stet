@@ -18,7 +18,7 @@ import ./screens/splitter
 import ./sentence { Morph, same_files, same_transcription }
 
 // Something that only main can do.
-pub type Request = export | export_text(source: Text) | quit
+pub type Request = export_desk | export_text(source: Text) | quit
 
 pub data App {
   desk: Desk,
@@ -152,7 +152,7 @@ fn App.command(edit self, key: Key) {
     :char('L') => @screens.push(:browser(Browser.new(@desk.lexicon)))
     :char('u') => @show_step("Undid", "undo", @desk.undo())
     :char('U') => @show_step("Redid", "redo", @desk.redo())
-    :char('w') => @request = :export
+    :char('w') => @request = :export_desk
     :char('W') => @request = :export_text(@desk.sentences[@reader.place.sentence].source)
     :char('?') => @screens.push(:help(Help.new()))
     :char('q') => @request = :quit

@@ -94,7 +94,8 @@ fn carry_from(line: Size, pairs: [Pair], sentences: [Sentence]) -> Carry {
   for pair in pairs {
     for one in pair.matches {
       target = sentences[pair.to].words[one.to]
-      if not target.is_confirmed() and was.words[one.from].morphs_for(target.text) is not none {
+      if not target.is_confirmed()
+          and was.words[one.from].morphs_spelled_as(target.text) is not none {
         carry.moves.push(Move { word: one.from, to: Place { sentence: pair.to, word: one.to } })
       }
     }
@@ -252,7 +253,7 @@ spec fn has_words(
 fn give(from: Word, edit sentence: Sentence, word: Size) {
   target = sentence.words[word]
   if target.is_confirmed() { panic("a word is matched in just one pair") }
-  morphs = from.morphs_for(target.text) else panic("the words match")
+  morphs = from.morphs_spelled_as(target.text) else panic("the words match")
 
   // allow(slow-guard): it checks that the morphemes spell one word.
   sentence.set_morphs(word, morphs)

@@ -36,5 +36,5 @@ pub fn Driver.selection(edit self, keys: Str = "") -> Text {
 
 // Returns what `w` would write.
 pub fn Driver.exported(self, width: export.Width = export.default_width) -> Text {
-  export.aligned_text(@app.desk, width)
+  export.of_desk(@app.desk, width)
 }

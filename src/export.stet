@@ -14,13 +14,15 @@ pub const default_width: Width = 80
 
 const legend = "A gloss that begins with ? is an unconfirmed guess, and ??? is unknown."
 
-pub fn aligned_text(desk: Desk, width: Width) -> Text {
+// What `w` exports: every text, with its old lines.
+pub fn of_desk(desk: Desk, width: Width) -> Text {
   claim before align(_, evidence, _, _) { identical(evidence, desk.lexicon) }
 
   align(desk.sentences, desk.lexicon, desk.lexicon, width)
 }
 
-pub fn one_text(desk: Desk, source: Str, width: Width) -> Text {
+// What `W` exports.
+pub fn of_text(desk: Desk, source: Str, width: Width) -> Text {
   // It has just the lines that are in this text's file, and the entries that are confirmed in them.
   claim before align(sentences, _, listed, _) {
     sentences == desk.sentences.filter(one => one.source == source and one.number is not none)

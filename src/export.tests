@@ -23,17 +23,17 @@ test "an export is aligned through accents and wrapping, and marks its guesses" 
     tɔ̃́   river  tɔ̃́ ×1
     山   hill   山 ×1
     """
-  expect aligned_text(desk, 28) == expected + "\n\n"
+  expect of_desk(desk, 28) == expected + "\n\n"
 }
 
 test "any text can be exported at any width" (line: Text, width: u8) {
   var desk = desk_with("a:x-b>Y")
   if Sentence.parse(line) is some(sentence) { desk = Desk.new(desk.sentences + [sentence]) }
-  expect aligned_text(desk, Int(width) + 2).contains("Lexicon")
+  expect of_desk(desk, Int(width) + 2).contains("Lexicon")
 }
 
 test "an export is known by its whole shape, and not by its headings" {
-  exported = aligned_text(desk_with(each("ami", "ami:mother su", "ami:mother")), each(2, 80))
+  exported = of_desk(desk_with(each("ami", "ami:mother su", "ami:mother")), each(2, 80))
   expect is_export(exported) and not is_export("{exported}My notes\n")
   expect not is_export("(story 1)\nami\n\nLexicon\n{each("", "\n", "ami  mother\n\n", "1\n\n")}")
 }
@@ -67,9 +67,9 @@ test "a text's sentences read as in the whole export, and the rest as if it were
 ) {
   desk = desk_around(own, gone, other)
   width = Int(columns) + 2
-  exported = one_text(desk, "b", width)
-  (_, every_sentence, _) = sections(aligned_text(desk, width))
-  (note, _, lexicon) = sections(aligned_text(desk_with(written(own)), width))
+  exported = of_text(desk, "b", width)
+  (_, every_sentence, _) = sections(of_desk(desk, width))
+  (note, _, lexicon) = sections(of_desk(desk_with(written(own)), width))
   expect sections(exported) == (note, copy every_sentence[other.size..][..own.size], lexicon)
   expect note.is_empty() == written(own).words().all(word => word.has(':'))
 

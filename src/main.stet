@@ -113,11 +113,6 @@ fn try_saving(edit store: Store, edit app: App) {
   app.kept = store.kept
 }
 
-// Returns the name of the file that it wrote.
-fn export_text(store: Store, desk: Desk, source: Str, width: Width) -> Text {
-  exports.save_text(store.folder, source, export.one_text(desk, source, width), desk.sentences)
-}
-
 // Tries an export, which returns its file's name, and says how that went.
 fn export_notice(write: fn() -> Text fails Refusal | io.Error) -> Notice {
   Notice("Exported to {write()}") catch e {
@@ -142,10 +137,15 @@ fn attend(edit store: Store, width: Width, edit app: App) {
   if not app.is_saved() and ui.every("save", save_interval) { try_saving(edit store, edit app) }
 
   match app.request.take() else return {
-    :export => app.notice =
-      export_notice(() => exports.save_desk(store.folder, export.aligned_text(app.desk, width)))
-    :export_text(source) =>
-      app.notice = export_notice(() => export_text(store, app.desk, source, width))
+    :export_desk => {
+      aligned = export.of_desk(app.desk, width)
+      app.notice = export_notice(() => exports.save_desk(store.folder, aligned))
+    }
+    :export_text(source) => {
+      aligned = export.of_text(app.desk, source, width)
+      app.notice =
+        export_notice(() => exports.save_text(store.folder, source, aligned, app.desk.sentences))
+    }
     :quit => {
       try_saving(edit store, edit app)
       if app.is_saved() { return ui.quit() }

@@ -30,7 +30,7 @@ pub fn Word.with_punctuation(self) -> Text { "{@before}{@text}{@after}" }
 
 // Returns this word's boundaries and entries, in another word's spelling. There are none to give
 // unless this one is confirmed, and the two are the same form.
-pub fn Word.morphs_for(self, other: Str) -> List<Morph>? {
+pub fn Word.morphs_spelled_as(self, other: Str) -> List<Morph>? {
   claim if result is some(morphs) { same_entries(morphs, @morphs) and same_form(@text, other) }
 
   if not @is_confirmed() or spelling.key(@text) != spelling.key(other) { return none }
@@ -201,13 +201,13 @@ pub spec fn is_analyzed(
   same_transcription(after, before)
     and after.own_translation == before.own_translation
     and every at, word in before.words {
-      after.words[at].morphs == (morphs_for(at, analyses) else word.morphs)
+      after.words[at].morphs == (last_analysis(at, analyses) else word.morphs)
     }
 }
 
-spec fn morphs_for(word: Int, analyses: [(Size, List<Morph>)]) -> List<Morph>? {
+spec fn last_analysis(word: Int, analyses: [(Size, List<Morph>)]) -> List<Morph>? {
   (at, morphs) = try analyses.last()
-  if at == word { morphs } else { morphs_for(word, analyses[..analyses.size - 1]) }
+  if at == word { morphs } else { last_analysis(word, analyses[..analyses.size - 1]) }
 }
 
 pub fn Sentence.uses(self, entry: Entry) -> Bool {

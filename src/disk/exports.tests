@@ -6,7 +6,7 @@ import /src/transcription
 with Fs, Disk, FileInfo, FileControl = FakeDisk.new()
 
 pub fn exported(corpus: Corpus, width: u8) -> Text {
-  export.aligned_text(Desk.new(glossed(written(corpus))), Int(width) + 2)
+  export.of_desk(Desk.new(glossed(written(corpus))), Int(width) + 2)
 }
 
 test "an export replaces any earlier export, and no other file" (
@@ -62,7 +62,7 @@ test "a text's export doesn't take any transcription's place, whatever is there 
   io.save(file, "ami")
   sentences = transcription.parse("river.txt", "su") + texts.read_text(desk, file, [])
 
-  now: Text? = each(none, "", export.aligned_text(Desk.new(sentences), 80))
+  now: Text? = each(none, "", export.of_desk(Desk.new(sentences), 80))
   if now is some(contents) { io.save(file, contents) } else { io.remove(file) }
   source = sentences[each(0, 1)].source
   expect save_text(desk, source, "the next", sentences) fails Refusal { .. }
