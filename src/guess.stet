@@ -36,7 +36,7 @@ pub fn guesses(lexicon: Lexicon, word: Str) -> List<Guess> {
 
   points = spelling.cut_points(word)
   var found = lexicon.analyses_of(word).filter_map(((morphs, times_chosen)) => {
-    Guess { pieces: try cut_like(morphs, word, points), times_chosen }
+    Guess { pieces: try cut_by_keys(morphs, word, points), times_chosen }
   })
 
   for pieces in search(lexicon, word, points) {
@@ -49,8 +49,10 @@ pub fn guesses(lexicon: Lexicon, word: Str) -> List<Guess> {
   found
 }
 
-// Cuts a word where another spelling of it was cut. The two may differ in their bytes.
-fn cut_like(morphs: [Morph], word: Str, points: [Cut]) -> List<Piece>? {
+// Cuts a word into an analysis from the lexicon. `spelling.respell` can't, since it counts letters
+// in the word that was confirmed, and the lexicon keeps only each form's key. This also cuts only
+// where a user could, so a hyphen that an earlier desk has as a morpheme isn't guessed again.
+fn cut_by_keys(morphs: [Morph], word: Str, points: [Cut]) -> List<Piece>? {
   var pieces = List<Piece>(), start = 0
   for morph in morphs {
     cut = try points.first_where(point => {

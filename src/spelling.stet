@@ -87,6 +87,7 @@ expect cut_points("tɔ̃́ka").map(point => point.end) == [0, 1, 7, 8, 9]
 expect cut_points("a-b").map(point => (point.end, point.start)) == [(0, 0), (1, 2), (3, 3)]
 
 // Whether these forms, with the hyphens that were transcribed between them, are exactly the word.
+// It's the check on every way of cutting one, so it mustn't share their code.
 pub fn spells(forms: [Text], word: [u8]) -> Bool {
   var at = 0
   for form in forms {
@@ -102,6 +103,20 @@ expect spells(["a", "mi", "ka"], each("amika", "a-mika", "a-mi-ka")) and spells(
 expect not spells(["a", "b"], each("-ab", "ab-", "a--b", "a.b", "a", "abb"))
 expect not spells(each(["ab"], ["a-", "-b"], ["a"]), "a-b") and not spells(["a-", "b"], "a--b")
 
+// Returns where each form starts and ends in a word that they spell.
+pub fn extents(forms: [Text], word: Str) -> List<(Size, Size)> {
+  var found = List<(Size, Size)>(), start = 0
+  for form in forms {
+    if not word[start..].starts_with(form) { start += 1 }  // A hyphen is between them.
+    found.push((start, start + form.size))
+    start += form.size
+  }
+
+  found
+}
+
+expect extents(["a", "mi", "-", "ka"], "a-mi-ka") == [(0, 1), (2, 4), (4, 5), (5, 7)]
+
 // Cuts `other` after the same letters as `word`, which is the same form and is cut into `forms`.
 // Returns none if their letters don't line up with those cuts.
 pub fn respell(forms: [Text], word: Str, other: Str) -> List<Text>? {
@@ -110,12 +125,9 @@ pub fn respell(forms: [Text], word: Str, other: Str) -> List<Text>? {
   (was, now) = (letter_edges(word), letter_edges(other))
   if was.size != now.size { return none }
 
-  var respelled = List<Text>(), at = 0
-  for form in forms {
-    if not word[at..].starts_with(form) { at += 1 }  // A hyphen is between them.
-    start = now[try was.find(at)]
-    at += form.size
-    respelled.push(other[start..now[try was.find(at)]])
+  var respelled = List<Text>()
+  for (start, end) in extents(forms, word) {
+    respelled.push(other[now[try was.find(start)]..now[try was.find(end)]])
   }
 
   respelled

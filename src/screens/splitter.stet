@@ -19,12 +19,10 @@ pub fn open(word: Str, shown: [Piece]) -> Screen {
   points = spelling.cut_points(word)
   if points.size <= 2 { return :glosser(Glosser.for_all(shown)) }
 
-  var hints = Map<(Size, Size), Piece>(), ends = Set<Size>(), start = 0
-  for piece in shown {
-    if not word[start..].starts_with(piece.form) { start += 1 }  // A hyphen is between them.
-    hints[(start, start + piece.form.size)] = piece
-    start += piece.form.size
-    ends.add(start)
+  var hints = Map<(Size, Size), Piece>(), ends = Set<Size>()
+  for at, (start, end) in spelling.extents(shown.map(piece => piece.form), word) {
+    hints[(start, end)] = shown[at]
+    ends.add(end)
   }
 
   :splitter(Splitter { is_cut: points.map(point => ends.has(point.end)), word, points, hints })
