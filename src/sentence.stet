@@ -178,6 +178,13 @@ pub fn Sentence.set_morphs(edit self, word: Size, take morphs: List<Morph>) {
   @words[word].morphs = morphs
 }
 
+// Leaves the word as it is unless these morphemes spell it.
+pub fn Sentence.set_morphs_if_spelled(edit self, word: Size, take morphs: List<Morph>) {
+  if spelling.spells(morphs.map(morph => morph.form), @words[word].text) {
+    @words[word].morphs = morphs
+  }
+}
+
 pub fn Sentence.set_translation(edit self, translation: Str) {
   claim is_translated(old self, self, translation)
 

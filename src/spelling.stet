@@ -20,12 +20,19 @@ pub fn with_plain_i(text: Str) -> Text {
   var plain = "", is_over_i = false
   for char in unicode.nfd(text).chars {
     if is_over_i and "{char}" == dot_above { continue }
-    is_over_i = char == 'i' or (is_over_i and unicode.nfd("{dot_above}{char}").ends_with(dot_above))
+    is_over_i = char == 'i' or (is_over_i and sorts_before_dot(char))
     plain.push_char(char)
   }
 
   unicode.nfc(plain)
 }
+
+// Whether it's an accent that leaves the dot's place free, as one below the letter does.
+// Normalizing moves such an accent in front of a dot above, but not a letter or another accent
+// above.
+fn sorts_before_dot(char: Char) -> Bool { unicode.nfd("{dot_above}{char}").ends_with(dot_above) }
+
+expect sorts_before_dot('\u{323}') and not sorts_before_dot(each('\u{301}', 'a'))
 
 // A key for searching, in which accents don't count either.
 pub fn loose_key(text: Str) -> Text {

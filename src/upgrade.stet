@@ -44,10 +44,7 @@ pub fn without_boundary_hyphens(take sentences: List<Sentence>) -> List<Sentence
 // A desk has to open, so a word would stay as it was if the new morphemes didn't spell it.
 fn revise(edit sentence: Sentence, change: fn([Morph]) -> List<Morph>) {
   for at in 0..sentence.words.size {
-    morphs = change(sentence.words[at].morphs)
-    if spelling.spells(morphs.map(morph => morph.form), sentence.words[at].text) {
-      sentence.set_morphs(at, morphs)
-    }
+    sentence.set_morphs_if_spelled(at, change(sentence.words[at].morphs))
   }
 }
 
