@@ -26,7 +26,7 @@ pub data App {
   screens: List<Screen> = [],  // Opened over the reader. The last is in front.
   notice: Notice = Notice {},
   request: Request? = none,
-  saved_revision: Int? = 0,  // none if opening the desk changed a text that was saved.
+  saved_revision: Int? = 0,  // The desk's revision that's saved, if any is.
   save_problem: Text? = none,
   kept: List<Text> = [],  // The files that hold other work, which a save has replaced.
 }
@@ -46,6 +46,11 @@ pub fn App.new(take desk: Desk, start: Place) -> App {
 }
 
 pub fn App.is_saved(self) -> Bool { @saved_revision == @desk.revision }
+
+pub fn App.mark_saved(edit self) { @saved_revision = @desk.revision }
+
+// Makes a save due, though nothing has been changed at the desk.
+pub fn App.mark_unsaved(edit self) { @saved_revision = none }
 
 pub fn App.handle(edit self, event: Event) {
   // Enter in a preview corrects the sentences that are ticked, and no others.

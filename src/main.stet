@@ -15,8 +15,7 @@ import ./disk/texts
 import ./export { Width }
 import ./failure { Failure }
 import ./notice { Notice }
-import ./sentence { Sentence }
-import ./transcription { Rename }
+import ./transcription
 import ./view
 
 // Splits transcribed sentences into glossed morphemes. Press ? in the editor for its keys.
@@ -55,37 +54,12 @@ fn open_desk(edit store: Store, named: [cli.File]) -> App {
     fail Failure { message: "this desk has no sentences, so name a TEXT" }
   }
 
-  is_stale = not only_adds_texts(saved, sentences)
+  // A new text waits for the first change to be saved, in case it was opened by mistake.
+  is_save_due = not transcription.only_adds_texts(saved, sentences)
   var app = App.new(Desk.new(sentences), Place { sentence: merged.start })
-  if is_stale { app.saved_revision = none }
-  app.notice = opening_notice(merged.renames, app.desk.sentences.count(one => one.is_old()))
+  if is_save_due { app.mark_unsaved() }
+  app.notice = Notice.at_opening(merged.renames, app.desk.sentences.count(one => one.is_old()))
   app
-}
-
-// A copy can't be told from a rename, so the user has to know of each.
-fn opening_notice(renames: [Rename], old_lines: Size) -> Notice {
-  var phrases = renames.map(one => "{one.to} was taken for {one.from}, renamed.")
-  var counts = List<Text>()
-  if not renames.is_empty() { counts.push(renames.size.with_noun("rename", "renames")) }
-  if old_lines > 0 {
-    counts.push(old_lines.with_noun("old line", "old lines"))
-    phrases.push(describe_old_lines(old_lines))
-  }
-
-  Notice { if_cut: "{counts.join(", ")}. {phrases.join(" ")}", phrases }
-}
-
-fn describe_old_lines(count: Size) -> Text {
-  if count == 1 {
-    return "There's 1 old line, no longer in its file. R reviews it."
-  }
-
-  "There are {count.with_commas()} old lines, no longer in their files. R reviews them."
-}
-
-// A new text waits for the first change to be saved, in case it was opened by mistake.
-fn only_adds_texts(saved: [Sentence], opened: [Sentence]) -> Bool {
-  opened.first_items(saved.size) == saved and opened.get(saved.size)?.source != saved.last()?.source
 }
 
 fn save(edit store: Store, edit app: App) {
@@ -103,7 +77,7 @@ fn save(edit store: Store, edit app: App) {
     store.save(app.desk.sentences)
   }
 
-  app.saved_revision = app.desk.revision
+  app.mark_saved()
 }
 
 // After a failure the work is still in memory, so the session goes on and the save is tried again.
@@ -114,20 +88,11 @@ fn try_saving(edit store: Store, edit app: App) {
 }
 
 // Tries an export, which returns its file's name, and says how that went.
-fn export_notice(write: fn() -> Text fails Refusal | io.Error) -> Notice {
-  Notice("Exported to {write()}") catch e {
+fn try_exporting(write: fn() -> Text fails Refusal | io.Error) -> Notice {
+  Notice.exported(write()) catch e {
     match e {
-      Refusal(refusal) => {
-        file = "{quoted_line(refusal.file)}"
-        Notice {
-          phrases: ["Not exported:", file, "{refusal.reason}"],
-          if_cut: "Not exported: the file {refusal.reason}: {file}",
-        }
-      }
-      io.Error(error) => Notice {
-        phrases: ["Not exported:", "{error}"],
-        if_cut: "Not exported: {error.reason}: {quoted_line(error.path)}",
-      }
+      Refusal(refusal) => Notice.export_refused(refusal)
+      io.Error(error) => Notice.export_failed(error)
     }
   }
 }
@@ -139,17 +104,17 @@ fn attend(edit store: Store, width: Width, edit app: App) {
   match app.request.take() else return {
     :export_desk => {
       aligned = export.of_desk(app.desk, width)
-      app.notice = export_notice(() => exports.save_desk(store.folder, aligned))
+      app.notice = try_exporting(() => exports.save_desk(store.folder, aligned))
     }
     :export_text(source) => {
       aligned = export.of_text(app.desk, source, width)
       app.notice =
-        export_notice(() => exports.save_text(store.folder, source, aligned, app.desk.sentences))
+        try_exporting(() => exports.save_text(store.folder, source, aligned, app.desk.sentences))
     }
     :quit => {
       try_saving(edit store, edit app)
       if app.is_saved() { return ui.quit() }
-      app.notice = Notice("Your work isn't saved. Ctrl-C quits anyway.")
+      app.notice = Notice.quit_refused()
     }
   }
 }

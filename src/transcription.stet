@@ -52,6 +52,11 @@ pub fn merge_all(edit sentences: List<Sentence>, files: [List<Sentence>]) -> Mer
   Merged { start, renames }
 }
 
+// Whether the desk has nothing new but whole texts, after those that were saved.
+pub fn only_adds_texts(saved: [Sentence], opened: [Sentence]) -> Bool {
+  opened.first_items(saved.size) == saved and opened.get(saved.size)?.source != saved.last()?.source
+}
+
 // Gives each text whose file was renamed its new name.
 fn follow_renames(edit sentences: List<Sentence>, files: [List<Sentence>]) -> List<Rename> {
   require files.all(file => not file.is_empty())
