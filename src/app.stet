@@ -15,7 +15,8 @@ import ./screens/reader { Reader }
 import ./screens/review { Review, describe_counts }
 import ./screens/screen { Outcome, Screen }
 import ./screens/splitter
-import ./sentence { Morph, same_files, same_transcription }
+import ./sentence { Morph }
+import ./sentence_specs { same_files, same_transcription }
 
 // Something that only main can do.
 pub type Request = export_desk | export_text(source: Text) | quit

@@ -1,7 +1,8 @@
 // Works out where the work on old lines would go.
 import ./desk { Place }
 import ./pairing { Pair }
-import ./sentence { Sentence, Word, same_entries, same_form, same_transcription }
+import ./sentence { Sentence, Word }
+import ./sentence_specs { same_entries, same_form, same_transcription }
 
 // A confirmed word of an old line, and the word that gets its analysis.
 pub data Move { word: Size, to: Place }

@@ -1,7 +1,8 @@
 // A change to the desk's sentences, which can be made and taken back.
 import ./desk { Place }
 import ./lexicon { Lexicon }
-import ./sentence { Sentence, same_files, same_transcription, work_leaves_files }
+import ./sentence { Sentence }
+import ./sentence_specs { same_files, same_transcription, work_leaves_files }
 
 pub type Edit =
   | swap(Map<Size, Sentence>)  // Other versions of some sentences, by their positions.

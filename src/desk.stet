@@ -3,9 +3,8 @@ import ./carry { Carry, is_carried }
 import ./change { Change, Edit, all_fit, can_make, keeps_transcription, leads }
 import ./entry { Entry }
 import ./lexicon { Lexicon }
-import ./sentence {
-  Morph, Sentence, Word, is_analyzed, is_corrected, is_translated, same_files, same_transcription,
-}
+import ./sentence { Morph, Sentence, Word }
+import ./sentence_specs { is_analyzed, is_corrected, is_translated, same_files, same_transcription }
 
 pub data Place { sentence: Size = 0, word: Size = 0 }
 

@@ -4,6 +4,9 @@ part words
 import json { Json }
 import unicode
 import ./entry { Entry }
+import ./sentence_specs {
+  is_corrected, is_translated, is_worked_on, same_entries, same_form, same_transcription, same_work,
+}
 import ./spelling
 
 // A confirmed use of an entry. `form` is its part of the word, as that was transcribed, without
@@ -33,16 +36,6 @@ pub fn Word.morphs_spelled_as(self, other: Str) -> List<Morph>? {
 
   forms = try spelling.respell(@morphs.map(morph => morph.form), @text, other)
   List.filled_by(@morphs.size, at => Morph { form: forms[at], entry: @morphs[at].entry })
-}
-
-pub spec fn same_form(a: Str, b: Str) -> Bool { form_of(a) is some(form) and form_of(b) == form }
-
-// It's optional so that a spec can use it: to a proof, it's none if the call doesn't return.
-fn form_of(word: Str) -> Text? { spelling.key(word) }
-
-// Whether two words are both confirmed, with the same entries in the same order.
-pub spec fn same_entries(a: [Morph], b: [Morph]) -> Bool {
-  a.size == b.size > 0 and every at, morph in a { morph.entry == b[at].entry }
 }
 
 pub type Sentence {
@@ -103,65 +96,6 @@ pub fn Sentence.has_work(self) -> Bool {
   @own_translation is not none or @words.any(word => word.is_confirmed())
 }
 
-// Whether two sentences are the same, apart from the work that was done on them at the desk.
-pub spec fn same_transcription(a: Sentence, b: Sentence) -> Bool {
-  a.line == b.line
-    and a.source == b.source
-    and a.number == b.number
-    and a.since == b.since
-    and a.given_translation == b.given_translation
-    and a.words.size == b.words.size
-    and every at in 0..a.words.size {
-      a.words[at].before == b.words[at].before
-        and a.words[at].text == b.words[at].text
-        and a.words[at].after == b.words[at].after
-    }
-}
-
-// Whether two desks have the same lines in their files, whatever their work and their old lines.
-pub spec fn same_files(a: [Sentence], b: [Sentence]) -> Bool { in_files(a) == in_files(b) }
-
-spec fn in_files(sentences: [Sentence]) -> [Transcribed] {
-  sentences.filter(one => one.number is not none).map(one => transcribed(one))
-}
-
-pub proof fn work_leaves_files(a: [Sentence], b: [Sentence]) {
-  require a.size == b.size, every at in 0..a.size { same_transcription(a[at], b[at]) }
-  claim same_files(a, b)
-
-  if a.size > 0 {
-    last = a.size - 1
-    work_leaves_files(a[..last], b[..last])
-    prove transcribed(a[last]).words == transcribed(b[last]).words
-  }
-}
-
-// All that `same_transcription` compares.
-spec data Transcribed {
-  place: (Text, Size?, Size),
-  line: Text,
-  translation: Text,
-  words: List<(Text, Text, Text)>,
-}
-
-spec fn transcribed(sentence: Sentence) -> Transcribed {
-  Transcribed {
-    place: (sentence.source, sentence.number, sentence.since),
-    line: sentence.line,
-    translation: sentence.given_translation,
-    words: sentence.words.map(word => (word.before, word.text, word.after)),
-  }
-}
-
-// Whether two sentences have the same line and the same work on it, wherever they are.
-pub spec fn same_work(a: Sentence, b: Sentence) -> Bool {
-  a.line == b.line and a.words == b.words and a.own_translation == b.own_translation
-}
-
-pub spec fn is_worked_on(sentence: Sentence) -> Bool {
-  sentence.own_translation is not none or any word in sentence.words { word.morphs.size > 0 }
-}
-
 // With no morphemes, this makes the word unconfirmed again.
 pub fn Sentence.set_morphs(edit self, word: Size, take morphs: List<Morph>) {
   require word < @words.size
@@ -187,51 +121,12 @@ pub fn Sentence.set_translation(edit self, translation: Str) {
   @own_translation = if translation == @given_translation { none } else { copy translation }
 }
 
-// Whether `after` is `before` showing this translation, with no other difference.
-pub spec fn is_translated(before: Sentence, after: Sentence, translation: Str) -> Bool {
-  same_transcription(after, before)
-    and after.words == before.words
-    and (after.own_translation else after.given_translation) == translation
-}
-
-// Whether `after` is `before` with these morphemes for these words, and no other difference. If a
-// word is listed twice, the later one counts.
-pub spec fn is_analyzed(
-  before: Sentence,
-  after: Sentence,
-  analyses: [(Size, List<Morph>)],
-) -> Bool {
-  same_transcription(after, before)
-    and after.own_translation == before.own_translation
-    and every at, word in before.words {
-      after.words[at].morphs == (last_analysis(at, analyses) else word.morphs)
-    }
-}
-
-spec fn last_analysis(word: Int, analyses: [(Size, List<Morph>)]) -> List<Morph>? {
-  (at, morphs) = try analyses.last()
-  if at == word { morphs } else { last_analysis(word, analyses[..analyses.size - 1]) }
-}
-
 pub fn Sentence.uses(self, entry: Entry) -> Bool {
   claim result == any word in @words {
     any morph in word.morphs { morph.entry == entry }
   }
 
   @words.any(word => word.morphs.any(morph => morph.entry == entry))
-}
-
-// Whether `after` is `before` with `to` in place of each use of `from`, and no other difference.
-pub spec fn is_corrected(before: Sentence, after: Sentence, from: Entry, to: Entry) -> Bool {
-  same_transcription(after, before)
-    and after.own_translation == before.own_translation
-    and every at, word in before.words {
-      morphs = after.words[at].morphs
-      morphs.size == word.morphs.size and every i, was in word.morphs {
-        morphs[i].form == was.form
-          and morphs[i].entry == if was.entry == from { to } else { was.entry }
-      }
-    }
 }
 
 pub fn Sentence.corrected(self, from: Entry, to: Entry) -> Sentence {

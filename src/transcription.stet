@@ -1,6 +1,7 @@
 // Reads files of transcribed sentences, and brings them onto the desk.
 import unicode
-import ./sentence { Sentence, is_worked_on, same_work }
+import ./sentence { Sentence }
+import ./sentence_specs { is_worked_on, same_work }
 import ./unchanged { copies, copies_among }
 
 const line_ends = ascii_set("\r\n")

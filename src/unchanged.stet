@@ -1,6 +1,7 @@
 // Finds the lines of an edited file that are unchanged, and puts each earlier sentence in the place
 // of its line. A line that reads differently is for the review to pair.
-import ./sentence { Sentence, same_work }
+import ./sentence { Sentence }
+import ./sentence_specs { same_work }
 
 // Returns the earlier sentence for each of the file's lines, and those that are left over.
 pub fn place_earlier(

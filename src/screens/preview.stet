@@ -8,7 +8,8 @@ import /src/layout { Stack }
 import /src/lexicon { Lexicon }
 import /src/page { Block, Page, Room, span }
 import /src/search { Hit }
-import /src/sentence { Sentence, Word, is_corrected }
+import /src/sentence { Sentence, Word }
+import /src/sentence_specs { is_corrected }
 import ./checklist { Checklist, Item }
 import ./screen { Outcome }
 
