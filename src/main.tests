@@ -1,7 +1,9 @@
 // These tests run the real main on a simulated machine. Those in sessions/ do too, by subject.
 import io
 import server/scenarios { read_file, run_command, write_file }
-import ./sessions/session { finish, gloss_first_word_of_story, open, press, screen, work }
+import ./sessions/session {
+  export_and_finish, finish, gloss_first_word_of_story, open, press, screen, work,
+}
 
 pub const story = "ami su.\tMother drinks.\nnisu bɛ́.\n"
 
@@ -81,6 +83,41 @@ test "texts on one desk share its lexicon" with scenarios {
 
     write_file("song.txt", "su. Ami")
     press(open("--desk field song.txt"), "", "?mother")
+  })
+}
+
+test "the README's first text" with scenarios {
+  with_files([("story.txt", "amika\tTo Mother.\nnisu\tA bird.\nnisuka\tAt the bird.\n")], () => {
+    process = open("story.txt")
+    press(process, "b\x1b[C\x1b[C ", "ami-ka")
+    press(process, "\rmother\rLOC\r", "nisu isn't confirmed")
+    press(process, "\rbird\r", "?bird-?LOC")
+    press(process, "\r", "3 of 3")
+    expected = """
+      (story.txt 1)
+      amika
+      ami   -ka
+      mother-LOC
+      ‘To Mother.’
+
+      (story.txt 2)
+      nisu
+      nisu
+      bird
+      ‘A bird.’
+
+      (story.txt 3)
+      nisuka
+      nisu-ka
+      bird-LOC
+      ‘At the bird.’
+
+      Lexicon
+      ami   mother  ami ×1
+      -ka   LOC     -ka ×2
+      nisu  bird    nisu ×2
+      """
+    expect export_and_finish(process) == expected + "\n\n"
   })
 }
 
