@@ -34,7 +34,7 @@ type Letters = List<Letter> where 1 <= it.size <= 5
 type Edition = Int where 0 <= it <= 2
 data Drawn { words: Letters, is_old: Bool, is_capital: Bool, is_translated: Bool, since: Edition }
 
-// Follows the rules on pairs in NOTES.md, and tries every two lines before it takes each pair.
+// Follows "Pairs and the review" in NOTES.md, and tries every two lines before it takes each pair.
 fn slow_pairs(lines: [Drawn]) -> List<Pair> {
   var free: List<Forms> = lines.map(line => line.words.map(word => Size.of(Int(word))))
   var taken = List<Pair>()
